@@ -1,0 +1,48 @@
+fn mistake_in(line: Str) -> Text {
+  _ = parse(line) catch mistake { return mistake.message }
+  "nothing"
+}
+
+test "runs and extras" {
+  expect parse("0") == Delivery {}
+  expect parse(" 4 ") == Delivery { runs: 4 }
+  expect parse("wd") == Delivery { call: :wide, call_runs: 1 }
+  expect parse("0 3WD") == Delivery { call: :wide, call_runs: 3 }
+  expect parse("6 nb") == Delivery { runs: 6, call: :no_ball, call_runs: 1 }
+  expect parse("4 0nb") == Delivery { runs: 4, call: :no_ball }
+  expect parse("nb 2b") == Delivery { call: :no_ball, call_runs: 1, byes: 2 }
+  expect parse("lb pen") == Delivery { leg_byes: 1, penalties: 5 }
+  expect parse("dead") == Delivery { call: :dead }
+}
+
+test "dismissals" {
+  expect parse("bowled") == Delivery { dismissal: Dismissal { way: :bowled } }
+  expect parse("0 Caught de Silva crossed").dismissal
+    == Dismissal { way: :caught, has_crossed: true, fielder: "de Silva" }
+  expect parse("1 nb run out non-striker Núñez").dismissal
+    == Dismissal { way: :run_out, is_non_striker: true, fielder: "Núñez" }
+  expect parse("wd stumped").dismissal == Dismissal { way: :stumped }
+}
+
+test "a line that can't be read says why" {
+  expect mistake_in("") == "give the runs, such as 0 or 4"
+  expect mistake_in(each("four", "-1", "1é")).ends_with("isn't runs, an extra or a dismissal")
+  expect mistake_in(each("100", "99999999999999999999wd")).ends_with("is more than 99 runs")
+  expect mistake_in(each("1 2", "wd 2", "b b")).ends_with("is repeated or out of place")
+  expect mistake_in("wd nb") == "give only one of wd, nb and dead"
+  expect mistake_in("run away") == `"run away" isn't a way of getting out`
+  expect mistake_in("stumped wd") == `put "wd" before the dismissal`
+  expect mistake_in("bowled Khan") == `"Khan" isn't expected after "bowled"`
+}
+
+test "a delivery that the laws don't allow is refused" {
+  expect mistake_in("1 2b") == "runs come from only one of the bat, byes and leg byes"
+  expect mistake_in(each("1 wd", "wd b", "0wd")).starts_with("all the runs from a wide")
+  expect mistake_in(each("1 dead", "1dead")) == "nothing is scored from a dead ball"
+  expect mistake_in(each("nb bowled", "wd caught", "nb stumped", "dead lbw")).starts_with("nobody")
+  expect mistake_in("lbw non-striker") == "only the striker is out that way"
+  expect mistake_in("bowled crossed").starts_with("the batters don't change ends")
+  expect mistake_in("2 caught") == "no runs count when a batter is out that way"
+}
+
+test "any text is either read or refused" (line: Text) { _ = mistake_in(line) }
