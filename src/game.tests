@@ -1,0 +1,47 @@
+// `lines` has a semicolon between each line of notes and the next.
+fn played(lines: Str) -> Game {
+  var game = Game.new()
+  for line in lines.split(';') { _ = game.apply(entry.parse(line)) }
+  game
+}
+
+const first_innings = "overs: 1; innings: Town = A, B, C; 4; wd; 0; 0; 0; 0; 1"
+const chase = "{first_innings}; innings: City = X, Y, Z"
+
+test "the second side chases one more than the first made" {
+  turn = played("{chase}; 2; nb").turns[1]
+  expect turn.target == 7 and turn.runs_needed() == 4 and turn.balls_left() == 5
+}
+
+test "results of a match with one innings each" {
+  expect played(each(first_innings, chase, "{chase}; 6")).outcome() is none
+  expect played("{chase}; bowled; 6; 1").outcome() == :by_wickets("City", 1)
+  expect played("{chase}; 2; bowled; lbw").outcome() == :by_runs("Town", 4)
+  expect played("{chase}; 1; 1; 1; 1; 1; 1").outcome() == :tie
+  expect played("{chase}; 1; end").outcome() == :unfinished
+  expect played("{chase}; 6; 1; end").outcome() == :by_wickets("City", 2)
+}
+
+test "nobody is out after the winning run" {
+  expect played("{chase}; bowled; 6; wd stumped").outcome() == :by_wickets("City", 1)
+}
+
+test "a ball after the end of the innings doesn't count" {
+  before = played(each("", first_innings, "{chase}; bowled; lbw", "{chase}; 6; 6", "{chase}; end"))
+  var game = copy before
+  expect not game.apply(:ball(Delivery { runs: 4 })) and game == before
+}
+
+test "rain can shorten a chase and change its target" {
+  game = played("{first_innings}; overs: 3; innings: City; 1; overs: 2; target: 3")
+  expect game.turns[0].is_complete()
+  expect game.turns[1].balls_left() == 11 and game.turns[1].runs_needed() == 2
+}
+
+test "two innings each, with a declaration and a follow-on" {
+  follow_on = "two innings; innings: Town; 6; innings: City = X, Y; 1; lbw; innings: City = X, Y"
+  expect played(follow_on).turns[2].target is none and played(follow_on).lead_of("City") == -5
+  expect played("{follow_on}; 2; lbw").outcome() == :by_innings("Town", 3)
+  expect played("{follow_on}; 5; lbw").outcome() is none
+  expect played("{follow_on}; 6; 2; lbw; innings: Town").turns[3].target == 4
+}
