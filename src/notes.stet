@@ -1,0 +1,52 @@
+// The notes as lines, each with its own text, so that they can be written back as they were.
+import ./entry { Entry }
+import ./shorthand { Mistake }
+
+pub type Line { pub readonly text: Text, pub readonly entry: Entry }
+
+pub fn Line.parse(text: Str) -> Line {
+  if text.has('\n') { fail Mistake { message: "give just one line" } }
+  Line { text, entry: entry.parse(text.trim_prefix(byte_order_mark)) }
+}
+
+const byte_order_mark = "\u{feff}"
+
+pub data BadLine { number: Int, message: Text }
+
+pub fn parse(text: Str) -> List<Line> {
+  var lines = List<Line>(), teams = List<Text>(), innings_each = 1
+  for written in text.split('\n') {
+    number = lines.size + 1
+    line = Line.parse(written) catch mistake { fail BadLine { number, message: mistake.message } }
+    if misplacement(line.entry, teams, innings_each) is some(message) {
+      fail BadLine { number, message }
+    }
+
+    if line.entry is :two_innings { innings_each = 2 }
+    if line.entry is :innings(side) { teams.push(side.team) }
+    lines.push(line)
+  }
+
+  if teams.is_empty() {
+    fail BadLine { number: lines.size, message: "there's no innings" }
+  }
+
+  lines
+}
+
+pub fn to_text(lines: [Line]) -> Text { lines.map(line => line.text[..]).join("\n") }
+
+// Says why the entry can't come here, if it can't. `teams` has the team of each innings so far.
+// This never depends on the score, so no correction to a ball can make the notes unreadable.
+fn misplacement(next: Entry, teams: [Text], innings_each: Int) -> Text? {
+  match next {
+    :ball(_) | :bowler(_) | :end if teams.is_empty() => "an innings line has to come first"
+    :two_innings | :title(_) if not teams.is_empty() => "put this before the first innings"
+    :target(_) if teams.size != 2 * innings_each => "only the last innings has a target"
+    :innings(side) if teams.count(team => team == side.team) == innings_each =>
+      "{side.team} have no innings left"
+    :innings(side) if not teams.has(side.team) and Set.of(teams).size == 2 =>
+      "{side.team} would be a third team"
+    else => none
+  }
+}
