@@ -1,0 +1,100 @@
+// The notes, and how far through them the replay is. The lines that are still to come are private
+// to this module, and the rest of the program draws from `board`.
+import ./board { Board }
+import ./notes { Line }
+
+// The screen copies its state for every key, and Frozen makes that cheap.
+pub type Replay {
+  lines: Frozen<List<Line>>,
+  // How many lines have been shown.
+  pub readonly shown: Size,
+  pub readonly board: Frozen<Board>,
+}
+  claim @shown <= @lines.size
+  // The board is what the shown lines make it, whatever was played or corrected on the way, and
+  // whatever comes next.
+  claim identical(@board, Frozen.of(Board.of(@lines[..@shown])))
+
+// The replay moves one event at a time. Other lines, such as a change of bowler, are shown along
+// with the event before them.
+fn is_event(line: Line) -> Bool { line.entry is :ball(_) | :innings(_) | :end }
+
+pub fn Replay.new(take lines: List<Line>) -> Replay {
+  claim result.lines[..] == lines[..]
+  claim result.lines[..result.shown].all(line => not is_event(line))
+
+  first_event = lines.find_where(is_event) else lines.size
+  showing(Frozen.of(lines), first_event)
+}
+
+fn showing(take lines: Frozen<List<Line>>, shown: Size) -> Replay {
+  require shown <= lines.size
+
+  board = Frozen.of(Board.of(lines[..shown]))
+  Replay { lines, shown, board }
+}
+
+// Shows the next event. Returns false if the notes have run out.
+pub fn Replay.forward(edit self) -> Bool {
+  claim identical(@lines, old @lines)
+  claim result == (old @shown < @lines.size)
+  claim if result { @shown > old @shown } else { @shown == old @shown }
+
+  // It never shows two balls at once.
+  claim every at in old @shown + 1..@shown { @lines[at].entry is not :ball(_) }
+
+  if @shown == @lines.size { return false }
+  var shown = @shown + 1
+  while shown < @lines.size and not is_event(@lines[shown]) { shown += 1 }
+  self = showing(@lines, shown)
+  true
+}
+
+// Takes back the latest event. Returns false if there's none.
+pub fn Replay.back(edit self) -> Bool {
+  claim identical(@lines, old @lines)
+  claim if result { @shown < old @shown } else { @shown == old @shown }
+
+  latest = @lines[..@shown].find_last_where(is_event) else return false
+  self = showing(@lines, latest)
+  true
+}
+
+pub fn Replay.shown_line(self, at: Size) -> Line {
+  require at < @shown
+
+  @lines[at]
+}
+
+pub fn Replay.correct(edit self, at: Size, take line: Line) {
+  require at < @shown
+
+  // Only that line changes, and no more of the notes are shown.
+  claim @lines[..] == (old @lines)[..at] + [line] + (old @lines)[at + 1..]
+  claim @shown == old @shown
+
+  var lines = copy @lines[..]
+  lines[at] = line
+  self = showing(Frozen.of(lines), @shown)
+}
+
+pub fn Replay.insert_after(edit self, at: Size, take line: Line) {
+  require at < @shown
+
+  // The other lines stay as they were, and the only one that's newly shown is the new one.
+  claim @lines[..] == (old @lines)[..at + 1] + [line] + (old @lines)[at + 1..]
+  claim @shown == old @shown + 1
+
+  var lines = copy @lines[..]
+  lines.insert(at + 1, line)
+  self = showing(Frozen.of(lines), @shown + 1)
+}
+
+// This has the lines that are still to come, so it's only for saving.
+pub fn Replay.whole_text(self) -> Text { notes.to_text(@lines) }
+
+// Two matches that have been the same so far have the same board, however they end.
+pub proof fn the_future_is_hidden(one: Replay, other: Replay) {
+  require identical(one.lines[..one.shown], other.lines[..other.shown])
+  claim identical(one.board, other.board)
+}
