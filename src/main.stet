@@ -1,24 +1,33 @@
-// scoreboard
+// scoreboard NOTES
 //
-// Shows a screen on the terminal until the user quits.
+// Replays a cricket match from ball-by-ball notes, with live figures for a commentator.
 import cli
 import io
 import screen_io { ScreenIo }
+import system
 import terminal
 import extra/term_ui as ui
+import ./app { App, Pace }
+import ./notes
+import ./replay { Replay }
 import ./view
 
-// Replays a cricket match for a commentator.
-data Options is cli.Cli {}
+// Replays the cricket match in NOTES, with live figures for a commentator.
+data Options {
+  file: cli.File,
+  pace: Pace = 2s,  // the time between balls, such as 500ms or 30s
+}
+
+Options is cli.Cli { file as "NOTES", pace as "--pace TIME" }
 
 // How long the program has to finish after a signal such as SIGTERM.
 const time_to_stop = 5s
 
 // Takes over the terminal, runs the view until it ends, and then puts the terminal back.
-fn run_on_screen(edit title: Text) -> ui.Ending {
+fn run_on_screen(edit state: App) -> ui.Ending {
   (ending, received) = terminal.full_screen(time_to_stop, screen => with ScreenIo = screen.io() {
-    ui.run(edit title, (edit draft, edit provider) => with ui.View = edit provider {
-      view.show(draft)
+    ui.run(edit state, (edit draft, edit provider) => with ui.View = edit provider {
+      view.show(edit draft)
     })
   })
 
@@ -28,9 +37,14 @@ fn run_on_screen(edit title: Text) -> ui.Ending {
 }
 
 fn main() -> u8 {
-  _ = cli.read<Options>("scoreboard") catch e { return cli.report(e) }
-  var title = "Ball by Ball Scoreboard"
-  ending = run_on_screen(edit title) catch e {
+  options = cli.read<Options>("scoreboard") catch e { return cli.report(e) }
+  text = io.read_text(options.file.path()) catch e { return io.report(1, "scoreboard: {e}") }
+  lines = notes.parse(text) catch bad {
+    return io.report(1, "scoreboard: line {bad.number}: {system.unquoted_line(bad.message)}")
+  }
+
+  var state = App { replay: Replay.new(lines), pace: options.pace }
+  ending = run_on_screen(edit state) catch e {
     return io.report(1, "scoreboard: can't use the terminal: {e}")
   }
 

@@ -1,21 +1,31 @@
 // These tests run the real main on a fake terminal. Time is simulated, so waiting takes no time.
 import sockets { FakeSignals }
-import system { FakeEnv, FakeLog, FakeStdin, FakeStdout }
+import system { FakeDisk, FakeEnv, FakeLog, FakeStdin, FakeStdout }
 import unix { FakeTerminal }
 
-with Env = FakeEnv.new(),
+const match_notes = "innings: Town = Ames, Bell\n2\n4\n6\n"
+
+fn disk_with_notes() -> FakeDisk {
+  var disk = FakeDisk.new()
+  disk.files["match.txt"] = copy match_notes.bytes
+  disk
+}
+
+with Env = FakeEnv { vars: Map(), arguments: ["match.txt"] },
+  Fs, Disk = disk_with_notes(),
   Log = FakeLog.new(),
   Signals = FakeSignals.new(),
   Stdin = FakeStdin { input: [], stays_open: true },
   Stdout, Console = FakeStdout.new(),
   Terminal = FakeTerminal.new()
 
-test "q quits, and the terminal is put back" {
+test "the match plays, q quits, and the terminal is put back" {
   // If the q were lost, the program would rightly keep running.
   run_as_written()
-  Stdin.after(2s, "q")
+  Stdin.after(1s, " ")
+  Stdin.after(10s, "q")
   expect main() == 0 and Terminal.mode is :normal
-  expect Stdout.out.contains("Scoreboard")
+  expect Stdout.out.contains("SIX")
 }
 
 test "Ctrl-C isn't a success" {
@@ -34,4 +44,23 @@ test "the terminal is put back after SIGTERM" {
 test "it says so if there's no terminal" {
   Terminal.attached = false
   expect main() == 1 and Log.lines.any(line => line.contains("can't use the terminal"))
+}
+
+test "a mistake in the notes is reported before the screen opens" {
+  run_as_written()
+  Fs.files["match.txt"] = copy "innings: Town\nfour\n".bytes
+  expect main() == 1
+  expect Log.lines == [`scoreboard: line 2: "four" isn't runs, an extra or a dismissal`]
+}
+
+test "a missing file is reported" {
+  run_as_written()
+  Env.arguments = ["other.txt"]
+  expect main() == 1 and Log.lines.any(line => line.contains("no such file"))
+}
+
+test "a pace of nothing is refused" {
+  run_as_written()
+  Env.arguments = ["match.txt", "--pace", "0s"]
+  expect main() == 2
 }

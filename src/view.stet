@@ -1,8 +1,54 @@
-// What the screen shows, and what each key does.
+// The layout of the screen, and what each key does.
 import extra/term_ui as ui
+import extra/tui { Style }
+import ./app { App }
+import ./look
+import ./summary
 
-pub fn show(title: Str) {
-  ui.label(title)
-  if ui.is_pressed(:char('q'), help: "quit") { ui.quit() }
-  ui.key_help()
+const notice_time = 5s
+
+// This runs again after every key or timer, so change the state only inside a handler, such as
+// `if ui.is_pressed(…)` or `if ui.every(…)`.
+pub fn show(edit state: App) {
+  title_bar(state)
+  summary.show(state.replay.board)
+  ui.spacer()
+  status_line(edit state)
+  replay_keys(edit state)
+  if ui.is_pressed(:char('q')) { ui.quit() }
+
+  // The timer is named after the position, so that each ball gets its full time on the screen.
+  if state.is_playing and ui.every("after {state.replay.shown}", state.pace) {
+    _ = state.next_ball()
+  }
+}
+
+fn title_bar(state: App) {
+  title = state.replay.board.game.title[..]
+  ui.row(gap: 2, padding: (1, 0), style: Style { reverse: true }, () => {
+    ui.label(if title.is_empty() { "Ball by Ball" } else { title }, look.strong, width: :fill)
+    ui.label("{if state.is_playing { "Playing" } else { "Paused" }} · {state.pace} a ball")
+  })
+}
+
+fn status_line(edit state: App) {
+  if state.notice.is_empty() {
+    return ui.label(" Space play  ←→ ball  p n over  - + pace  q quit", look.muted)
+  }
+
+  ui.label(" {state.notice}", look.notable)
+  if ui.after(state.notice, notice_time) { state.notice.clear() }
+}
+
+fn replay_keys(edit state: App) {
+  if ui.is_pressed(:char(' ')) {
+    state.is_playing = not state.is_playing and state.next_ball()
+  }
+
+  if ui.is_pressed(:right) { _ = state.next_ball() }
+  if ui.is_pressed(:left) { _ = state.previous_ball() }
+  if ui.is_pressed(:char('n')) { state.next_over() }
+  if ui.is_pressed(:char('p')) { state.previous_over() }
+  if ui.is_pressed(:char('+')) or ui.is_pressed(:char('=')) { state.faster() }
+  if ui.is_pressed(:char('-')) { state.slower() }
 }

@@ -1,0 +1,44 @@
+// The state of the interface, and what the commentator can do to it. It uses no ports.
+import ./innings { balls_per_over }
+import ./replay { Replay }
+
+// The time between balls.
+pub type Pace = Duration where it > 0s, "has to be more than 0s"
+
+// The steps that + and - go through.
+const paces: List<Pace> = [100ms, 250ms, 500ms, 1s, 2s, 3s, 5s, 10s, 20s, 40s]
+
+pub data App { replay: Replay, pace: Pace, is_playing: Bool = false, notice: Text = "" }
+
+pub fn App.faster(edit self) { @pace = paces.last_where(pace => pace < @pace) else @pace }
+
+pub fn App.slower(edit self) { @pace = paces.first_where(pace => pace > @pace) else @pace }
+
+// Returns false, and stops playing, when the notes have run out.
+pub fn App.next_ball(edit self) -> Bool {
+  if @replay.forward() { return true }
+  @is_playing = false
+  @notice = "That's the end of the notes."
+  false
+}
+
+pub fn App.previous_ball(edit self) -> Bool {
+  @is_playing = false
+  @replay.back()
+}
+
+pub fn App.next_over(edit self) {
+  while @next_ball() and not @is_between_overs() {}
+}
+
+pub fn App.previous_over(edit self) {
+  while @previous_ball() and not @is_between_overs() {}
+}
+
+// The start and the end of an innings count too.
+fn App.is_between_overs(self) -> Bool {
+  turn = @replay.board.game.turns.last() else return true
+  latest = turn.innings.over.last() else return true
+  turn.is_complete()
+    or (latest.delivery.is_valid() and turn.innings.valid_balls % balls_per_over == 0)
+}

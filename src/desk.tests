@@ -1,0 +1,30 @@
+// Runs the screen for a test, with no terminal.
+import extra/term_ui as ui
+import ./app { App }
+import ./notes
+import ./replay { Replay }
+import ./view
+
+pub const left = "\x1b[D"
+pub const right = "\x1b[C"
+
+pub data Desk { state: App, session: ui.Session }
+
+// `lines` has a semicolon between each line of notes and the next.
+pub fn Desk.new(lines: Str, size: (Int, Int) = (80, 24)) -> Desk {
+  replay = Replay.new(notes.parse(lines.replace(";", "\n")))
+  Desk { state: App { replay, pace: 2s }, session: ui.Session.new(size) }
+}
+
+// Types the keys, and returns what's then on the screen.
+pub fn Desk.press(edit self, keys: Str) -> Text {
+  @session.send_keys(keys)
+  frame =
+    @session.render((edit provider) => with ui.View = edit provider { view.show(edit @state) })
+  frame.text()
+}
+
+pub fn Desk.wait(edit self, time: Duration) -> Text {
+  @session.advance(time)
+  @press("")
+}

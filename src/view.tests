@@ -1,0 +1,62 @@
+import ./desk { Desk, left, right }
+
+const short_match = """
+  match: Cup final; overs: 2
+  innings: Town = Ames, Bell, Cole; bowler: Khan; 4; 1; wd; 0; 0; 2; 0
+  bowler: Reid; caught Khan; 6; 1 run out
+  innings: City = Khan, Reid, Shaw; bowler: Cole; 1; 4 nb; 6; 4
+  """
+
+test "balls are played at the chosen pace, until the pause" {
+  var desk = Desk(short_match)
+  expect desk.press("").contains("Cup final") and desk.press("").contains("Paused · 2s a ball")
+  expect desk.press(" ").contains("Town 0/0")
+  expect desk.wait(1999ms).contains("Town 0/0") and desk.wait(1ms).contains("Town 4/0")
+  expect desk.press("+").contains("Playing · 1s a ball")
+  expect desk.wait(1s).contains("Town 5/0")
+  expect desk.press(" ").contains("Paused") and desk.wait(1h).contains("Town 5/0")
+}
+
+test "the pace stops at each end of its range" {
+  var desk = Desk(short_match)
+  expect desk.press("+".repeat(20)).contains("100ms a ball")
+  expect desk.press("-".repeat(20)).contains("40s a ball")
+}
+
+test "the summary has the batters, the stand, the bowler and the over" {
+  var desk = Desk(short_match)
+  screen = desk.press(right.repeat(4))
+  expect screen.contains("Town 6/0   0.2 of 2 overs   Run rate 18.00")
+  expect screen.contains("▸ Bell 0 (0)   Ames 5 (2)   Stand 6 (2)   Khan 0.2-0-6-0")
+  expect screen.contains("This over  4 1 wd    Khan to Bell: wide")
+}
+
+test "keys move by a ball or an over" {
+  var desk = Desk(short_match)
+  expect desk.press("nn").contains("Town 8/0   1.0")
+  expect desk.press("n").contains("Town 15 all out   1.3")
+  expect desk.press(left).contains("Town 14/1   1.2")
+  expect desk.press("p").contains("Town 8/0   1.0")
+  expect desk.press("pppp").contains("Press Space")
+}
+
+test "a chase has its required rate, and then its result" {
+  var desk = Desk(short_match)
+  expect desk.press("nnnn").contains("Need 16 from 12 balls   Required rate 8.00")
+  expect desk.press(right + right).contains("Need 10 from 11 balls   Required rate 5.45")
+  expect desk.press(" ").contains("Playing") and desk.wait(2s).contains("City won by 2 wickets")
+  expect desk.wait(2s).contains("end of the notes") and desk.press("").contains("Paused")
+  expect desk.wait(5s).contains("q quit")
+}
+
+test "a match of two innings each has a lead, and may be drawn" {
+  var desk = Desk("two innings; innings: Town; 4; innings: City; 1; 6; end")
+  expect desk.press(right.repeat(4)).contains("City trail by 3 runs")
+  expect desk.press(right).contains("City lead by 3 runs")
+  expect desk.press(right).contains("Match drawn")
+}
+
+test "a screen of any size can be drawn" (columns: u8, rows: u8) {
+  var desk = Desk(short_match, (Int(columns), Int(rows)))
+  _ = desk.press("nnnnn")
+}
