@@ -8,7 +8,32 @@ pub type Pace = Duration where it > 0s, "has to be more than 0s"
 // The steps that + and - go through.
 const paces: List<Pace> = [100ms, 250ms, 500ms, 1s, 2s, 3s, 5s, 10s, 20s, 40s]
 
-pub data App { replay: Replay, pace: Pace, is_playing: Bool = false, notice: Text = "" }
+pub table Page | title: Str {
+  scorecard    | "Scorecard"
+  partnerships | "Partnerships"
+}
+
+pub data App {
+  replay: Replay,
+  pace: Pace,
+  is_playing: Bool = false,
+  page: Page = :scorecard,
+  // An earlier innings that the pages show. With none, they follow the one in progress.
+  earlier_turn: Size? = none,
+  notice: Text = "",
+}
+
+// Which innings the pages show. It's none before the first has begun.
+pub fn App.viewed_turn(self) -> Size? {
+  latest = try Size.of(@replay.board.game.turns.size - 1)
+  if @earlier_turn is some(earlier) and earlier < latest { earlier } else { latest }
+}
+
+// Goes to the innings before, and from the first back to the one in progress.
+pub fn App.view_other_innings(edit self) {
+  viewed = @viewed_turn() else return
+  @earlier_turn = Size.of(viewed - 1)
+}
 
 pub fn App.faster(edit self) { @pace = paces.last_where(pace => pace < @pace) else @pace }
 

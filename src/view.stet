@@ -3,6 +3,7 @@ import extra/term_ui as ui
 import extra/tui { Style }
 import ./app { App }
 import ./look
+import ./pages
 import ./summary
 
 const notice_time = 5s
@@ -12,7 +13,7 @@ const notice_time = 5s
 pub fn show(edit state: App) {
   title_bar(state)
   summary.show(state.replay.board)
-  ui.spacer()
+  pages.show(edit state)
   status_line(edit state)
   replay_keys(edit state)
   if ui.is_pressed(:char('q')) { ui.quit() }
@@ -33,7 +34,10 @@ fn title_bar(state: App) {
 
 fn status_line(edit state: App) {
   if state.notice.is_empty() {
-    return ui.label(" Space play  ←→ ball  p n over  - + pace  q quit", look.muted)
+    return ui.label(
+      " Space play  ←→ ball  p n over  - + pace  1-2 page  v innings  q quit",
+      look.muted,
+    )
   }
 
   ui.label(" {state.notice}", look.notable)

@@ -58,5 +58,42 @@ test "a match of two innings each has a lead, and may be drawn" {
 
 test "a screen of any size can be drawn" (columns: u8, rows: u8) {
   var desk = Desk(short_match, (Int(columns), Int(rows)))
-  _ = desk.press("nnnnn")
+  _ = desk.press("nnnnn") + desk.press("2v")
+}
+
+// Whether some row has these words in order, whatever the spacing.
+fn has_row(screen: Str, row: Str) -> Bool {
+  screen.lines().any(line => line.words().list().join(" ").contains(row))
+}
+
+test "the scorecard has each batter, the extras, the total and each bowler" {
+  var desk = Desk(short_match)
+  expect has_row(desk.press("nn"), "To bat: Cole")
+  screen = desk.press("n")
+  for row in [
+    "Ames c Khan b Reid 5 3 1 0",
+    "Bell not out 2 4 0 0",
+    "Cole run out 7 2 0 1",
+    "Extras (w 1) 1",
+    "Total (2 wickets, 1.3 overs) 15",
+    "Khan 1.0 0 8 0 8.00",
+    "Reid 0.3 0 7 1 14.00",
+  ] {
+    expect has_row(screen, row)
+  }
+}
+
+test "the partnerships have the fall of each wicket" {
+  var desk = Desk(short_match)
+  screen = desk.press("2nnn{left}")
+  expect has_row(screen, "1 Ames & Bell 8 7 8/1 ■")
+  expect has_row(screen, "2 Bell & Cole 6 1 unbroken ■")
+}
+
+test "v goes to an earlier innings, and back" {
+  var desk = Desk(short_match)
+  expect has_row(desk.press("nnnn"), "Khan not out")
+  expect has_row(desk.press("v"), "Cole run out")
+  expect has_row(desk.press("v"), "Khan not out")
+  expect desk.press("vpppp").contains("Press Space")
 }

@@ -1,0 +1,117 @@
+// The scorecard and the partnerships of an innings, as rows of text for a given width.
+import unicode
+import extra/tui { Run }
+import ./innings { Batter, Innings }
+import ./look { run }
+import ./words
+
+pub fn scorecard(side: Innings, width: Int) -> List<List<Run>> {
+  batting(side, width) + [[]] + bowling(side, width)
+}
+
+fn batting(side: Innings, width: Int) -> List<List<Run>> {
+  room = width - 2 - 4 * figure_width
+  name_width = min(longest_name(side) + 1, room / 2)
+  var rows: List<List<Run>> = [
+    [run(cell("  Batter", room + 2) + figures(["R", "B", "4s", "6s"]), look.muted)],
+  ]
+  for at, batter in side.batters {
+    if not side.has_come_in(at) { continue }
+    is_in = batter.wicket is none
+    has_strike = is_in and at == side.striker and not side.is_all_out()
+    style = if is_in { look.strong } else { look.plain }
+    rows.push([
+      run(if has_strike { "▸ " } else { "  " }, look.accent),
+      run(cell(batter.name, name_width), style),
+      run(cell(standing(batter), room - name_width), if is_in { look.accent } else { look.plain }),
+      run(counts([batter.runs, batter.balls, batter.fours, batter.sixes]), style),
+    ])
+  }
+
+  total = "  Total ({words.wickets(side.wickets)}, {words.overs(side.valid_balls)} overs)"
+  rows.push([run(cell("  Extras {extras_detail(side)}", room + 2) + counts([side.extras.total()]))])
+  rows.push([run(cell(total, room + 2) + counts([side.total]), look.strong)])
+  if side.wickets_left() > 1 {
+    waiting = side.batters[side.wickets + 2..].map(batter => batter.name[..])
+    rows.push([run("  To bat: {waiting.join(", ")}", look.muted)])
+  }
+
+  rows
+}
+
+fn standing(batter: Batter) -> Text {
+  if batter.wicket is some(wicket) { words.how_out(wicket) } else { "not out" }
+}
+
+fn extras_detail(side: Innings) -> Text {
+  kinds: [(Str, Int); 5] = [
+    ("b", side.extras.byes),
+    ("lb", side.extras.leg_byes),
+    ("w", side.extras.wides),
+    ("nb", side.extras.no_balls),
+    ("p", side.extras.penalties),
+  ]
+  parts = kinds.filter(kind => kind.1 > 0).map(((name, runs)) => "{name} {runs}")
+  if parts.is_empty() { "" } else { "({parts.join(", ")})" }
+}
+
+fn bowling(side: Innings, width: Int) -> List<List<Run>> {
+  if side.bowlers.all(bowler => bowler.name is none) { return [] }
+  room = width - 13 - 3 * figure_width
+  heading = "{cell("  Bowler", room)}     O{figures(["M", "R", "W"])}   Rate"
+  [[run(heading, look.muted)]] + side.bowlers.map(bowler => {
+    name = cell("  {bowler.name else "Not noted"}", room)
+    overs = words.overs(bowler.balls).pad_start(6)
+    rate = words.rate(bowler.runs, bowler.balls).pad_start(7)
+    is_bowling = side.over.last() is some(ball) and ball.bowler == bowler.name
+    text = "{name}{overs}{counts([bowler.maidens, bowler.runs, bowler.wickets])}{rate}"
+    List.filled(1, run(text, if is_bowling { look.strong } else { look.plain }))
+  })
+}
+
+// Each has a bar for its runs, and the score at which its wicket fell.
+pub fn partnerships(side: Innings, width: Int) -> List<List<Run>> {
+  room = width - 4 - 2 * figure_width - 10
+  pair_width = min(2 * longest_name(side) + 4, room * 3 / 4)
+  bar_width = room - pair_width
+  best = side.partnerships.map(stand => stand.runs).max() else 0
+  heading = "{cell("Wkt Batters", pair_width + 4)}{figures(["R", "B"])}  Fell at"
+  var rows: List<List<Run>> = [[run(heading, look.muted)]], total = 0
+  for at, stand in side.partnerships {
+    total += stand.runs
+    is_broken = at < side.wickets
+    pair = cell("{side.batters[stand.first].name} & {side.batters[stand.second].name}", pair_width)
+    fall: Text = if is_broken { "{total}/{at + 1}" } else { "unbroken" }
+    bar = if best > 0 and bar_width > 0 { (stand.runs * bar_width).ceil_div(best) } else { 0 }
+    rows.push([
+      run(
+        "{"{at + 1}".pad_start(3)} {pair}{counts([stand.runs, stand.balls])}{fall.pad_start(9)} ",
+        if is_broken { look.plain } else { look.strong },
+      ),
+      run("■".repeat(bar), look.accent),
+    ])
+  }
+
+  rows
+}
+
+fn longest_name(side: Innings) -> Int {
+  side.batters.map(batter => unicode.display_width(batter.name)).max() else 0
+}
+
+const figure_width = 4
+
+fn figures(texts: [Str]) -> Text {
+  texts.map(text => " " + text.pad_start(figure_width - 1)).join("")
+}
+
+fn counts(numbers: [Int]) -> Text {
+  texts = numbers.map(number => "{number}")
+  figures(texts.map(text => text[..]))
+}
+
+// Pads or shortens the text to fill this many columns, of which the last is blank.
+fn cell(text: Str, width: Int) -> Text {
+  if width <= 1 { return "" }
+  unicode.pad_end(unicode.truncate(text, width - 1), width)
+}
