@@ -1,0 +1,100 @@
+// Chooses which fact to bring forward, and remembers what has been said.
+
+// What a fact is about. The heavier it is, the more it's worth saying.
+pub table Kind          | weight: Int {
+  result                | 100
+  hat_trick             | 95
+  batter_milestone      | 85
+  five_wickets          | 82
+  on_hat_trick          | 80
+  innings_end           | 75
+  wicket                | 70
+  last_over             | 68
+  near_batter_milestone | 65
+  collapse              | 62
+  boundary_streak       | 60
+  target                | 58
+  near_five_wickets     | 55
+  near_win              | 52
+  stand_milestone       | 50
+  big_over              | 48
+  team_milestone        | 45
+  steep_rate            | 42
+  dot_streak            | 40
+  wayward_over          | 38
+  slow_start            | 35
+  near_stand_milestone  | 32
+  boundary_drought      | 30
+  near_team_milestone   | 25
+}
+
+// A fact that's lighter than this waits until the last point has had `breathing_space` balls.
+const urgent_weight = 50
+const breathing_space = 3
+
+// Facts with the same topic make the same point, though their figures differ, as "needs 4 for
+// fifty" and "needs 2 for fifty" do. `subject` is a batter, a bowler or a partnership, by position,
+// and `mark` is the milestone or the length of the streak.
+pub data Topic { kind: Kind, turn: Size, subject: Int, mark: Int }
+
+pub data Fact { topic: Topic, words: Text }
+
+// `valid_balls` says when in its innings the fact was worded.
+pub data Point { fact: Fact, valid_balls: Int }
+
+pub type Panel {
+  // The oldest is first.
+  pub readonly points: List<Point> = [],
+  // Whether the last point is true as of the latest ball.
+  pub readonly is_current: Bool = false,
+  said: Set<Topic> = Set(),
+  balls_since_point: Int = breathing_space,
+}
+  // No point is made twice.
+  claim every later in 0..@points.size {
+    every earlier in 0..later { @points[earlier].fact.topic != @points[later].fact.topic }
+  }
+  claim every point in @points { @said.has(point.fact.topic) }
+  claim every topic in @said {
+    any point in @points { point.fact.topic == topic }
+  }
+
+pub fn Panel.new() -> Panel { Panel {} }
+
+// Takes all the facts that are true after a ball. If none is brought forward, the last point's
+// figures are kept up to date for as long as it's still true.
+pub fn Panel.update(edit self, facts: [Fact], valid_balls: Int) {
+  claim old @points.size <= @points.size <= old @points.size + 1
+
+  // The point at the front is never out of date.
+  claim if @is_current { @points.last() is some(point) and facts.has(point.fact) }
+
+  // A new point is the weightiest that hadn't been made, and an urgent fact always brings one.
+  claim every fact in facts {
+    if not (old @points).any(point => point.fact.topic == fact.topic) {
+      if @points.size > old @points.size {
+        @is_current and fact.topic.kind.weight <= @points[@points.size - 1].fact.topic.kind.weight
+      } else {
+        fact.topic.kind.weight < urgent_weight and old @balls_since_point + 1 < breathing_space
+      }
+    }
+  }
+
+  @balls_since_point += 1
+  unsaid = facts.filter(fact => not @said.has(fact.topic))
+  if unsaid.max_by(fact => fact.topic.kind.weight) is some(best)
+      and (best.topic.kind.weight >= urgent_weight or @balls_since_point >= breathing_space) {
+    @said.add(best.topic)
+    @points.push(Point { fact: best, valid_balls })
+    @balls_since_point = 0
+    @is_current = true
+    return
+  }
+
+  @is_current = false
+  edit latest = @points.last() else return
+  if facts.first_where(fact => fact.topic == latest.fact.topic) is some(fact) {
+    latest = Point { fact, valid_balls }
+    @is_current = true
+  }
+}
