@@ -2,11 +2,11 @@
 
 // What a fact is about. The heavier it is, the more it's worth saying.
 pub table Kind          | weight: Int {
-  result                | 100
   hat_trick             | 95
   batter_milestone      | 85
   five_wickets          | 82
   on_hat_trick          | 80
+  result                | 78
   innings_end           | 75
   wicket                | 70
   last_over             | 68

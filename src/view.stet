@@ -4,6 +4,7 @@ import extra/tui { Style }
 import ./app { App }
 import ./look
 import ./pages
+import ./side_panel
 import ./summary
 
 const notice_time = 5s
@@ -13,7 +14,11 @@ const notice_time = 5s
 pub fn show(edit state: App) {
   title_bar(state)
   summary.show(state.replay.board)
-  pages.show(edit state)
+  ui.row(height: :fill, () => {
+    pages.show(edit state)
+    side_panel.show(state.replay.board)
+  })
+
   status_line(edit state)
   replay_keys(edit state)
   if ui.is_pressed(:char('q')) { ui.quit() }

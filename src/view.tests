@@ -97,3 +97,11 @@ test "v goes to an earlier innings, and back" {
   expect has_row(desk.press("v"), "Khan not out")
   expect desk.press("vpppp").contains("Press Space")
 }
+
+test "the side panel has the point of the moment, and dates the earlier ones" {
+  var desk = Desk(short_match, (200, 24))
+  expect has_row(desk.press("nn{right}"), "│ Ames is out for 5 from 3 balls.")
+  expect has_row(desk.press(right), "│ 1.1 Ames is out")
+  expect has_row(desk.press("nn"), "│ Town 1.1 Ames is out")
+  expect not desk.press("pp").contains("City")
+}

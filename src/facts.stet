@@ -1,0 +1,157 @@
+// Finds the milestones and the turning points that are true of a match as it stands.
+import ./game { Game, Turn }
+import ./innings { Batter, Innings, balls_per_over }
+import ./talk { Fact, Kind, Topic }
+import ./words
+
+// Collects the facts about one innings.
+pub data Findings { turn: Size, facts: List<Fact> = [] }
+
+pub fn Findings.add(edit self, kind: Kind, subject: Int, mark: Int, take text: Text) {
+  @facts.push(Fact { topic: Topic { kind, turn: @turn, subject, mark }, words: text })
+}
+
+pub fn Findings.add_milestones(edit self, game: Game) {
+  turn = game.turns[@turn]
+  side = turn.innings
+  outcome = game.outcome()
+
+  // A milestone can be reached on the last ball, but none is approaching after that.
+  is_in_play = outcome is none and not turn.is_complete()
+  @add_batter(side, side.striker, is_in_play)
+  @add_batter(side, side.non_striker, is_in_play)
+  @add_bowler(side, is_in_play)
+  if is_in_play {
+    @add_wicket(side)
+    @add_stand(side)
+    @add_total(side)
+    @add_chase(turn)
+  } else if outcome is some(decided) {
+    @add(:result, 0, 0, words.result(decided, game.innings_each) + closing_words(turn))
+  } else {
+    @add(:innings_end, 0, 0, "{side.team} finish on {words.score(side)}{closing_words(turn)}")
+  }
+}
+
+// Milestones come every fifty runs. One is news until the score is `news_runs` past it.
+const milestone_step = 50
+const news_runs = 10
+
+fn milestone_just_reached(runs: Int) -> Int? {
+  past = runs % milestone_step
+  if runs >= milestone_step and past < news_runs { runs - past } else { none }
+}
+
+// A fifty is near when one hit would reach it, and a hundred from the start of the nineties.
+fn milestone_approaching(runs: Int) -> Int? {
+  next = runs - runs % milestone_step + milestone_step
+  if next - runs <= (if next % 100 == 0 { 10 } else { 6 }) { next } else { none }
+}
+
+fn milestone_name(runs: Int) -> Text {
+  match runs {
+    50 => "fifty"
+    100 => "a century"
+    200 => "a double century"
+    300 => "a triple century"
+    else => "{runs}"
+  }
+}
+
+fn tally(batter: Batter) -> Text { "{batter.runs} from {words.balls(batter.balls)}" }
+
+fn closing_words(turn: Turn) -> Text {
+  best = turn.innings.batters.max_by(batter => batter.runs) else panic("a side has batters")
+  if best.runs == 0 { return "." }
+  ". {best.name} has the top score for {turn.innings.team}, {tally(best)}."
+}
+
+fn Findings.add_batter(edit self, side: Innings, at: Size, is_in_play: Bool) {
+  batter = side.batters[at]
+  if milestone_just_reached(batter.runs) is some(mark) {
+    text = "That's {milestone_name(mark)} for {batter.name}, who has {tally(batter)}."
+    @add(:batter_milestone, at, mark, text)
+  }
+
+  if is_in_play and milestone_approaching(batter.runs) is some(mark) {
+    text = "{batter.name} needs {mark - batter.runs} more for {milestone_name(mark)}."
+    @add(:near_batter_milestone, at, mark, text)
+  }
+}
+
+fn Findings.add_bowler(edit self, side: Innings, is_in_play: Bool) {
+  name = side.over.last()?.bowler else return
+  at = side.bowlers.find_where(bowler => bowler.name == name) else panic("every bowler is listed")
+  bowler = side.bowlers[at]
+  if bowler.wickets >= 5 {
+    text = "{bowler.wickets} wickets for {name}, at a cost of {words.runs(bowler.runs)}."
+    @add(:five_wickets, at, bowler.wickets, text)
+  } else if is_in_play and bowler.wickets == 4 {
+    @add(:near_five_wickets, at, 5, "{name} has 4 for {bowler.runs}, and needs one more for five.")
+  }
+}
+
+fn Findings.add_wicket(edit self, side: Innings) {
+  if side.over.last()?.delivery.dismissal is none { return }
+  broken = side.partnerships[side.wickets - 1]
+  at = if side.batters[broken.first].wicket is none { broken.second } else { broken.first }
+  batter = side.batters[at]
+  score: Text = if batter.runs == 0 {
+    if batter.balls == 1 { "first ball" } else { "for a duck" }
+  } else if milestone_approaching(batter.runs) is some(mark) {
+    "for {batter.runs}, just {mark - batter.runs} short of {milestone_name(mark)}"
+  } else {
+    "for {tally(batter)}"
+  }
+
+  stand: Text = if broken.runs >= 30 { " That ends a stand of {broken.runs}." } else { "" }
+  @add(:wicket, at, 0, "{batter.name} is out {score}.{stand}")
+}
+
+fn Findings.add_stand(edit self, side: Innings) {
+  stand = side.partnership()
+  first = side.batters[stand.first].name[..]
+  second = side.batters[stand.second].name[..]
+  if milestone_just_reached(stand.runs) is some(mark) {
+    text = "{first} and {second} have put on {stand.runs} in {words.balls(stand.balls)}."
+    @add(:stand_milestone, side.wickets, mark, text)
+  }
+
+  if milestone_approaching(stand.runs) is some(mark) {
+    text = "{first} and {second} are {mark - stand.runs} away from a stand of {mark}."
+    @add(:near_stand_milestone, side.wickets, mark, text)
+  }
+}
+
+fn Findings.add_total(edit self, side: Innings) {
+  if milestone_just_reached(side.total) is some(mark) {
+    rate = words.rate(side.total, side.valid_balls)
+    @add(:team_milestone, 0, mark, "The {mark} is up for {side.team}, going at {rate} an over.")
+  }
+
+  if milestone_approaching(side.total) is some(mark) and mark % 100 == 0 {
+    @add(:near_team_milestone, 0, mark, "{side.team} are {mark - side.total} short of {mark}.")
+  }
+}
+
+fn Findings.add_chase(edit self, turn: Turn) {
+  side = turn.innings
+  needed = turn.runs_needed() else return
+  if side.over.is_empty() {
+    @add(:target, 0, needed, "{side.team} need {needed} to win.")
+  }
+
+  if needed <= 10 {
+    in_hand = words.wickets(side.wickets_left())
+    @add(:near_win, 0, 0, "{side.team} are {words.runs(needed)} from victory, with {in_hand} left.")
+  }
+
+  left = turn.balls_left() else return
+  if left <= balls_per_over {
+    @add(:last_over, 0, 0, "It has come down to the last over: {needed} from {words.balls(left)}.")
+  } else if needed * balls_per_over >= 10 * left {
+    // It's worth saying at 10 an over, and again at 15.
+    mark = if needed * balls_per_over >= 15 * left { 15 } else { 10 }
+    @add(:steep_rate, 0, mark, "The required rate stands at {words.rate(needed, left)} an over.")
+  }
+}
