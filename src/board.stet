@@ -3,6 +3,7 @@ import ./entry { Entry }
 import ./facts { Findings }
 import ./game { Game, Turn }
 import ./notes { Line }
+import ./streaks { Streaks }
 import ./talk { Panel }
 
 // A line of the notes in the ball-by-ball log. `turn` says which innings it's in.
@@ -17,12 +18,12 @@ pub type Effect =
 // `number` counts valid balls from 1, so a wide has the same number as the ball after it.
 pub data Score { number: Int, striker: Size, total: Int, wickets: Int }
 
-pub data Board { game: Game, panel: Panel, log: List<Row> = [] }
+pub data Board { game: Game, streaks: Streaks, panel: Panel, log: List<Row> = [] }
 
 // This starts from the first line every time, so nothing can be left over from before a
 // correction, or from a ball that has been taken back.
 pub fn Board.of(lines: [Line]) -> Board uses nothing {
-  var board = Board { game: Game.new(), panel: Panel.new() }
+  var board = Board { game: Game.new(), streaks: Streaks.new(), panel: Panel.new() }
   for at, line in lines { board.add(at, line.entry) }
   board
 }
@@ -30,7 +31,7 @@ pub fn Board.of(lines: [Line]) -> Board uses nothing {
 fn Board.add(edit self, line: Size, next: Entry) {
   before = @game.turns.last().map(turn => (turn.innings.valid_balls, turn.innings.striker))
   counts = @game.apply(next)
-  if counts and next is not :remark | :bowler(_) { @find_talking_point() }
+  if counts and next is not :remark | :bowler(_) { @find_talking_point(next) }
   if next is not :ball(_) | :bowler(_) | :innings(_) { return }
 
   turn = @game.turns.last() else return
@@ -45,11 +46,16 @@ fn Board.add(edit self, line: Size, next: Entry) {
   @log.push(Row { line, turn: @game.turns.size - 1, entry: next, effect })
 }
 
-fn Board.find_talking_point(edit self) {
+fn Board.find_talking_point(edit self, latest: Entry) {
   turn = Size.of(@game.turns.size - 1) else return
+  side = @game.turns[turn].innings
+  if latest is :innings(_) { @streaks.begin_innings() }
+  if latest is :ball(_) and side.over.last() is some(ball) { @streaks.follow(side.team, ball) }
+
   var findings = Findings { turn }
   findings.add_milestones(@game)
-  @panel.update(findings.facts, @game.turns[turn].innings.valid_balls)
+  @streaks.report(side, @game.is_in_play(), edit findings)
+  @panel.update(findings.facts, side.valid_balls)
 }
 
 fn score_after(turn: Turn, number: Int, striker: Size) -> Score {

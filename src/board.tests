@@ -22,11 +22,11 @@ test "the log has each ball's number, its striker and the score after it" {
 
 const town = "innings: Town = Ames, Bell, Cole, Dean, Eden, Ford, Gray; bowler: Khan"
 
-// An over in which the striker makes this many, and then keeps the strike with a leg bye.
+// An over in which the striker makes this many, and a leg bye is run off the last ball.
 fn over_of(runs: Int) -> Text { "{runs};0;0;0;0;lb" }
 
 test "a batter approaches a milestone, and then reaches it" {
-  expect points("{town}; 43").is_empty()
+  expect points("{town}; 43") == ["43 runs have come from over 1."]
   expect headline("{town}; 44") == "Ames needs 6 more for fifty."
   expect points("{town}; 44; 2") == ["Ames needs 4 more for fifty."]
   expect headline("{town}; 44; 6") == "That's fifty for Ames, who has 50 from 2 balls."
@@ -43,10 +43,10 @@ test "a wicket is put in its context" {
 }
 
 test "stands and totals have milestones too" {
-  expect headline("{town}; 25; 20") == "Ames and Bell are 5 away from a stand of 50."
+  expect headline("{town}; 25; 20; 0; 0") == "Ames and Bell are 5 away from a stand of 50."
   expect headline("{town}; 25; 26") == "Ames and Bell have put on 51 in 2 balls."
   expect headline("{town}; 30; lbw; 0; 0; 20") == "The 50 is up for Town, going at 60.00 an over."
-  expect headline("{town}; 30; lbw; 30; lbw; 0; 0; 32") == "Town are 8 short of 100."
+  expect headline("{town}; 30; lbw; 30; lbw; 0; 0; 32; 0; 0; 0") == "Town are 8 short of 100."
 }
 
 test "a bowler closes in on five wickets" {
@@ -72,4 +72,39 @@ test "a milestone on the last ball isn't lost, and a near miss isn't left hangin
   expect headline("overs: 1; {town}; 0;0;0;0;48;2")
     == "That's fifty for Ames, who has 50 from 6 balls."
   expect not points("overs: 1; {town}; 0;0;0;0;0;48").any(point => point.contains("needs"))
+}
+
+test "a hat-trick is three of one bowler's balls in a row" {
+  on_hat_trick = "Two wickets in two balls: Khan is on a hat-trick."
+  expect headline("{town}; lbw; bowled") == on_hat_trick
+  expect headline("{town}; lbw; dead; bowled; caught") == "A hat-trick for Khan!"
+  expect headline("{town}; lbw; lbw; lbw; lbw") == "Khan has 4 wickets in 4 balls!"
+  expect headline("{town}; lbw; bowler: Reid; 1; bowler: Khan; lbw") == on_hat_trick
+  for between in ["0", "wd", "run out", "bowler: Reid"] {
+    expect not points("{town}; lbw; {between}; lbw").any(point => point.contains("hat-trick"))
+  }
+}
+
+test "a hat-trick can end one innings and carry into the next" {
+  expect headline("innings: T = A, B, C, D; bowler: K; lbw; lbw; lbw") == "A hat-trick for K!"
+  two = "two innings; innings: T = A, B, C; bowler: K; lbw; lbw; innings: U; 1; innings: T"
+  expect headline("{two}; bowler: K; lbw") == "A hat-trick for K!"
+}
+
+test "a streak has to be longer than the last to be mentioned" {
+  six_dots = "; 0".repeat(6)
+  expect points("{town}; 1; 1; 0;0;0;0;0; wd; 0").is_empty()
+  expect points("{town}; 1; 1{six_dots}; 0; 1{six_dots}") == ["7 balls in a row without a run."]
+  expect headline("{town}; 1; 1{six_dots}; 1{six_dots}{six_dots}")
+    == "12 balls in a row without a run."
+  expect points("{town}; 0;0;0;0; 4;4;4; 0; 4;4;4") == ["That's 3 boundaries in a row."]
+}
+
+test "other unusual spells" {
+  expect headline("{town}{"; 1".repeat(24)}") == "Town haven't hit a boundary for 24 balls."
+  expect headline("{town}; 6; 6; 2; 4") == "18 runs have come from over 1."
+  expect headline("{town}; wd; nb; 0; wd") == "3 balls of over 1 have been wides or no-balls."
+  expect headline("{town}{"; 2b".repeat(16)}") == "Ames has yet to score, after 10 balls."
+  expect headline("{town}; 8; lbw; 2; lbw; 1; lbw; 0")
+    == "Town have lost three wickets for 3 runs, from 8/0 to 11/3."
 }

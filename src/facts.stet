@@ -14,10 +14,9 @@ pub fn Findings.add(edit self, kind: Kind, subject: Int, mark: Int, take text: T
 pub fn Findings.add_milestones(edit self, game: Game) {
   turn = game.turns[@turn]
   side = turn.innings
-  outcome = game.outcome()
 
   // A milestone can be reached on the last ball, but none is approaching after that.
-  is_in_play = outcome is none and not turn.is_complete()
+  is_in_play = game.is_in_play()
   @add_batter(side, side.striker, is_in_play)
   @add_batter(side, side.non_striker, is_in_play)
   @add_bowler(side, is_in_play)
@@ -26,8 +25,8 @@ pub fn Findings.add_milestones(edit self, game: Game) {
     @add_stand(side)
     @add_total(side)
     @add_chase(turn)
-  } else if outcome is some(decided) {
-    @add(:result, 0, 0, words.result(decided, game.innings_each) + closing_words(turn))
+  } else if game.outcome() is some(outcome) {
+    @add(:result, 0, 0, words.result(outcome, game.innings_each) + closing_words(turn))
   } else {
     @add(:innings_end, 0, 0, "{side.team} finish on {words.score(side)}{closing_words(turn)}")
   }
@@ -81,7 +80,7 @@ fn Findings.add_batter(edit self, side: Innings, at: Size, is_in_play: Bool) {
 
 fn Findings.add_bowler(edit self, side: Innings, is_in_play: Bool) {
   name = side.over.last()?.bowler else return
-  at = side.bowlers.find_where(bowler => bowler.name == name) else panic("every bowler is listed")
+  at = side.bowler_position(name)
   bowler = side.bowlers[at]
   if bowler.wickets >= 5 {
     text = "{bowler.wickets} wickets for {name}, at a cost of {words.runs(bowler.runs)}."

@@ -90,6 +90,11 @@ pub fn Game.lead_of(self, team: Str) -> Int {
   })
 }
 
+// Whether there's an innings in which another ball can be bowled.
+pub fn Game.is_in_play(self) -> Bool {
+  not @has_ended and @turns.last() is some(turn) and not turn.is_complete()
+}
+
 // It's none while the match is still being played.
 pub fn Game.outcome(self) -> Outcome? {
   if @decision() is some(decision) { decision } else if @has_ended { :unfinished } else { none }

@@ -79,6 +79,10 @@ pub fn Innings.has_come_in(self, batter: Size) -> Bool { batter <= @wickets + 1 
 
 pub fn Innings.partnership(self) -> Partnership { @partnerships[@partnerships.size - 1] }
 
+pub fn Innings.bowler_position(self, name: Str) -> Size {
+  @bowlers.find_where(bowler => bowler.name == name) else panic("that bowler hasn't bowled")
+}
+
 pub fn Innings.bowl(edit self, bowler: Text?, delivery: Delivery) {
   require not @is_all_out()
 

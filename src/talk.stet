@@ -69,6 +69,11 @@ pub fn Panel.update(edit self, facts: [Fact], valid_balls: Int) {
   // The point at the front is never out of date.
   claim if @is_current { @points.last() is some(point) and facts.has(point.fact) }
 
+  // A point that has left the front never returns to it.
+  claim if @is_current and @points.size == old @points.size {
+    old @is_current and @points.last()?.fact.topic == (old @points).last()?.fact.topic
+  }
+
   // A new point is the weightiest that hadn't been made, and an urgent fact always brings one.
   claim every fact in facts {
     if not (old @points).any(point => point.fact.topic == fact.topic) {
@@ -91,6 +96,7 @@ pub fn Panel.update(edit self, facts: [Fact], valid_balls: Int) {
     return
   }
 
+  if not @is_current { return }
   @is_current = false
   edit latest = @points.last() else return
   if facts.first_where(fact => fact.topic == latest.fact.topic) is some(fact) {

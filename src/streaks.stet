@@ -1,0 +1,120 @@
+// Follows runs of similar balls, and finds the ones that are unusual.
+import ./facts { Findings }
+import ./innings { Bowled, Innings, balls_per_over }
+import ./words
+
+// Each count is of the balls in a row up to the latest.
+pub type Streaks {
+  dots: Int = 0,
+  boundaries: Int = 0,
+  without_boundary: Int = 0,
+  // By batting team and bowler. A hat-trick can span overs, and even innings.
+  wickets: Map<(Text, Text), Int> = Map(),
+}
+
+pub fn Streaks.new() -> Streaks { Streaks {} }
+
+pub fn Streaks.begin_innings(edit self) { self = Streaks { wickets: @wickets } }
+
+// A dead ball neither extends a streak nor breaks one.
+pub fn Streaks.follow(edit self, team: Str, ball: Bowled) {
+  delivery = ball.delivery
+  if delivery.total() > 0 { @dots = 0 } else if delivery.is_valid() { @dots += 1 }
+  if delivery.call is :dead { return }
+
+  @boundaries = if delivery.is_boundary() { @boundaries + 1 } else { 0 }
+  if delivery.is_boundary() {
+    @without_boundary = 0
+  } else if delivery.is_valid() {
+    @without_boundary += 1
+  }
+
+  if ball.bowler is some(name) {
+    edit in_a_row = @wickets.get_or_insert((team, name), 0)
+    in_a_row = if delivery.is_bowlers_wicket() { in_a_row + 1 } else { 0 }
+  }
+}
+
+const drought_balls = 24
+const big_over_runs = 18
+const collapse_runs = 15
+
+// A streak of a given length is only news once in an innings, so the next has to be longer.
+pub fn Streaks.report(self, side: Innings, is_in_play: Bool, edit findings: Findings) {
+  @report_hat_trick(side, is_in_play, edit findings)
+  if not is_in_play { return }
+
+  if @boundaries >= 3 {
+    findings.add(:boundary_streak, 0, @boundaries, "That's {@boundaries} boundaries in a row.")
+  }
+
+  if @dots >= balls_per_over {
+    findings.add(:dot_streak, 0, @dots / balls_per_over, "{@dots} balls in a row without a run.")
+  }
+
+  if @without_boundary >= drought_balls {
+    text = "{side.team} haven't hit a boundary for {@without_boundary} balls."
+    findings.add(:boundary_drought, 0, @without_boundary / drought_balls, text)
+  }
+
+  report_over(side, edit findings)
+  report_collapse(side, edit findings)
+  for at in [side.striker, side.non_striker] {
+    batter = side.batters[at]
+    if batter.runs == 0 and batter.balls >= 10 {
+      findings.add(
+        :slow_start,
+        at,
+        0,
+        "{batter.name} has yet to score, after {batter.balls} balls.",
+      )
+    }
+  }
+}
+
+fn Streaks.report_hat_trick(self, side: Innings, is_in_play: Bool, edit findings: Findings) {
+  name = side.over.last()?.bowler else return
+  in_a_row = @wickets.get((side.team, name)) else return
+  at = side.bowler_position(name)
+  taken = side.bowlers[at].wickets
+  if in_a_row > 3 {
+    findings.add(:hat_trick, at, taken, "{name} has {in_a_row} wickets in {in_a_row} balls!")
+  } else if in_a_row == 3 {
+    findings.add(:hat_trick, at, taken, "A hat-trick for {name}!")
+  } else if in_a_row == 2 and is_in_play {
+    findings.add(:on_hat_trick, at, taken, "Two wickets in two balls: {name} is on a hat-trick.")
+  }
+}
+
+fn report_over(side: Innings, edit findings: Findings) {
+  earlier_balls = side.valid_balls - side.over.count(ball => ball.delivery.is_valid())
+  number = earlier_balls / balls_per_over + 1
+  runs = side.over.sum(ball => ball.delivery.total())
+  if runs >= big_over_runs {
+    findings.add(:big_over, number, 0, "{runs} runs have come from over {number}.")
+  }
+
+  stray = side.over.count(ball => ball.delivery.call is :wide | :no_ball)
+  if stray >= 3 {
+    findings.add(
+      :wayward_over,
+      number,
+      0,
+      "{stray} balls of over {number} have been wides or no-balls.",
+    )
+  }
+}
+
+// This is about the last three wickets, and it's news for an over after the third.
+fn report_collapse(side: Innings, edit findings: Findings) {
+  if side.wickets < 3 or side.partnership().balls > balls_per_over { return }
+  runs = side.partnerships[side.wickets - 2..side.wickets].sum(stand => stand.runs)
+  if runs > collapse_runs { return }
+
+  from = side.partnerships[..side.wickets - 2].sum(stand => stand.runs)
+  slide = "from {from}/{side.wickets - 3} to {from + runs}/{side.wickets}"
+  text = "{side.team} have lost three wickets for {words.runs(runs)}, {slide}."
+
+  // A fourth or a fifth wicket is part of the same collapse.
+  findings.add(:collapse, 0, side.wickets / 3, text)
+}
