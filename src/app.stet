@@ -1,6 +1,9 @@
 // The state of the interface, and what the commentator can do to it. It uses no ports.
+import ./board { Row }
+import ./correction { Action, Correction, can_change }
 import ./innings { balls_per_over }
 import ./replay { Replay }
+import ./words
 
 // The time between balls.
 pub type Pace = Duration where it > 0s, "has to be more than 0s"
@@ -11,6 +14,7 @@ const paces: List<Pace> = [100ms, 250ms, 500ms, 1s, 2s, 3s, 5s, 10s, 20s, 40s]
 pub table Page | title: Str {
   scorecard    | "Scorecard"
   partnerships | "Partnerships"
+  balls        | "Balls"
 }
 
 pub data App {
@@ -20,6 +24,9 @@ pub data App {
   page: Page = :scorecard,
   // An earlier innings that the pages show. With none, they follow the one in progress.
   earlier_turn: Size? = none,
+  // The line of the notes that's selected in the log. With none, it's the latest ball.
+  selected_line: Size? = none,
+  correction: Correction? = none,
   notice: Text = "",
 }
 
@@ -33,6 +40,7 @@ pub fn App.viewed_turn(self) -> Size? {
 pub fn App.view_other_innings(edit self) {
   viewed = @viewed_turn() else return
   @earlier_turn = Size.of(viewed - 1)
+  @selected_line = none
 }
 
 pub fn App.faster(edit self) { @pace = paces.last_where(pace => pace < @pace) else @pace }
@@ -66,4 +74,64 @@ fn App.is_between_overs(self) -> Bool {
   latest = turn.innings.over.last() else return true
   turn.is_complete()
     or (latest.delivery.is_valid() and turn.innings.valid_balls % balls_per_over == 0)
+}
+
+// The log of the innings that the pages show.
+pub fn App.log_rows(self) -> [Row] {
+  turn = @viewed_turn() else return []
+  log = @replay.board.log[..]
+  log[log.partition_point(row => row.turn < turn)..log.partition_point(row => row.turn <= turn)]
+}
+
+// If the selected line has been removed or taken back, this is the one before it.
+pub fn App.selected_row(self, rows: [Row]) -> Size {
+  line = @selected_line else return latest_ball(rows)
+  rows.find_last_where(row => row.line <= line) else latest_ball(rows)
+}
+
+// Selecting the latest ball goes back to following the play.
+pub fn App.select(edit self, at: Size) {
+  rows = @log_rows()
+  if at == @selected_row(rows) { return }
+  @selected_line = if at == latest_ball(rows) { none } else { rows[at].line }
+}
+
+// Before the first ball of an innings, it's the last row.
+fn latest_ball(rows: [Row]) -> Size {
+  rows.find_last_where(row => row.entry is :ball(_)) else max(rows.size - 1, 0)
+}
+
+// Opens the dialog for the selected line. On the other pages, that's the latest ball.
+pub fn App.begin_correction(edit self, action: Action) {
+  if @page is not :balls { @selected_line = none }
+  rows = @log_rows()
+  row = rows.get(@selected_row(rows)) else return
+  line = @replay.shown_line(row.line)
+  if action is not :insert and not can_change(line) {
+    @notice = "Only a ball or a bowler can be changed."
+    return
+  }
+
+  typed = if action is :correct { line.text.trim() } else { "" }
+  @correction = Correction { action, line: row.line, typed }
+}
+
+pub fn App.finish_correction(edit self) {
+  var correction = @correction.take() else return
+  correction.apply(edit @replay) catch mistake {
+    correction.mistake = mistake.message
+    @correction = correction
+    return
+  }
+
+  if correction.action is :insert and @selected_line is not none {
+    @selected_line = correction.line + 1
+  }
+
+  uncounted = @replay.board.log.count(row => row.entry is :ball(_) and row.effect is :too_late)
+  @notice = if uncounted == 0 {
+    "Corrected."
+  } else {
+    "Corrected. Not counted, as the innings was over: {words.balls(uncounted)}."
+  }
 }

@@ -5,6 +5,11 @@ import ./notes
 import ./replay { Replay }
 import ./view
 
+pub const up = "\x1b[A"
+pub const escape = "\x1b"
+
+// Ctrl-U empties the dialog's input.
+pub const clear = "\x15"
 pub const left = "\x1b[D"
 pub const right = "\x1b[C"
 

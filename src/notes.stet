@@ -9,6 +9,14 @@ pub fn Line.parse(text: Str) -> Line {
   Line { text, entry: entry.parse(text.trim_prefix(byte_order_mark)) }
 }
 
+// A line with this text, which ends with CR LF if this one does.
+pub fn Line.rewritten(self, text: Str) -> Line {
+  Line.parse(text.trim() + if @text.ends_with("\r") { "\r" } else { "" })
+}
+
+// A line that's removed stays in the notes as a comment, so that it can be put back.
+pub fn Line.commented_out(self) -> Line { Line { text: "# removed: {@text}", entry: :remark } }
+
 const byte_order_mark = "\u{feff}"
 
 pub data BadLine { number: Int, message: Text }

@@ -2,6 +2,7 @@
 import extra/term_ui as ui
 import extra/tui { Run, Style }
 import ./app { App, Page }
+import ./ball_log
 import ./cards
 import ./look { run }
 import ./words
@@ -10,14 +11,16 @@ pub fn show(edit state: App) {
   ui.column(width: :weighted(5), height: :fill, () => {
     ui.styled_text(tab_line(state.page), wraps: false)
     viewed = state.viewed_turn() else return ui.panel("", height: :fill, () => {})
-    side = state.replay.board.game.turns[viewed].innings
-    ui.panel("{side.team} {words.score(side)}", height: :fill, () => ui.with_size((columns, _) => {
+    ui.panel(title(state, viewed), height: :fill, () => ui.with_size((columns, _) => {
+      side = state.replay.board.game.turns[viewed].innings
+
       // The last column is for the scrollbar.
       width = columns - 1
       name = "{state.page.name} {viewed}"
       match state.page {
         :scorecard => scrolling(name, cards.scorecard(side, width))
         :partnerships => scrolling(name, cards.partnerships(side, width))
+        :balls => ball_log.show(edit state)
       }
     }))
   })
@@ -27,6 +30,15 @@ pub fn show(edit state: App) {
   }
 
   if ui.is_pressed(:char('v')) { state.view_other_innings() }
+  if ui.is_pressed(:char('e')) { state.begin_correction(:correct) }
+  if ui.is_pressed(:char('i')) { state.begin_correction(:insert) }
+  if ui.is_pressed(:char('x')) { state.begin_correction(:remove) }
+  ball_log.dialog(edit state)
+}
+
+fn title(state: App, viewed: Size) -> Text {
+  side = state.replay.board.game.turns[viewed].innings
+  "{side.team} {words.score(side)}"
 }
 
 fn tab_line(selected: Page) -> List<Run> {

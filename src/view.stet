@@ -8,6 +8,8 @@ import ./side_panel
 import ./summary
 
 const notice_time = 5s
+const help = " Space play  ←→ ball  p n over  -+ pace  1-3 page  v innings  e correct  q quit"
+const log_help = " Space play  ↑↓ select  e correct  i insert  x remove  v innings  q quit"
 
 // This runs again after every key or timer, so change the state only inside a handler, such as
 // `if ui.is_pressed(…)` or `if ui.every(…)`.
@@ -24,7 +26,10 @@ pub fn show(edit state: App) {
   if ui.is_pressed(:char('q')) { ui.quit() }
 
   // The timer is named after the position, so that each ball gets its full time on the screen.
-  if state.is_playing and ui.every("after {state.replay.shown}", state.pace) {
+  // Play waits while a correction is being typed.
+  if state.is_playing
+      and state.correction is none
+      and ui.every("after {state.replay.shown}", state.pace) {
     _ = state.next_ball()
   }
 }
@@ -39,10 +44,7 @@ fn title_bar(state: App) {
 
 fn status_line(edit state: App) {
   if state.notice.is_empty() {
-    return ui.label(
-      " Space play  ←→ ball  p n over  - + pace  1-2 page  v innings  q quit",
-      look.muted,
-    )
+    return ui.label(if state.page is :balls { log_help } else { help }, look.muted)
   }
 
   ui.label(" {state.notice}", look.notable)

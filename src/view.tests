@@ -1,4 +1,4 @@
-import ./desk { Desk, left, right }
+import ./desk { Desk, clear, escape, left, right, up }
 
 const short_match = """
   match: Cup final; overs: 2
@@ -58,7 +58,7 @@ test "a match of two innings each has a lead, and may be drawn" {
 
 test "a screen of any size can be drawn" (columns: u8, rows: u8) {
   var desk = Desk(short_match, (Int(columns), Int(rows)))
-  _ = desk.press("nnnnn") + desk.press("2v")
+  _ = desk.press("nnnnn") + desk.press("2v") + desk.press("3e")
 }
 
 // Whether some row has these words in order, whatever the spacing.
@@ -104,4 +104,64 @@ test "the side panel has the point of the moment, and dates the earlier ones" {
   expect has_row(desk.press(right), "│ 1.1 Ames is out")
   expect has_row(desk.press("nn"), "│ Town 1.1 Ames is out")
   expect not desk.press("pp").contains("City")
+}
+
+test "the log lists each ball, with the score after it" {
+  var desk = Desk(short_match)
+  screen = desk.press("3nn")
+  for row in ["Khan bowling", "0.1 4/0 Ames: FOUR", "0.3 6/0 Bell: wide", "0.6 8/0 Bell: no run"] {
+    expect has_row(screen, row)
+  }
+}
+
+test "e corrects the latest ball" {
+  var desk = Desk(short_match)
+  expect desk.press("nne").contains("Correct this line")
+  expect desk.press("{clear}6\r").contains("Town 14/0   1.0")
+}
+
+test "correcting an earlier ball changes who scored the later runs" {
+  var desk = Desk(short_match)
+  screen = desk.press("3nn{up.repeat(5)}e{clear}2\r")
+  expect screen.contains("▸ Bell 0 (0)   Ames 8 (6)") and has_row(screen, "0.5 9/0 Ames: 2 runs")
+}
+
+test "correcting the first innings during the chase moves the target" {
+  var desk = Desk(short_match)
+  expect desk.press("3nnnn{right}").contains("Need 15 from 11 balls")
+  expect desk.press("v{up}e{clear}4\r").contains("Need 13 from 11 balls")
+}
+
+test "a ball can be inserted or removed" {
+  var desk = Desk(short_match)
+  expect desk.press("3ni2 nb\r").contains("Town 3/0   0.0")
+  expect desk.press("{right}{right}").contains("Town 8/0   0.2")
+  expect desk.press("{up}x\r").contains("Town 4/0   0.1")
+  expect desk.state.replay.whole_text().contains("Khan\n2 nb\n# removed:  4\n")
+}
+
+test "balls that a correction leaves after the innings are marked, and can count again" {
+  var desk = Desk(short_match)
+  screen = desk.press("3nnn{up}e{clear}lbw\r")
+  expect screen.contains("Town 8 all out") and screen.contains("as the innings was over: 1 ball.")
+  expect has_row(screen, "not counted 1 run, OUT")
+  expect desk.press("e{clear}6\r").contains("Town 15 all out")
+}
+
+test "a correction that's refused or canceled changes nothing" {
+  var desk = Desk(short_match)
+  expect desk.press("3n{up}e").contains("Only a ball or a bowler")
+  before = desk.state.replay.whole_text()
+  expect desk.press("1ne{clear}four\r").contains("isn't runs")
+  expect desk.press("{clear}{each("", "end", "innings: Other")}\r").contains("give a ball")
+  _ = desk.press(escape) + desk.press("x")
+  expect not desk.press(escape).contains("Esc cancel") and desk.state.replay.whole_text() == before
+}
+
+test "play waits while a correction is being typed" {
+  var desk = Desk(short_match)
+  _ = desk.press("n e")
+  expect desk.wait(1m).contains("Town 4/0")
+  _ = desk.press(escape)
+  expect desk.wait(2s).contains("Town 5/0")
 }

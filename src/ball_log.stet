@@ -1,0 +1,64 @@
+// The page that lists each ball of an innings, and the dialog that corrects one.
+import extra/term_ui as ui
+import extra/tui { Run }
+import ./app { App }
+import ./board { Board, Row }
+import ./look { run }
+import ./words
+
+pub fn show(edit state: App) {
+  rows = state.log_rows()
+  selected = ui.list("balls", rows.size, state.selected_row(rows), at => {
+    ui.styled_text(row_text(state.replay.board, rows[at]), wraps: false)
+  })
+
+  state.select(selected)
+}
+
+fn row_text(board: Board, row: Row) -> List<Run> {
+  side = board.game.turns[row.turn].innings
+  match (row.entry, row.effect) {
+    (:ball(ball), :scored(score)) => [
+      run(
+        "{words.ball_number(score.number).pad_start(5)} {"{score.total}/{score.wickets}".pad_start(6)}  "
+      ),
+      run("{side.batters[score.striker].name}: "),
+      run(words.description(ball), look.of_ball(ball)),
+    ]
+    (:ball(ball), _) => [
+      run(" not counted  ", look.alarm),
+      run(words.description(ball), look.muted),
+    ]
+    (:bowler(name), _) => [run("{name} bowling", look.accent)]
+    (:innings(next), :too_late) => [run(" not counted  ", look.alarm), run("{next.team} batting")]
+    else => [run("{side.team} batting", look.accent)]
+  }
+}
+
+pub fn dialog(edit state: App) {
+  action = state.correction?.action else return
+  ui.dialog("correction", action.title, width: :fixed(64), () => {
+    edit correction = state.correction else return
+    log = state.replay.board.log[..]
+    row = log.first_where(row => row.line == correction.line) else panic("it's in the log")
+    ui.styled_text(row_text(state.replay.board, row), wraps: false)
+    ui.separator()
+    is_confirmed = if action is :remove {
+      ui.is_pressed(:enter)
+    } else {
+      is_entered = ui.text_input("line", edit correction.typed)
+      ui.label(correction.mistake, look.alarm)
+      ui.text(examples, look.muted)
+      is_entered
+    }
+
+    ui.label("Enter confirm  Esc cancel", look.muted)
+    if is_confirmed { state.finish_correction() }
+    if ui.is_pressed(:escape) { state.correction = none }
+  })
+}
+
+const examples = """
+  0 | 4 | wd | 3wd | 2 nb | 1lb | 4b | dead | bowled
+  caught Reid | 1 run out non-striker | bowler: Khan
+  """
