@@ -28,7 +28,7 @@ fn batting(side: Innings, width: Int) -> List<List<Run>> {
     ])
   }
 
-  total = "  Total ({words.wickets(side.wickets)}, {words.overs(side.valid_balls)} overs)"
+  total = "  Total ({side.wickets} wkt, {words.overs(side.valid_balls)} overs)"
   rows.push([run(cell("  Extras {extras_detail(side)}", room + 2) + counts([side.extras.total()]))])
   rows.push([run(cell(total, room + 2) + counts([side.total]), look.strong)])
   if side.wickets_left() > 1 {
@@ -47,12 +47,12 @@ fn extras_detail(side: Innings) -> Text {
   kinds: [(Str, Int); 5] = [
     ("b", side.extras.byes),
     ("lb", side.extras.leg_byes),
-    ("w", side.extras.wides),
+    ("wd", side.extras.wides),
     ("nb", side.extras.no_balls),
-    ("p", side.extras.penalties),
+    ("pen", side.extras.penalties),
   ]
-  parts = kinds.filter(kind => kind.1 > 0).map(((name, runs)) => "{name} {runs}")
-  if parts.is_empty() { "" } else { "({parts.join(", ")})" }
+  parts = kinds.filter(kind => kind.1 > 0).map(((name, runs)) => "{runs}{name}")
+  if parts.is_empty() { "" } else { "({parts.join(" ")})" }
 }
 
 fn bowling(side: Innings, width: Int) -> List<List<Run>> {

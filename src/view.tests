@@ -74,8 +74,8 @@ test "the scorecard has each batter, the extras, the total and each bowler" {
     "Ames c Khan b Reid 5 3 1 0",
     "Bell not out 2 4 0 0",
     "Cole run out 7 2 0 1",
-    "Extras (w 1) 1",
-    "Total (2 wickets, 1.3 overs) 15",
+    "Extras (1wd) 1",
+    "Total (2 wkt, 1.3 overs) 15",
     "Khan 1.0 0 8 0 8.00",
     "Reid 0.3 0 7 1 14.00",
   ] {
@@ -164,4 +164,12 @@ test "play waits while a correction is being typed" {
   expect desk.wait(1m).contains("Town 4/0")
   _ = desk.press(escape)
   expect desk.wait(2s).contains("Town 5/0")
+}
+
+test "at 80 columns, a long history doesn't squeeze the newest point" {
+  var desk = Desk("innings: Town{"; 2; lbw".repeat(8)}; 0; 0; 44")
+  screen = desk.press("nnnnn")
+  expect has_row(screen, "needs 6 more for │")
+    and has_row(screen, "│ fifty. │")
+    and not screen.contains("… │")
 }
