@@ -17,6 +17,8 @@ pub table Page | title: Str {
   balls        | "Balls"
 }
 
+pub type Saving = saved | due | failed
+
 pub data App {
   replay: Replay,
   pace: Pace,
@@ -27,6 +29,8 @@ pub data App {
   // The line of the notes that's selected in the log. With none, it's the latest ball.
   selected_line: Size? = none,
   correction: Correction? = none,
+  // Whether the notes are as the file has them. `due` asks main to save them.
+  saving: Saving = :saved,
   notice: Text = "",
 }
 
@@ -124,6 +128,7 @@ pub fn App.finish_correction(edit self) {
     return
   }
 
+  @saving = :due
   if correction.action is :insert and @selected_line is not none {
     @selected_line = correction.line + 1
   }

@@ -64,3 +64,25 @@ test "a pace of nothing is refused" {
   Env.arguments = ["match.txt", "--pace", "0s"]
   expect main() == 2
 }
+
+// Shows the first two balls, and corrects the second to a single.
+const correction_keys = "n\x1b[C\x1b[Ce\x151\r"
+const corrected_notes = "innings: Town = Ames, Bell\n2\n1\n6\n"
+
+test "a correction is saved at once, with the rest of the file as it was" {
+  run_as_written()
+  Fs.files["match.txt"] = copy "# Mine\r\ninnings: T\r\n 2 # cut\r\n4\r\n\r\n6".bytes
+  Stdin.after(1s, "{correction_keys}iwd\r")
+  Stdin.after(2s, "\x03")
+  expect main() == 130
+  expect Fs.files["match.txt"] == "# Mine\r\ninnings: T\r\n 2 # cut\r\n1\r\nwd\r\n\r\n6"
+}
+
+test "corrections that can't be saved are printed at the end" {
+  run_as_written()
+  Fs.free_bytes = 0
+  Stdin.after(1s, correction_keys)
+  Stdin.after(2s, "q")
+  expect main() == 1 and Fs.files["match.txt"] == match_notes
+  expect Stdout.out.contains("Corrections not saved") and Stdout.out.contains(corrected_notes)
+}

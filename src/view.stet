@@ -38,6 +38,7 @@ fn title_bar(state: App) {
   title = state.replay.board.game.title[..]
   ui.row(gap: 2, padding: (1, 0), style: Style { reverse: true }, () => {
     ui.label(if title.is_empty() { "Ball by Ball" } else { title }, look.strong, width: :fill)
+    if state.saving is :failed { ui.label("Corrections not saved", look.alarm) }
     ui.label("{if state.is_playing { "Playing" } else { "Paused" }} · {state.pace} a ball")
   })
 }
