@@ -1,7 +1,7 @@
 // All that the screen may say about the match, worked out from the lines that have been shown.
 import ./entry { Entry }
 import ./facts { Findings }
-import ./game { Game, Turn }
+import ./game { Game }
 import ./notes { Line }
 import ./streaks { Streaks }
 import ./talk { Panel }
@@ -29,7 +29,7 @@ pub fn Board.of(lines: [Line]) -> Board uses nothing {
 }
 
 fn Board.add(edit self, line: Size, next: Entry) {
-  before = @game.turns.last().map(turn => (turn.innings.valid_balls, turn.innings.striker))
+  before = next_ball(@game)
   counts = @game.apply(next)
   if counts and next is not :remark | :bowler(_) { @find_talking_point(next) }
   if next is not :ball(_) | :bowler(_) | :innings(_) { return }
@@ -37,8 +37,8 @@ fn Board.add(edit self, line: Size, next: Entry) {
   turn = @game.turns.last() else return
   effect: Effect = if not counts {
     :too_late
-  } else if next is :ball(_) and before is some((valid_balls, striker)) {
-    :scored(score_after(turn, valid_balls + 1, striker))
+  } else if next is :ball(_) and before is some((number, striker)) {
+    :scored(Score { number, striker, total: turn.innings.total, wickets: turn.innings.wickets })
   } else {
     :noted
   }
@@ -58,6 +58,8 @@ fn Board.find_talking_point(edit self, latest: Entry) {
   @panel.update(findings.facts, side.valid_balls)
 }
 
-fn score_after(turn: Turn, number: Int, striker: Size) -> Score {
-  Score { number, striker, total: turn.innings.total, wickets: turn.innings.wickets }
+// The next ball's number, and who will face it.
+fn next_ball(game: Game) -> (Int, Size)? {
+  turn = try game.turns.last()
+  (turn.innings.valid_balls + 1, turn.innings.striker)
 }

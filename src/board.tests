@@ -75,10 +75,10 @@ test "a milestone on the last ball isn't lost, and a near miss isn't left hangin
 }
 
 test "a hat-trick is three of one bowler's balls in a row" {
-  on_hat_trick = "Two wickets in two balls: Khan is on a hat-trick."
+  on_hat_trick = "Two wickets in two balls: Khan (2 for 0) is on a hat-trick."
   expect headline("{town}; lbw; bowled") == on_hat_trick
-  expect headline("{town}; lbw; dead; bowled; caught") == "A hat-trick for Khan!"
-  expect headline("{town}; lbw; lbw; lbw; lbw") == "Khan has 4 wickets in 4 balls!"
+  expect headline("{town}; lbw; dead; bowled; caught") == "A hat-trick for Khan (3 for 0)!"
+  expect headline("{town}; lbw; lbw; lbw; lbw") == "Khan (4 for 0) has 4 wickets in 4 balls!"
   expect headline("{town}; lbw; bowler: Reid; 1; bowler: Khan; lbw") == on_hat_trick
   for between in ["0", "wd", "run out", "bowler: Reid"] {
     expect not points("{town}; lbw; {between}; lbw").any(point => point.contains("hat-trick"))
@@ -86,9 +86,10 @@ test "a hat-trick is three of one bowler's balls in a row" {
 }
 
 test "a hat-trick can end one innings and carry into the next" {
-  expect headline("innings: T = A, B, C, D; bowler: K; lbw; lbw; lbw") == "A hat-trick for K!"
+  expect headline("innings: T = A, B, C, D; bowler: K; lbw; lbw; lbw")
+    == "A hat-trick for K (3 for 0)!"
   two = "two innings; innings: T = A, B, C; bowler: K; lbw; lbw; innings: U; 1; innings: T"
-  expect headline("{two}; bowler: K; lbw") == "A hat-trick for K!"
+  expect headline("{two}; bowler: K; lbw") == "A hat-trick for K (1 for 0)!"
 }
 
 test "a streak has to be longer than the last to be mentioned" {
@@ -107,4 +108,9 @@ test "other unusual spells" {
   expect headline("{town}{"; 2b".repeat(16)}") == "Ames has yet to score, after 10 balls."
   expect headline("{town}; 8; lbw; 2; lbw; 1; lbw; 0")
     == "Town have lost three wickets for 3 runs, from 8/0 to 11/3."
+}
+
+test "a bowler's second chance of a hat-trick isn't put in the same words" {
+  said = points("{town}; lbw; lbw; 0; lbw; lbw")
+  expect Set.of(said).size == said.size and said.count(point => point.contains("hat-trick")) == 2
 }

@@ -77,12 +77,15 @@ fn Streaks.report_hat_trick(self, side: Innings, is_in_play: Bool, edit findings
   in_a_row = @wickets.get((side.team, name)) else return
   at = side.bowler_position(name)
   taken = side.bowlers[at].wickets
+
+  // The figures tell a bowler's second such spell from the first.
+  bowler = "{name} ({taken} for {side.bowlers[at].runs})"
   if in_a_row > 3 {
-    findings.add(:hat_trick, at, taken, "{name} has {in_a_row} wickets in {in_a_row} balls!")
+    findings.add(:hat_trick, at, taken, "{bowler} has {in_a_row} wickets in {in_a_row} balls!")
   } else if in_a_row == 3 {
-    findings.add(:hat_trick, at, taken, "A hat-trick for {name}!")
+    findings.add(:hat_trick, at, taken, "A hat-trick for {bowler}!")
   } else if in_a_row == 2 and is_in_play {
-    findings.add(:on_hat_trick, at, taken, "Two wickets in two balls: {name} is on a hat-trick.")
+    findings.add(:on_hat_trick, at, taken, "Two wickets in two balls: {bowler} is on a hat-trick.")
   }
 }
 
