@@ -64,6 +64,8 @@ test "a chase, from its target to its result" {
     == "City are 9 runs from victory, with 10 wickets left."
   expect headline("{first}; innings: City; {over_of(2)}; 2")
     == "It has come down to the last over: 18 from 5 balls."
+  expect headline("{first}; innings: City; {over_of(2)}; 14")
+    == "It has come down to the last over: 6 from 5 balls."
   expect headline("{first}; innings: City; 24")
     == "City won by 10 wickets. No. 1 has the top score for City, 24 from 1 ball."
 }

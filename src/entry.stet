@@ -37,7 +37,7 @@ pub fn parse(line: Str) -> Entry {
 }
 
 fn name(text: Str) -> Text {
-  trimmed = unicode.trim(text)
+  trimmed = unicode.trim(text).words().list().join(" ")
   if trimmed.is_empty() { fail Mistake { message: "a name is missing" } }
   trimmed
 }
@@ -70,7 +70,7 @@ test "each kind of line" {
   expect parse("Match: The final: 1987") == :title("The final: 1987")
   expect parse("overs: 20") == :overs(20) and parse("target: 99") == :target(99)
   expect parse("two innings") == :two_innings and parse("end") == :end
-  expect parse("bowler:  de Silva ") == :bowler("de Silva")
+  expect parse("bowler:  de\tSilva ") == :bowler("de Silva")
   expect parse("4 # through point: lovely") == :ball(Delivery { runs: 4 })
   expect parse("innings: Town = A, B") == :innings(Side { team: "Town", order: ["A", "B"] })
   expect parse("innings: Town") is :innings(town) and town.order[10] == "No. 11"

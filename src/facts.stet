@@ -140,13 +140,14 @@ fn Findings.add_chase(edit self, turn: Turn) {
     @add(:target, 0, needed, "{side.team} need {needed} to win.")
   }
 
-  if needed <= 10 {
+  is_last_over = turn.balls_left() is some(balls) and balls <= balls_per_over
+  if needed <= 10 and not is_last_over {
     in_hand = words.wickets(side.wickets_left())
     @add(:near_win, 0, 0, "{side.team} are {words.runs(needed)} from victory, with {in_hand} left.")
   }
 
   left = turn.balls_left() else return
-  if left <= balls_per_over {
+  if is_last_over {
     @add(:last_over, 0, 0, "It has come down to the last over: {needed} from {words.balls(left)}.")
   } else if needed * balls_per_over >= 10 * left {
     // It's worth saying at 10 an over, and again at 15.

@@ -3,7 +3,6 @@ import extra/term_ui as ui
 import extra/tui { Frame, Run, Style }
 import ./board { Board }
 import ./look { run }
-import ./talk { Point }
 import ./words
 
 pub fn show(board: Board) {
@@ -15,16 +14,21 @@ pub fn show(board: Board) {
 
 // The points are wrapped here, since the layout would squeeze them all to fit the older ones in.
 fn draw(board: Board, edit frame: Frame) {
-  var top = 0
+  var top = 0, turn = board.game.turns.size - 1
   for at, point in reverse board.panel.points {
     is_newest = at + 1 == board.panel.points.size
     is_current = is_newest and board.panel.is_current
-    runs: List<Run> = if is_current {
-      [run(point.fact.words, look.notable)]
-    } else {
-      dated(board, point)
+    var runs = List<Run>()
+    if point.fact.topic.turn != turn {
+      turn = point.fact.topic.turn
+      runs.push(run("{board.game.turns[turn].innings.team} innings\n", look.accent))
     }
 
+    if not is_current {
+      runs.push(run("{words.overs(point.valid_balls)} ", Style { color: :cyan }))
+    }
+
+    runs.push(run(point.fact.words, if is_current { look.notable } else { look.muted }))
     rows = tui.wrap(runs, frame.columns)
     if top + rows.size > frame.rows and not is_newest { return }
 
@@ -33,13 +37,4 @@ fn draw(board: Board, edit frame: Frame) {
     if is_current { frame.put(0, top, "─".repeat(frame.columns), look.muted) }
     top += 1
   }
-}
-
-// A point from an earlier innings names its team, since its over alone would mislead.
-fn dated(board: Board, point: Point) -> List<Run> {
-  turn = point.fact.topic.turn
-  team = board.game.turns[turn].innings.team[..]
-  when = words.overs(point.valid_balls)
-  stamp: Text = if turn + 1 == board.game.turns.size { when } else { "{team} {when}" }
-  [run("{stamp} ", Style { color: :cyan }), run(point.fact.words, look.muted)]
 }

@@ -3,7 +3,7 @@ import extra/term_ui as ui
 import extra/tui { Run }
 import ./board { Board }
 import ./game { Game, Turn }
-import ./innings { Innings }
+import ./innings { Innings, balls_per_over }
 import ./look { run }
 import ./words
 
@@ -49,12 +49,22 @@ fn situation(game: Game, turn: Turn) -> Text {
 
   stage: Text = if turn.is_complete() { "End of the innings. " } else { "" }
   if game.turns.size == 1 {
-    return if stage.is_empty() { "First innings" } else { stage }
+    return if turn.is_complete() { stage } else { projection(turn) }
   }
 
   lead = game.lead_of(turn.innings.team)
   if lead == 0 { return "{stage}The scores are level" }
   "{stage}{turn.innings.team} {if lead > 0 { "lead" } else { "trail" }} by {words.runs(lead.abs())}"
+}
+
+// A rate means little before there has been an over.
+fn projection(turn: Turn) -> Text {
+  bowled = turn.innings.valid_balls
+  if turn.balls_left() is some(left) and bowled >= balls_per_over {
+    return "On course for {turn.innings.total * (bowled + left) / bowled} at this rate"
+  }
+
+  "First innings"
 }
 
 fn crease_line(side: Innings) -> List<Run> {

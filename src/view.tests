@@ -33,7 +33,7 @@ test "the summary has the batters, the stand, the bowler and the over" {
 
 test "keys move by a ball or an over" {
   var desk = Desk(short_match)
-  expect desk.press("nn").contains("Town 8/0   1.0")
+  expect desk.press("nn").contains("Town 8/0   1.0") and desk.press("").contains("On course for 16")
   expect desk.press("n").contains("Town 15 all out   1.3")
   expect desk.press(left).contains("Town 14/1   1.2")
   expect desk.press("p").contains("Town 8/0   1.0")
@@ -102,7 +102,7 @@ test "the side panel has the point of the moment, and dates the earlier ones" {
   var desk = Desk(short_match, (200, 24))
   expect has_row(desk.press("nn{right}"), "│ Ames is out for 5 from 3 balls.")
   expect has_row(desk.press(right), "│ 1.1 Ames is out")
-  expect has_row(desk.press("nn"), "│ Town 1.1 Ames is out")
+  expect has_row(desk.press("nn"), "│ Town innings")
   expect not desk.press("pp").contains("City")
 }
 
