@@ -14,3 +14,23 @@
 5. Nothing on the screen gives away a ball that hasn't been shown.
 6. The side panel never makes the same point twice.
 7. Saving a correction never damages the rest of my notes.
+
+## Other rules
+- No figure on a ball's line is above 99, and overs and targets go from 1 to 1,000,000.
+- Notes with a mistake, or a ball that the laws don't allow, are refused at the start by line number.
+- Any 4 or 6 off the bat counts as a boundary, even if it was run.
+- A dismissal on the ball that wins the match doesn't count.
+- A ball after its innings is over, as a correction can leave, is marked "not counted". It stays in
+  the notes, and counts again if the innings is reopened.
+- A correction that moves the end of an over leaves each ball with the bowler that the notes name.
+- Only balls and bowlers that have been shown can be corrected. Play waits while that's typed.
+- A removed line stays in the file as a comment.
+- A file that something else has changed is never overwritten. If corrections still can't be saved
+  at the end, the corrected notes are printed, and the exit code is 1.
+- A `bowler`, `overs` or `target` line is shown along with the ball before it, and the batting order
+  from the start of the innings. Comments are hidden, apart from one on a line that's being corrected.
+- Stepping back pauses, and takes back that ball's talking point, so replaying it makes it again.
+- A ball brings at most one talking point, and a minor one waits until three balls after the last.
+  The point at the front keeps its figures up to date, and is dated and dimmed once it has passed.
+- A streak of dots or boundaries is mentioned again in an innings only if it's longer.
+- A hat-trick can span overs and innings. A wide or a no-ball breaks one, but a dead ball doesn't.
