@@ -61,4 +61,4 @@ Only `innings` and the balls are needed.
 - The side panel never raises a topic twice, or puts a point back at the front. A new point is the weightiest of the unsaid facts that were found.
 
 ## What's only tested
-Reading the notes, the ends after a dismissal, bowling figures, targets, rates and results; finding the facts, giving them topics and wording them; drawing the screen from the board; and saving. The tests compare the scorecard with a plain scorer, compare the screens of matches that differ only in their future, save to a failing disk, and play a 6,000-ball match through the built program. Arithmetic and indexes that aren't proved safe are checked at run time.
+Reading the notes, which innings a ball belongs to and whether that was already over, the ends after a dismissal, bowling figures, targets, rates and results; finding the facts, giving them topics and wording them; drawing the screen from the board; and saving. The tests compare the scorecard with a plain scorer, compare the screens of matches that differ only in their future, save to a failing disk, and play a 6,000-ball match through the built program. Arithmetic and indexes that aren't proved safe are checked at run time.
