@@ -59,11 +59,19 @@ pub type Innings {
   claim @striker <= @wickets + 1 and @non_striker <= @wickets + 1
   // Nobody bats on after being out, or is out before coming in.
   claim every at, batter in @batters {
-    if at > @wickets + 1 { batter.wicket is none }
+    if at > @wickets + 1 { batter.wicket is none and batter.runs == 0 }
   }
   claim if @wickets + 1 < @batters.size {
     @batters[@striker].wicket is none and @batters[@non_striker].wicket is none
   }
+  // Nobody leaves the crease without being out.
+  claim every at, batter in @batters {
+    if at <= @wickets + 1 and batter.wicket is none { at == @striker or at == @non_striker }
+  }
+  // Six valid balls make an over, and it's kept until the next one has a delivery.
+  claim valid_in(@over) == @valid_balls % 6 or (valid_in(@over) == 6 and @valid_balls % 6 == 0)
+
+spec fn valid_in(over: [Bowled]) -> Int { over.count(ball => ball.delivery.call is :fair) }
 
 pub fn Innings.new(side: Side) -> Innings {
   claim result.total == 0 and result.valid_balls == 0 and result.wickets == 0
@@ -96,6 +104,8 @@ pub fn Innings.bowl(edit self, bowler: Text?, delivery: Delivery) {
       + delivery.leg_byes
       + delivery.penalties
   claim @wickets == old @wickets + if delivery.dismissal is none { 0 } else { 1 }
+  claim @over
+    == (if valid_in(old @over) == 6 { [] } else { old @over }) + [Bowled { bowler, delivery }]
 
   // The runs off the bat go to the striker, and nobody else's score changes.
   claim @batters.size == old @batters.size
@@ -103,14 +113,22 @@ pub fn Innings.bowl(edit self, bowler: Text?, delivery: Delivery) {
     batter.runs == (old @batters)[at].runs + if at == old @striker { delivery.runs } else { 0 }
   }
 
-  // The batters swap ends on odd runs and between overs. If both happen, they swap back.
-  claim if delivery.dismissal is none {
-    if (runs_between_wickets(delivery) % 2 == 1)
-        != (delivery.call is :fair and @valid_balls % 6 == 0) {
-      @striker == old @non_striker and @non_striker == old @striker
+  // The batter whom the dismissal names is out, and nobody else is.
+  claim every at, batter in @batters {
+    if delivery.dismissal is some(dismissal)
+        and at == (if dismissal.is_non_striker { old @non_striker } else { old @striker }) {
+      batter.wicket == Wicket { dismissal, bowler }
     } else {
-      @striker == old @striker and @non_striker == old @non_striker
+      batter.wicket == (old @batters)[at].wicket
     }
+  }
+
+  // The batters swap ends each time that they cross, and between overs. The next in the order
+  // stands wherever the one who's out would have.
+  claim if (crossings(delivery) % 2 == 1) != (delivery.call is :fair and @valid_balls % 6 == 0) {
+    @striker == @in_place_of(old @non_striker) and @non_striker == @in_place_of(old @striker)
+  } else {
+    @striker == @in_place_of(old @striker) and @non_striker == @in_place_of(old @non_striker)
   }
 
   counted = if delivery.is_valid() { 1 } else { 0 }
@@ -145,9 +163,17 @@ pub fn Innings.bowl(edit self, bowler: Text?, delivery: Delivery) {
   if delivery.swaps_ends() != ends_over { (@striker, @non_striker) = (@non_striker, @striker) }
 }
 
-spec fn runs_between_wickets(delivery: Delivery) -> Int {
+// How many times the batters passed each other.
+spec fn crossings(delivery: Delivery) -> Int {
   from_wide = if delivery.call is :wide { max(delivery.call_runs - 1, 0) } else { 0 }
-  delivery.runs + delivery.byes + delivery.leg_byes + from_wide
+  unfinished = if delivery.dismissal is some(out) and out.has_crossed { 1 } else { 0 }
+  delivery.runs + delivery.byes + delivery.leg_byes + from_wide + unfinished
+}
+
+// The same batter, unless that one is out and there's another to come in.
+spec fn Innings.in_place_of(self, batter: Int) -> Int {
+  is_out = @batters.get(batter)?.wicket is not none
+  if is_out and @wickets + 1 < @batters.size { @wickets + 1 } else { batter }
 }
 
 fn Batter.face(edit self, delivery: Delivery) {
