@@ -39,12 +39,59 @@ pub fn Game.new() -> Game { Game {} }
 pub fn Game.apply(edit self, entry: Entry) -> Bool {
   claim result or identical(self, old self)
 
+  // A ball counts just when the latest innings is open, and anything else but a target does until
+  // the match is over.
+  claim match entry {
+    :ball(_) => result == (old self).has_open_innings()
+    :remark | :end => result
+    :target(_) =>
+      result == ((old self).outcome() is none and (old @turns).last()?.target is not none)
+    else => result == ((old self).outcome() is none)
+  }
+
+  // A match that's over stays as it is.
+  claim if (old self).outcome() is not none { identical(self, old self) }
+
+  // Only an innings line begins an innings, and that closes the ones before it for good.
+  claim if result and entry is :innings(side) {
+    @turns.size == old @turns.size + 1 and @turns[@turns.size - 1].innings == Innings.new(side)
+  } else {
+    @turns.size == old @turns.size
+  }
+
+  claim every at in 0..@turns.size - 1 { @turns[at] == (old @turns)[at] }
+
+  // A ball is bowled once, in the latest innings, by the bowler last named. No other line scores.
+  claim if entry is not :innings(_) and (old @turns).last() is some(turn) {
+    @turns[@turns.size - 1].innings
+      == if result and entry is :ball(delivery) {
+        after_ball(turn.innings, old @bowler, as_counted(turn, delivery))
+      } else {
+        turn.innings
+      }
+  }
+
+  // The last innings chases one more than the side is behind, until a target line says otherwise.
+  claim if @turns.last() is some(turn) {
+    turn.target == match entry {
+      :innings(side) if result => first_target(old @turns, side.team, @innings_each)
+      :target(runs) if result => runs
+      else => (old @turns).last()?.target
+    }
+  }
+
+  claim @bowler == match entry {
+    :bowler(name) if result => name
+    :innings(_) if result => none
+    else => old @bowler
+  }
+
   if @outcome() is not none { return entry is :remark | :end }
   match entry {
     :remark => {}
     :title(title) => @title = title
     :two_innings => @innings_each = 2
-    :innings(side) => return @begin(side)
+    :innings(side) => @begin(side)
     :bowler(name) => @bowler = name
     :ball(delivery) => return @bowl(delivery)
     :end => @has_ended = true
@@ -62,13 +109,42 @@ pub fn Game.apply(edit self, entry: Entry) -> Bool {
   true
 }
 
-fn Game.begin(edit self, side: Side) -> Bool {
-  if @turns.size >= 2 * @innings_each { return false }
+// There are wickets in hand, balls to come and runs to get.
+pub spec fn Game.has_open_innings(self) -> Bool {
+  turn = @turns.last() else return false
+  not @has_ended
+    and turn.innings.wickets + 1 < turn.innings.batters.size
+    and (if turn.overs is some(overs) { turn.innings.valid_balls < 6 * overs } else { true })
+    and (if turn.target is some(target) { turn.innings.total < target } else { true })
+}
+
+spec fn first_target(earlier: [Turn], team: Str, innings_each: Int) -> Int? {
+  if earlier.size + 1 != 2 * innings_each { return none }
+  own = earlier.sum(turn => if turn.innings.team == team { turn.innings.total } else { 0 })
+  rivals = earlier.sum(turn => if turn.innings.team == team { 0 } else { turn.innings.total })
+  rivals - own + 1
+}
+
+// It's as it was written, but for a dismissal on the ball that wins the match.
+spec fn as_counted(turn: Turn, ball: Delivery) -> Delivery {
+  runs = ball.runs + ball.call_runs + ball.byes + ball.leg_byes + ball.penalties
+  wins = turn.target is some(target) and turn.innings.total + runs >= target
+  if wins { Delivery { ..ball, dismissal: none } } else { ball }
+}
+
+// This is for claims, which can't call a method that edits.
+fn after_ball(before: Innings, bowler: Text?, delivery: Delivery) -> Innings {
+  var innings = copy before
+  innings.bowl(bowler, delivery)
+  innings
+}
+
+// `notes.parse` has refused any innings that a side has no right to.
+fn Game.begin(edit self, side: Side) {
   is_last = @turns.size + 1 == 2 * @innings_each
   target: Int? = if is_last { 1 - @lead_of(side.team) } else { none }
   @turns.push(Turn { innings: Innings.new(side), overs: @overs, target })
   @bowler = none
-  true
 }
 
 fn Game.bowl(edit self, delivery: Delivery) -> Bool {
