@@ -1,86 +1,100 @@
 // Tries the rules in NOTES.md on generated matches.
 import ./board { Board }
+import ./delivery { Extras }
 import ./desk { Desk, clear, escape, left, right, up }
+import ./game { Game }
+import ./generated { Ball, Few, Match, Note }
+import ./innings { Innings }
 import ./notes
-
-type Few = Int where 0 <= it <= 6
-
-type Ball =
-  | hit(Few)
-  | wide(Few)
-  | no_ball(Few)
-  | byes(Few)
-  | dead
-  | bowled
-  | run_out(runs: Few, is_non_striker: Bool)
-
-fn Ball.written(self) -> Text {
-  match self {
-    :hit(runs) => "{runs}"
-    :wide(runs) => "{runs + 1}wd"
-    :no_ball(runs) => "{runs} nb"
-    :byes(runs) => "{runs}b"
-    :dead => "dead"
-    :bowled => "bowled"
-    :run_out(runs, is_non_striker) =>
-      "{runs} run out{if is_non_striker { " non-striker" } else { "" }}"
-  }
-}
+import ./scorer { Card, Scorer, runs_in, valid_in }
 
 fn written(balls: [Ball]) -> Text { balls.map(ball => ";{ball.written()}").join("") }
 
 fn board_of(lines: Str) -> Board { Board.of(notes.parse(lines.replace(";", "\n"))) }
 
-// A plain scorer, written from SPEC.md. The batters stand at the ground's two ends, and it's the
-// bowling that changes ends between overs.
-type Model {
-  ends: List<Int> = [0, 1],
-  scores: List<Int> = List.filled(11, 0),
-  extras: Int = 0,
-  valid: Int = 0,
-  out: List<Int> = [],
+fn expect_same_innings(side: Innings, card: Card) {
+  balls = card.balls[..]
+  expect (side.team, side.total, side.wickets) == (card.team, card.total(), card.wickets())
+  expect side.valid_balls == card.valid()
+  expect side.extras == Extras {
+    wides: balls.sum(ball => ball.wides),
+    no_balls: balls.sum(ball => ball.no_balls),
+    byes: balls.sum(ball => ball.byes),
+    leg_byes: balls.sum(ball => ball.leg_byes),
+    penalties: balls.sum(ball => ball.penalties),
+  }
+
+  expect side.extras.total() == balls.sum(ball => ball.runs() - ball.off_bat)
+  if card.in_hand() > 0 {
+    expect side.striker == card.striker() and side.non_striker == card.partner()
+  }
+
+  expect side.batters.size == card.players
+  for at, batter in side.batters {
+    faced = card.faced_by(at)
+    expect batter.runs == card.score_of(at) and batter.balls == faced.size
+    expect batter.fours == faced.count(ball => ball.off_bat == 4)
+    expect batter.sixes == faced.count(ball => ball.off_bat == 6)
+    expect (batter.wicket is not none) == balls.any(ball => ball.out == at)
+  }
+
+  expect side.bowlers.map(bowler => bowler.name) == Set.of(balls.map(ball => ball.bowler)).keys()
+  for bowler in side.bowlers {
+    bowled = card.bowled_by(bowler.name)
+    expect bowler.balls == valid_in(bowled) and bowler.runs == bowled.sum(ball => ball.conceded())
+    expect bowler.wickets == bowled.count(ball => ball.is_bowlers_wicket)
+    expect bowler.maidens == card.maidens_of(bowler.name)
+  }
+
+  expect side.partnerships.size == min(card.wickets() + 1, card.players - 1)
+  for at, stand in side.partnerships {
+    expect stand.runs == runs_in(card.in_stand(at)) and stand.balls == valid_in(card.in_stand(at))
+    expect stand.second == at + 1 and stand.first < stand.second
+    expect not balls.any(ball => ball.stand < at and ball.out == stand.first)
+  }
 }
 
-fn Model.facing_end(self) -> Int { @valid / 6 % 2 }
-
-fn Model.total(self) -> Int { @scores.sum() + @extras }
-
-fn Model.play(edit self, ball: Ball) {
-  (off_bat, extras, ran) = match ball {
-    :hit(runs) | :run_out(runs, _) => (runs, 0, runs)
-    :wide(runs) => (0, runs + 1, runs)
-    :no_ball(runs) => (runs, 1, runs)
-    :byes(runs) => (0, runs, runs)
-    :dead | :bowled => (0, 0, 0)
+// Compares the latest innings and the result after each line, and every innings at the end.
+fn expect_same_scores(played: Match) {
+  lines = played.lines()
+  var plain = Scorer(played), game = Game.new()
+  _ = game.apply(lines[0].entry)
+  for at, note in played.allowed() {
+    plain.take_down(note)
+    _ = game.apply(lines[at + 1].entry)
+    expect game.outcome() == plain.outcome() and game.turns.size == plain.cards.size
+    turn = game.turns.last() else continue
+    card = plain.cards[plain.cards.size - 1]
+    expect_same_innings(turn.innings, card)
+    expect turn.runs_needed() == card.target.map(target => target - card.total())
+    expect turn.balls_left() == card.overs.map(overs => max(6 * overs - card.valid(), 0))
   }
 
-  striker = @ends[@facing_end()]
-  partner = @ends[1 - @facing_end()]
-  @scores[striker] += off_bat
-  @extras += extras
-  for _ in 0..ran { @ends.reverse() }
-  if ball is not :wide(_) | :no_ball(_) | :dead { @valid += 1 }
-  if ball is :bowled | :run_out(_, _) {
-    leaving = if ball is :run_out(_, true) { partner } else { striker }
-    @out.push(leaving)
-    @ends = @ends.map(batter => if batter == leaving { @out.size + 1 } else { batter })
-  }
+  expect Board.of(lines).game == game
+  for at, card in plain.cards { expect_same_innings(game.turns[at].innings, card) }
 }
 
 test "the scorecard agrees with a plain scorer" (balls: List<Ball>, overs: Few) {
-  var model = Model {}
-  for ball in balls {
-    if model.out.size < 10 and model.valid < 6 * (overs + 1) { model.play(ball) }
-  }
+  start: List<Note> = [:overs(u8(overs)), :innings(:town), :bowler(:khan)]
+  all = start + balls.map(ball => Note.ball(ball))
+  expect_same_scores(Match { has_two_innings: false, players: 11, notes: all })
+}
 
-  side =
-    board_of("overs: {overs + 1};innings: Town;bowler: Khan{written(balls)}").game.turns[0].innings
-  expect side.total == model.total() and side.extras.total() == model.extras
-  expect side.valid_balls == model.valid and side.batters.map(batter => batter.runs) == model.scores
-  for at, batter in side.batters { expect (batter.wicket is not none) == model.out.has(at) }
-  if model.out.size < 10 { expect side.striker == model.ends[model.facing_end()] }
-  expect side.bowlers.sum(bowler => bowler.runs) == side.total - side.extras.byes
-  expect side.bowlers.sum(bowler => bowler.balls) == model.valid
+test "the scores and the result agree with a plain scorer, for lines in any order" (played: Match) {
+  expect_same_scores(played)
+}
+
+test "the scores and the result of a whole match agree with a plain scorer" (seed: u64) {
+  set_time_limit(120s)
+  expect_same_scores(Match.drawn(seed))
+}
+
+test "whole matches end in every way" {
+  outcomes = List.filled_by(100, seed => Board.of(Match.drawn(u64(seed)).lines()).game.outcome())
+  expect outcomes.any(outcome => outcome is some(:by_wickets(_, _)))
+  expect outcomes.any(outcome => outcome is some(:by_runs(_, _)))
+  expect outcomes.any(outcome => outcome is some(:by_innings(_, _)))
+  expect outcomes.has(some(:unfinished)) and outcomes.has(none)
 }
 
 fn match_of(first: [Ball], second: [Ball]) -> Text {

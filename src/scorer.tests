@@ -1,0 +1,188 @@
+// A plain scorer, written from SPEC.md, README.md and NOTES.md. It lists the balls that counted,
+// and gets each figure by counting them. It calls nothing in the program.
+import ./game { Outcome }
+import ./generated { Ball, Match, Note, Play }
+
+// Batters are places in the batting order, and `over` and `stand` count from 0.
+pub data Counted {
+  striker: Int,
+  bowler: Text?,
+  over: Int,
+  stand: Int,
+  off_bat: Int = 0,
+  wides: Int = 0,
+  no_balls: Int = 0,
+  byes: Int = 0,
+  leg_byes: Int = 0,
+  penalties: Int = 0,
+  is_dead: Bool = false,
+  out: Int? = none,
+  is_bowlers_wicket: Bool = false,
+}
+
+pub fn Counted.is_valid(self) -> Bool { @wides == 0 and @no_balls == 0 and not @is_dead }
+
+pub fn Counted.is_faced(self) -> Bool { @wides == 0 and not @is_dead }
+
+pub fn Counted.conceded(self) -> Int { @off_bat + @wides + @no_balls }
+
+pub fn Counted.runs(self) -> Int { @conceded() + @byes + @leg_byes + @penalties }
+
+pub fn runs_in(balls: [Counted]) -> Int { balls.sum(ball => ball.runs()) }
+
+pub fn valid_in(balls: [Counted]) -> Int { balls.count(ball => ball.is_valid()) }
+
+// One innings. The batters stand at the ground's two `ends`, and it's the bowling that changes ends
+// between overs.
+pub data Card {
+  team: Text,
+  players: Int,
+  overs: Int?,
+  target: Int?,
+  ends: List<Int> = [0, 1],
+  balls: List<Counted> = [],
+}
+
+pub fn Card.total(self) -> Int { runs_in(@balls) }
+
+pub fn Card.valid(self) -> Int { valid_in(@balls) }
+
+pub fn Card.wickets(self) -> Int { @balls.count(ball => ball.out is not none) }
+
+pub fn Card.in_hand(self) -> Int { @players - 1 - @wickets() }
+
+pub fn Card.striker(self) -> Int { @ends[@valid() / 6 % 2] }
+
+pub fn Card.partner(self) -> Int { @ends[1 - @valid() / 6 % 2] }
+
+pub fn Card.faced_by(self, batter: Int) -> List<Counted> {
+  @balls.filter(ball => ball.striker == batter and ball.is_faced())
+}
+
+pub fn Card.score_of(self, batter: Int) -> Int { @faced_by(batter).sum(ball => ball.off_bat) }
+
+pub fn Card.bowled_by(self, name: Text?) -> List<Counted> {
+  @balls.filter(ball => ball.bowler == name)
+}
+
+pub fn Card.in_over(self, over: Int) -> List<Counted> { @balls.filter(ball => ball.over == over) }
+
+pub fn Card.in_stand(self, stand: Int) -> List<Counted> {
+  @balls.filter(ball => ball.stand == stand)
+}
+
+pub fn Card.maidens_of(self, name: Text?) -> Int {
+  List
+    .filled_by(@valid() / 6, over => over)
+    .count(over => @in_over(over).all(ball => ball.bowler == name and ball.conceded() == 0))
+}
+
+pub fn Card.is_over(self) -> Bool {
+  @in_hand() == 0
+    or (@overs is some(overs) and @valid() >= 6 * overs)
+    or (@target is some(target) and @total() >= target)
+}
+
+// Notes down what was scored, and returns how many the batters ran.
+fn Counted.score(edit self, play: Play) -> Int {
+  match play {
+    :hit(runs) => @off_bat = runs
+    :wide(runs) => @wides = runs + 1
+    :no_ball(runs) => (@off_bat, @no_balls) = (runs, 1)
+    :no_ball_byes(runs) => (@byes, @no_balls) = (runs, 1)
+    :byes(runs) => @byes = runs
+    :leg_byes(runs) => @leg_byes = runs
+    :dead => @is_dead = true
+  }
+
+  if play is :wide(runs) { runs } else { @off_bat + @byes + @leg_byes }
+}
+
+fn Card.play(edit self, bowler: Text?, ball: Ball) {
+  var counted = Counted { striker: @striker(), bowler, over: @valid() / 6, stand: @wickets() }
+  ran = counted.score(match ball {
+    :played(play) | :with_penalty(play) | :run_out(play, _, _) => play
+    :stumped(true) => :wide(0)
+    :retired(_) => :dead
+    :bowled | :caught(_) | :stumped(false) => :hit(0)
+  })
+
+  if ball is :with_penalty(_) { counted.penalties = 5 }
+  wins = @target is some(target) and @total() + counted.runs() >= target
+  if not wins and ball is not :played(_) | :with_penalty(_) {
+    counted.out = if ball is :run_out(_, true, _) | :retired(true) {
+      @partner()
+    } else {
+      @striker()
+    }
+
+    counted.is_bowlers_wicket = ball is :bowled | :caught(_) | :stumped(_)
+  }
+
+  for _ in 0..ran { @ends.reverse() }
+  if not wins and ball is :caught(true) | :run_out(_, _, true) { @ends.reverse() }
+  @balls.push(counted)
+  @ends = @ends.map(batter => if batter == counted.out { @wickets() + 1 } else { batter })
+}
+
+pub data Scorer {
+  innings_each: Int,
+  players: Int,
+  cards: List<Card> = [],
+  bowler: Text? = none,
+  overs: Int? = none,
+  has_ended: Bool = false,
+}
+
+pub fn Scorer.new(played: Match) -> Scorer {
+  Scorer { innings_each: played.innings_each(), players: played.players }
+}
+
+fn Scorer.runs_of(self, team: Str) -> Int {
+  @cards.filter(card => card.team == team).sum(card => card.total())
+}
+
+fn rival_of(team: Str) -> Text {
+  if team == "town" { "city" } else { "town" }
+}
+
+pub fn Scorer.outcome(self) -> Outcome? {
+  if @cards.last() is some(card) and card.is_over() {
+    rival = rival_of(card.team)
+    if card.target is some(target) {
+      if card.total() >= target { return :by_wickets(card.team, card.in_hand()) }
+      if card.total() + 1 == target { return :tie }
+      return :by_runs(rival, target - 1 - card.total())
+    }
+
+    behind = @runs_of(rival) - @runs_of(card.team)
+    has_batted_before = @cards[..@cards.size - 1].any(other => other.team == card.team)
+    if has_batted_before and behind > 0 { return :by_innings(rival, behind) }
+  }
+
+  if @has_ended { :unfinished } else { none }
+}
+
+pub fn Scorer.take_down(edit self, note: Note) {
+  if @outcome() is not none { return }
+  match note {
+    :remark => {}
+    :end => @has_ended = true
+    :bowler(bowler) => @bowler = bowler.name
+    :innings(team) => {
+      to_win = @runs_of(rival_of(team.name)) - @runs_of(team.name) + 1
+      target: Int? = if @cards.size == 2 * @innings_each - 1 { to_win } else { none }
+      @cards.push(Card { team: team.name, players: @players, overs: @overs, target })
+      @bowler = none
+    }
+    :overs(overs) => {
+      @overs = Int(overs) + 1
+      if edit @cards.last() is some(card) and not card.is_over() { card.overs = @overs }
+    }
+    :target(runs) => @cards[@cards.size - 1].target = Int(runs) + 1
+    :ball(ball) => {
+      edit card = @cards[@cards.size - 1]
+      if not card.is_over() { card.play(@bowler, ball) }
+    }
+  }
+}
