@@ -23,18 +23,33 @@ pub data Board { game: Game, streaks: Streaks, panel: Panel, log: List<Row> = []
 // This starts from the first line every time, so nothing can be left over from before a
 // correction, or from a ball that has been taken back.
 pub fn Board.of(lines: [Line]) -> Board uses nothing {
-  var board = Board { game: Game.new(), streaks: Streaks.new(), panel: Panel.new() }
-  for at, line in lines { board.add(at, line.entry) }
+  var board = Board { game: Game.new(), streaks: Streaks.new(), panel: Panel.new() }, from = 0
+  while from < lines.size {
+    to = notes.end_of_step(lines, from)
+    board.add_step(lines[..to], from)
+    from = to
+  }
+
   board
 }
 
-fn Board.add(edit self, line: Size, next: Entry) {
+// Adds the lines from `from` on, which are shown together. The talking point comes last, so that
+// there's only one, and it allows for any new overs or target.
+fn Board.add_step(edit self, lines: [Line], from: Size) {
+  require from < lines.size
+
+  counts = @add(from, lines[from].entry)
+  for at in from + 1..lines.size { _ = @add(at, lines[at].entry) }
+  if counts { @find_talking_point(lines[from].entry) }
+}
+
+// Returns false if the line came too late to count.
+fn Board.add(edit self, line: Size, next: Entry) -> Bool {
   before = next_ball(@game)
   counts = @game.apply(next)
-  if counts and next is not :remark | :bowler(_) { @find_talking_point(next) }
-  if next is not :ball(_) | :bowler(_) | :innings(_) { return }
+  if next is not :ball(_) | :bowler(_) | :innings(_) { return counts }
 
-  turn = @game.turns.last() else return
+  turn = @game.turns.last() else return counts
   effect: Effect = if not counts {
     :too_late
   } else if next is :ball(_) and before is some((number, striker)) {
@@ -44,6 +59,7 @@ fn Board.add(edit self, line: Size, next: Entry) {
   }
 
   @log.push(Row { line, turn: @game.turns.size - 1, entry: next, effect })
+  counts
 }
 
 fn Board.find_talking_point(edit self, latest: Entry) {

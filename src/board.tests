@@ -116,3 +116,16 @@ test "a bowler's second chance of a hat-trick isn't put in the same words" {
   said = points("{town}; lbw; lbw; 0; lbw; lbw")
   expect Set.of(said).size == said.size and said.count(point => point.contains("hat-trick")) == 2
 }
+
+test "a line that's shown with a ball brings no second talking point" {
+  expect points("{town}; 50; overs: 9") == ["That's fifty for Ames, who has 50 from 1 ball."]
+  expect points("{town}; innings: City; target: 30") == ["City need 30 to win."]
+}
+
+test "a talking point has the figures that are on the screen with it" {
+  expect points("{town}; 10; innings: City; 2; target: 50") == ["City need 11 to win."]
+}
+
+test "an overs line isn't one of the three balls that a minor point waits for" {
+  expect headline("{town}; wd; wd; lbw; overs: 9; wd; overs: 9") is none
+}

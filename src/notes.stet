@@ -9,6 +9,23 @@ pub fn Line.parse(text: Str) -> Line {
   Line { text, entry: entry.parse(text.trim_prefix(byte_order_mark)) }
 }
 
+// The replay moves one event at a time. Other lines, such as a change of bowler, are shown along
+// with the event before them.
+pub fn Line.is_event(self) -> Bool { @entry is :ball(_) | :innings(_) | :end }
+
+// Where the step that begins with the line at `from` ends, which is at the next event.
+pub fn end_of_step(lines: [Line], from: Size) -> Size {
+  require from < lines.size
+
+  claim from < result <= lines.size
+  claim every at in from + 1..result { not lines[at].is_event() }
+  claim result == lines.size or lines[result].is_event()
+
+  var end = from + 1
+  while end < lines.size and not lines[end].is_event() { end += 1 }
+  end
+}
+
 // A line with this text, which ends with CR LF if this one does.
 pub fn Line.rewritten(self, text: Str) -> Line {
   Line.parse(text.trim() + if @text.ends_with("\r") { "\r" } else { "" })

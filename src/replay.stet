@@ -14,21 +14,23 @@ pub type Replay {
   // The board is what the shown lines make it, whatever was played or corrected on the way, and
   // whatever comes next.
   claim identical(@board, Frozen.of(Board.of(@lines[..@shown])))
+  // It never stops between an event and the lines that are shown with it.
+  claim @shown == @lines.size or is_play(@lines[@shown])
 
-// The replay moves one event at a time. Other lines, such as a change of bowler, are shown along
-// with the event before them.
-fn is_event(line: Line) -> Bool { line.entry is :ball(_) | :innings(_) | :end }
+// A ball, the start of an innings or the end of play. To show one early would give the match away.
+spec fn is_play(line: Line) -> Bool { line.entry is :ball(_) | :innings(_) | :end }
 
 pub fn Replay.new(take lines: List<Line>) -> Replay {
   claim result.lines[..] == lines[..]
-  claim result.lines[..result.shown].all(line => not is_event(line))
+  claim result.lines[..result.shown].all(line => not is_play(line))
 
-  first_event = lines.find_where(is_event) else lines.size
+  first_event = lines.find_where(line => line.is_event()) else lines.size
   showing(Frozen.of(lines), first_event)
 }
 
 fn showing(take lines: Frozen<List<Line>>, shown: Size) -> Replay {
   require shown <= lines.size
+  proved require shown == lines.size or is_play(lines[shown])
 
   board = Frozen.of(Board.of(lines[..shown]))
   Replay { lines, shown, board }
@@ -40,22 +42,22 @@ pub fn Replay.forward(edit self) -> Bool {
   claim result == (old @shown < @lines.size)
   claim if result { @shown > old @shown } else { @shown == old @shown }
 
-  // It never shows two balls at once.
-  claim every at in old @shown + 1..@shown { @lines[at].entry is not :ball(_) }
+  // It shows one ball, one innings line or one end line, and never a second.
+  claim if result { @lines[old @shown..@shown].count(is_play) == 1 }
 
   if @shown == @lines.size { return false }
-  var shown = @shown + 1
-  while shown < @lines.size and not is_event(@lines[shown]) { shown += 1 }
-  self = showing(@lines, shown)
+  self = showing(@lines, notes.end_of_step(@lines, @shown))
   true
 }
 
 // Takes back the latest event. Returns false if there's none.
 pub fn Replay.back(edit self) -> Bool {
   claim identical(@lines, old @lines)
+  claim result == @lines[..old @shown].any(is_play)
   claim if result { @shown < old @shown } else { @shown == old @shown }
+  claim if result { @lines[@shown..old @shown].count(is_play) == 1 }
 
-  latest = @lines[..@shown].find_last_where(is_event) else return false
+  latest = @lines[..@shown].find_last_where(line => line.is_event()) else return false
   self = showing(@lines, latest)
   true
 }
