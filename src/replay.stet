@@ -14,6 +14,8 @@ pub type Replay {
   // The board is what the shown lines make it, whatever was played or corrected on the way, and
   // whatever comes next.
   claim identical(@board, Frozen.of(Board.of(@lines[..@shown])))
+  claim board.stepped_through(@lines[..@shown]) is some(stepped)
+    and identical(@board, Frozen.of(stepped))
   // It never stops between an event and the lines that are shown with it.
   claim @shown == @lines.size or is_play(@lines[@shown])
 
@@ -45,8 +47,12 @@ pub fn Replay.forward(edit self) -> Bool {
   // It shows one ball, one innings line or one end line, and never a second.
   claim if result { @lines[old @shown..@shown].count(is_play) == 1 }
 
+  // A ball brings at most one talking point, whatever lines are shown with it.
+  claim old @board.panel.points.size <= @board.panel.points.size <= old @board.panel.points.size + 1
+
   if @shown == @lines.size { return false }
   self = showing(@lines, notes.end_of_step(@lines, @shown))
+  proof board.one_point_a_step(@lines[..@shown], old @shown, old @board, @board)
   true
 }
 
