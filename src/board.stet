@@ -6,6 +6,8 @@ import ./notes { Line }
 import ./streaks { Streaks }
 import ./talk { Panel }
 
+part board_rules
+
 // A line of the notes in the ball-by-ball log. `turn` says which innings it's in.
 pub data Row { line: Size, turn: Size, entry: Entry, effect: Effect }
 
@@ -20,14 +22,20 @@ pub data Score { number: Int, striker: Size, total: Int, wickets: Int }
 
 pub data Board { game: Game, streaks: Streaks, panel: Panel, log: List<Row> = [] }
 
+fn Board.new() -> Board {
+  Board { game: Game.new(), streaks: Streaks.new(), panel: Panel.new() }
+}
+
 // This starts from the first line every time, so nothing can be left over from before a
 // correction, or from a ball that has been taken back.
 pub fn Board.of(lines: [Line]) -> Board uses nothing {
   claim identical(stepped_through(lines), some(result))
+  claim is_scored_from(result.game, result.log, lines)
 
   var board = Board.new(), from = 0
   while from < lines.size {
     invariant from <= lines.size and identical(stepped_through(lines[..from]), some(board))
+    invariant is_scored_from(board.game, board.log, lines[..from])
     invariant from == 0 or from == lines.size or lines[from].is_event()
 
     to = notes.end_of_step(lines, from)
@@ -38,50 +46,36 @@ pub fn Board.of(lines: [Line]) -> Board uses nothing {
   board
 }
 
-fn Board.new() -> Board {
-  Board { game: Game.new(), streaks: Streaks.new(), panel: Panel.new() }
-}
-
-// The board after the last step of these lines, in terms of the board before that step. To a proof,
-// it's none if a step would panic.
-pub spec fn stepped_through(lines: [Line]) -> Board? {
-  decreases lines.size
-
-  if lines.size == 0 { return Board.new() }
-  from = lines.find_last_where(line => line.is_event()) else 0
-  after_step(try stepped_through(lines[..from]), lines, from)
-}
-
-// This is for claims, which can't call a method that edits.
-fn after_step(before: Board, lines: [Line], from: Size) -> Board? {
-  var board = copy before
-  board.add_step(lines, from)
-  board
-}
-
-// The last step of these lines, which begins at `from`, brings at most one talking point.
-pub proof fn one_point_a_step(lines: [Line], from: Size, before: Board, after: Board) {
-  require lines.find_last_where(line => line.is_event()) == from
-  require identical(stepped_through(lines[..from]), some(before))
-  require identical(stepped_through(lines), some(after))
-
-  claim before.panel.points.size <= after.panel.points.size <= before.panel.points.size + 1
-}
-
 // Adds the lines from `from` on, which are shown together. The talking point comes last, so that
 // there's only one, and it allows for any new overs or target.
 fn Board.add_step(edit self, lines: [Line], from: Size) {
   require from < lines.size
 
+  claim if is_scored_from(old @game, old @log, lines[..from]) { is_scored_from(@game, @log, lines) }
   claim old @panel.points.size <= @panel.points.size <= old @panel.points.size + 1
 
-  counts = @add(from, lines[from].entry)
-  for at in from + 1..lines.size { _ = @add(at, lines[at].entry) }
+  counts = @add_last(lines[..from + 1])
+  for at in from + 1..lines.size {
+    invariant if is_scored_from(old @game, old @log, lines[..from]) {
+      is_scored_from(@game, @log, lines[..at])
+    }
+
+    _ = @add_last(lines[..at + 1])
+  }
+
   if counts { @find_talking_point(lines[from].entry) }
 }
 
-// Returns false if the line came too late to count.
-fn Board.add(edit self, line: Size, next: Entry) -> Bool {
+// Adds the last of these lines. Returns false if it came too late to count.
+fn Board.add_last(edit self, lines: [Line]) -> Bool {
+  require lines.size > 0
+
+  claim if is_scored_from(old @game, old @log, lines[..lines.size - 1]) {
+    is_scored_from(@game, @log, lines)
+  }
+
+  line = lines.size - 1
+  next = lines[line].entry
   before = next_ball(@game)
   counts = @game.apply(next)
   if next is not :ball(_) | :bowler(_) | :innings(_) { return counts }

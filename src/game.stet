@@ -44,13 +44,12 @@ pub fn Game.apply(edit self, entry: Entry) -> Bool {
   claim match entry {
     :ball(_) => result == (old self).has_open_innings()
     :remark | :end => result
-    :target(_) =>
-      result == ((old self).outcome() is none and (old @turns).last()?.target is not none)
-    else => result == ((old self).outcome() is none)
+    :target(_) => result == (not (old self).is_over() and (old @turns).last()?.target is not none)
+    else => result == not (old self).is_over()
   }
 
   // A match that's over stays as it is.
-  claim if (old self).outcome() is not none { identical(self, old self) }
+  claim if (old self).is_over() { identical(self, old self) }
 
   // Only an innings line begins an innings, and that closes the ones before it for good.
   claim if result and entry is :innings(side) {
@@ -118,11 +117,25 @@ pub spec fn Game.has_open_innings(self) -> Bool {
     and (if turn.target is some(target) { turn.innings.total < target } else { true })
 }
 
+// Play has ended, or the chase has, or a side is still behind after its second innings.
+pub spec fn Game.is_over(self) -> Bool {
+  if @has_ended { return true }
+  turn = @turns.last() else return false
+  team = turn.innings.team
+  has_batted_twice = @turns.count(other => other.innings.team == team) == 2
+  not @has_open_innings()
+    and @turns.any(other => other.innings.team != team)
+    and (turn.target is not none or (has_batted_twice and runs_behind(@turns, team) > 0))
+}
+
+spec fn runs_behind(turns: [Turn], team: Str) -> Int {
+  own = turns.sum(turn => if turn.innings.team == team { turn.innings.total } else { 0 })
+  rivals = turns.sum(turn => if turn.innings.team == team { 0 } else { turn.innings.total })
+  rivals - own
+}
+
 spec fn first_target(earlier: [Turn], team: Str, innings_each: Int) -> Int? {
-  if earlier.size + 1 != 2 * innings_each { return none }
-  own = earlier.sum(turn => if turn.innings.team == team { turn.innings.total } else { 0 })
-  rivals = earlier.sum(turn => if turn.innings.team == team { 0 } else { turn.innings.total })
-  rivals - own + 1
+  if earlier.size + 1 == 2 * innings_each { runs_behind(earlier, team) + 1 } else { none }
 }
 
 // It's as it was written, but for a dismissal on the ball that wins the match.
@@ -159,6 +172,8 @@ fn Game.bowl(edit self, delivery: Delivery) -> Bool {
 
 // It's negative if the team is behind.
 pub fn Game.lead_of(self, team: Str) -> Int {
+  claim result == -runs_behind(@turns, team)
+
   @turns.sum(turn => if turn.innings.team == team {
     turn.innings.total
   } else {
@@ -173,6 +188,8 @@ pub fn Game.is_in_play(self) -> Bool {
 
 // It's none while the match is still being played.
 pub fn Game.outcome(self) -> Outcome? {
+  claim (result is not none) == @is_over()
+
   if @decision() is some(decision) { decision } else if @has_ended { :unfinished } else { none }
 }
 

@@ -1,0 +1,103 @@
+// What the claims about a board mean. None of this runs.
+part of board
+
+// The match and its log are what these lines say.
+pub spec fn is_scored_from(game: Game, log: [Row], lines: [Line]) -> Bool {
+  identical(played(lines), some(game))
+    and has_each_innings(game, lines)
+    and is_copied_from(log, lines)
+    and (game.turns.size == 0 or has_each_ball(log, lines))
+    and is_in_right_innings(log, lines)
+    and adds_up(game, log)
+}
+
+// The match after each of these lines has been applied, once and in order. To a proof, it's none if
+// that would panic.
+spec fn played(lines: [Line]) -> Game? {
+  decreases lines.size
+
+  last = lines.last() else return Game.new()
+  after_line(try played(lines[..lines.size - 1]), last.entry)
+}
+
+spec fn innings_in(lines: [Line]) -> Int { lines.count(line => line.entry is :innings(_)) }
+
+// Each innings line begins an innings, unless the match is over.
+spec fn has_each_innings(game: Game, lines: [Line]) -> Bool {
+  game.turns.size == innings_in(lines) or game.is_over()
+}
+
+// The log has lines as they were written, in order and once each.
+spec fn is_copied_from(log: [Row], lines: [Line]) -> Bool {
+  (every row in log { row.line < lines.size and row.entry == lines[row.line].entry })
+    and (every at in 1..log.size { log[at - 1].line < log[at].line })
+}
+
+spec fn has_each_ball(log: [Row], lines: [Line]) -> Bool {
+  every at, line in lines {
+    if line.entry is :ball(_) and innings_in(lines[..at]) > 0 {
+      any row in log { row.line == at }
+    }
+  }
+}
+
+// A ball that counts is in the innings of the last innings line above it.
+spec fn is_in_right_innings(log: [Row], lines: [Line]) -> Bool {
+  every row in log {
+    if row.effect is :scored(_) {
+      row.line < lines.size and row.turn + 1 == innings_in(lines[..row.line])
+    }
+  }
+}
+
+// An innings has the runs and the valid balls of its own rows, and no others.
+spec fn adds_up(game: Game, log: [Row]) -> Bool {
+  (every row in log { row.turn < game.turns.size }) and every at, turn in game.turns {
+    turn.innings.total == log.sum(row => runs_for(at, row))
+      and turn.innings.valid_balls == log.sum(row => valid_balls_for(at, row))
+  }
+}
+
+spec fn runs_for(turn: Int, row: Row) -> Int {
+  if row.turn == turn and row.effect is :scored(_) and row.entry is :ball(ball) {
+    ball.runs + ball.call_runs + ball.byes + ball.leg_byes + ball.penalties
+  } else {
+    0
+  }
+}
+
+spec fn valid_balls_for(turn: Int, row: Row) -> Int {
+  counts = row.turn == turn and row.effect is :scored(_)
+  if counts and row.entry is :ball(ball) and ball.call is :fair { 1 } else { 0 }
+}
+
+// The board after the last step of these lines, in terms of the board before that step.
+pub spec fn stepped_through(lines: [Line]) -> Board? {
+  decreases lines.size
+
+  if lines.size == 0 { return Board.new() }
+  from = lines.find_last_where(line => line.is_event()) else 0
+  after_step(try stepped_through(lines[..from]), lines, from)
+}
+
+// The last step of these lines, which begins at `from`, brings at most one talking point.
+pub proof fn one_point_a_step(lines: [Line], from: Size, before: Board, after: Board) {
+  require lines.find_last_where(line => line.is_event()) == from
+  require identical(stepped_through(lines[..from]), some(before))
+  require identical(stepped_through(lines), some(after))
+
+  claim before.panel.points.size <= after.panel.points.size <= before.panel.points.size + 1
+}
+
+// A claim can't call a method that edits, so it calls one of these two.
+fn after_line(before: Game, next: Entry) -> Game? {
+  var game = copy before
+  _ = game.apply(next)
+  game
+}
+
+fn after_step(before: Board, lines: [Line], from: Size) -> Board? {
+  var board = copy before
+  board.add_step(lines, from)
+  board
+}
