@@ -42,6 +42,11 @@ test "a wicket is put in its context" {
     == "Ames is out for 48, just 2 short of fifty. That ends a stand of 48."
 }
 
+test "a batter who survived a first ball isn't out first ball" {
+  expect headline("{town}; lb; run out non-striker") == "Ames is out for a duck."
+  expect headline("{town}; 0; wd stumped") == "Ames is out for a duck."
+}
+
 test "stands and totals have milestones too" {
   expect headline("{town}; 25; 20; 0; 0") == "Ames and Bell are 5 away from a stand of 50."
   expect headline("{town}; 25; 26") == "Ames and Bell have put on 51 in 2 balls."
@@ -92,6 +97,12 @@ test "a hat-trick can end one innings and carry into the next" {
     == "A hat-trick for K (3 for 0)!"
   two = "two innings; innings: T = A, B, C; bowler: K; lbw; lbw; innings: U; 1; innings: T"
   expect headline("{two}; bowler: K; lbw") == "A hat-trick for K (1 for 0)!"
+}
+
+test "a dead ball doesn't bring back the last innings' hat-trick" {
+  three = "two innings; {town}; lbw; lbw; lbw; innings: U; 1; {town}; dead"
+  expect points(three).count(point => point.contains("hat-trick for")) == 1
+  expect headline("{three}; lbw") == "Khan (1 for 0) has 4 wickets in 4 balls!"
 }
 
 test "a streak has to be longer than the last to be mentioned" {

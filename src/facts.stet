@@ -91,12 +91,14 @@ fn Findings.add_bowler(edit self, side: Innings, is_in_play: Bool) {
 }
 
 fn Findings.add_wicket(edit self, side: Innings) {
-  if side.over.last()?.delivery.dismissal is none { return }
+  latest = side.over.last()?.delivery else return
+  dismissal = latest.dismissal else return
   broken = side.partnerships[side.wickets - 1]
   at = if side.batters[broken.first].wicket is none { broken.second } else { broken.first }
   batter = side.batters[at]
   score: Text = if batter.runs == 0 {
-    if batter.balls == 1 { "first ball" } else { "for a duck" }
+    has_faced_it = latest.is_faced() and not dismissal.is_non_striker
+    if batter.balls == 1 and has_faced_it { "first ball" } else { "for a duck" }
   } else if milestone_approaching(batter.runs) is some(mark) {
     "for {batter.runs}, just {mark - batter.runs} short of {milestone_name(mark)}"
   } else {

@@ -78,6 +78,9 @@ fn Streaks.report_hat_trick(self, side: Innings, is_in_play: Bool, edit findings
   at = side.bowler_position(name)
   taken = side.bowlers[at].wickets
 
+  // A dead ball keeps a spell from an earlier innings alive, but that's no longer news.
+  if taken == 0 { return }
+
   // The figures tell a bowler's second such spell from the first.
   bowler = "{name} ({taken} for {side.bowlers[at].runs})"
   if in_a_row > 3 {
