@@ -1,0 +1,238 @@
+// Checks the talking points of generated matches against a plain count of the balls shown.
+import ./generated { Match, batters }
+import ./replay { Replay }
+import ./scorer { Card, Counted, Scorer, runs_in, valid_in }
+import ./talk { Point, Topic }
+
+// The names and the figures in a talking point, in order, with milestones as numbers.
+fn figures_in(words: Str) -> Text {
+  var text = Text(words)
+  for (phrase, figure) in [
+    ("fifty", "50"),
+    ("a century", "100"),
+    ("a double century", "200"),
+    ("a triple century", "300"),
+    ("first ball", "0 1"),
+    ("a duck", "0"),
+    ("at - an over", "at 0/0"),
+    (",", ""),
+  ] {
+    text = text.replace(phrase, figure)
+  }
+
+  found = text.split_in(ascii_set(" :()!/")).map(word => word.trim_suffix("."))
+  found.filter(word => is_figure_or_name(word)).join(" ")
+}
+
+fn is_figure_or_name(word: Str) -> Bool {
+  word.get(0)?.is_digit() == true
+    or batters.any(name => name == word)
+    or word is "town" | "city" | "khan" | "reid" | "shaw"
+}
+
+fn rate(runs: Int, balls: Int) -> Text {
+  hundredths = runs.mul_div(600, balls, :half_up) else return "0 0"
+  (F64(hundredths) / 100.0).to_fixed(2)
+}
+
+// How many balls at the end are all of one kind.
+fn last_run_of(balls: [Counted], is_of_kind: fn(Counted) -> Bool) -> [Counted] {
+  at = balls.find_last_where(ball => not is_of_kind(ball)) else return balls
+  balls[at + 1..]
+}
+
+fn is_boundary(ball: Counted) -> Bool { ball.off_bat is 4 | 6 }
+
+fn dots(card: Card) -> Int { valid_in(last_run_of(card.balls, ball => ball.runs() == 0)) }
+
+fn boundaries(card: Card) -> Int {
+  last_run_of(card.balls.filter(ball => not ball.is_dead), is_boundary).size
+}
+
+fn wickets_in_a_row(plain: Scorer, card: Card) -> Int {
+  name = card.balls.last()?.bowler else return 0
+  against_them = plain.cards.filter(other => other.team == card.team)
+  bowled = against_them.flat_map(other => other.bowled_by(name)).filter(ball => not ball.is_dead)
+  last_run_of(bowled, ball => ball.is_bowlers_wicket).size
+}
+
+fn next_fifty(runs: Int) -> Int { (runs / 50 + 1) * 50 }
+
+// Whether one hit would bring up a fifty, or the score is in the nineties.
+fn is_near(runs: Int) -> Bool { runs % 50 >= 44 or runs % 100 >= 90 }
+
+fn top_score(card: Card) -> Text {
+  scores = List.filled_by(card.players, batter => card.score_of(batter))
+  best = scores.find(scores.max() else 0) else 0
+  if scores[best] == 0 { return "" }
+  " {batters[best]} {card.team} {scores[best]} {card.faced_by(best).size}"
+}
+
+fn of_wicket(card: Card) -> Text? {
+  ball = try card.balls.last()
+  out = try ball.out
+  runs = card.score_of(out)
+  faced = card.faced_by(out).size
+  score: Text = if runs == 0 {
+    if faced == 1 and out == ball.striker and ball.is_faced() { "0 1" } else { "0" }
+  } else if is_near(runs) {
+    "{runs} {next_fifty(runs) - runs} {next_fifty(runs)}"
+  } else {
+    "{runs} {faced}"
+  }
+
+  stand = runs_in(card.in_stand(ball.stand))
+  "{batters[out]} {score}{if stand >= 30 { " {stand}" } else { "" }}"
+}
+
+fn of_collapse(card: Card) -> Text? {
+  wickets = card.wickets()
+  if wickets < 3 { return none }
+  from = runs_in(card.balls.filter(ball => ball.stand <= wickets - 3))
+  to = runs_in(card.balls.filter(ball => ball.stand < wickets))
+  only_if(to - from <= 15, "{card.team} {to - from} {from} {wickets - 3} {to} {wickets}")
+}
+
+fn of_result(plain: Scorer, card: Card) -> Text? {
+  margin: Text = match try plain.outcome() {
+    :by_wickets(team, count) | :by_runs(team, count) | :by_innings(team, count) => "{team} {count}"
+    :tie | :unfinished => ""
+  }
+
+  (margin + top_score(card)).trim()
+}
+
+fn only_if(is_true: Bool, take figures: Text) -> Text? {
+  if is_true { figures } else { none }
+}
+
+// What a point on this topic has to say, or none if there's no such point to make.
+fn figures_for(topic: Topic, plain: Scorer) -> Text? {
+  card = try plain.cards.last()
+  is_in_play = not card.is_over() and not plain.has_ended
+  (team, total) = (card.team, card.total())
+  match topic.kind {
+    :result => of_result(plain, card)
+    :innings_end => {
+      wickets: Text = if card.in_hand() > 0 { " {card.wickets()}" } else { "" }
+      only_if(card.is_over(), "{team} {total}{wickets}{top_score(card)}")
+    }
+    :batter_milestone => {
+      (runs, faced) = (card.score_of(topic.subject), card.faced_by(topic.subject).size)
+      only_if(runs >= 50, "{runs / 50 * 50} {batters[topic.subject]} {runs} {faced}")
+    }
+    :hat_trick | :five_wickets => of_bowler(topic, plain, card)
+    _ if not is_in_play => none
+    :on_hat_trick | :near_five_wickets => of_bowler(topic, plain, card)
+    :wicket => of_wicket(card)
+    :collapse => of_collapse(card)
+    :near_batter_milestone | :slow_start => of_batter(topic, card)
+    :stand_milestone | :near_stand_milestone => of_stand(topic, card)
+    :team_milestone => only_if(total >= 50, "{total / 50 * 50} {team} {rate(total, card.valid())}")
+    :near_team_milestone =>
+      only_if(total % 100 >= 90, "{team} {100 - total % 100} {next_fifty(total)}")
+    :target | :near_win | :last_over | :steep_rate => of_chase(topic, card)
+    :boundary_streak => only_if(boundaries(card) >= 3, "{boundaries(card)}")
+    :dot_streak => only_if(dots(card) >= 6, "{dots(card)}")
+    :boundary_drought => {
+      balls = valid_in(last_run_of(card.balls, ball => not is_boundary(ball)))
+      only_if(balls >= 24, "{team} {balls}")
+    }
+    :big_over | :wayward_over => of_over(topic, card)
+  }
+}
+
+fn of_bowler(topic: Topic, plain: Scorer, card: Card) -> Text? {
+  name = try card.balls.last()?.bowler
+  taken = card.bowled_by(name).count(ball => ball.is_bowlers_wicket)
+  cost = card.bowled_by(name).sum(ball => ball.conceded())
+  in_a_row = wickets_in_a_row(plain, card)
+  match topic.kind {
+    :five_wickets => only_if(taken >= 5, "{taken} {name} {cost}")
+    :near_five_wickets => only_if(taken == 4, "{name} 4 {cost}")
+    :on_hat_trick => only_if(in_a_row == 2, "{name} {taken} {cost}")
+    _ if in_a_row > 3 => only_if(taken > 0, "{name} {taken} {cost} {in_a_row} {in_a_row}")
+    else => only_if(in_a_row == 3 and taken > 0, "{name} {taken} {cost}")
+  }
+}
+
+fn of_batter(topic: Topic, card: Card) -> Text? {
+  if not card.ends.has(topic.subject) { return none }
+  (runs, faced) = (card.score_of(topic.subject), card.faced_by(topic.subject).size)
+  name = batters[topic.subject]
+  if topic.kind is :slow_start { return only_if(runs == 0 and faced >= 10, "{name} {faced}") }
+  only_if(is_near(runs), "{name} {next_fifty(runs) - runs} {next_fifty(runs)}")
+}
+
+fn of_stand(topic: Topic, card: Card) -> Text? {
+  pair = card.ends.sorted().map(batter => batters[batter][..]).join(" ")
+  balls = card.in_stand(card.wickets())
+  runs = runs_in(balls)
+  if topic.kind is :stand_milestone {
+    return only_if(runs >= 50, "{pair} {runs} {valid_in(balls)}")
+  }
+
+  only_if(is_near(runs), "{pair} {next_fifty(runs) - runs} {next_fifty(runs)}")
+}
+
+fn of_chase(topic: Topic, card: Card) -> Text? {
+  needed = (try card.target) - card.total()
+  if topic.kind is :target {
+    return only_if(card.balls.is_empty(), "{card.team} {needed}")
+  }
+
+  if topic.kind is :near_win {
+    return only_if(needed <= 10, "{card.team} {needed} {card.in_hand()}")
+  }
+
+  left = 6 * (try card.overs) - card.valid()
+  if topic.kind is :last_over { return only_if(left <= 6, "{needed} {left}") }
+  only_if(6 * needed >= 10 * left, rate(needed, left))
+}
+
+fn of_over(topic: Topic, card: Card) -> Text? {
+  over = (try card.balls.last()).over
+  runs = runs_in(card.in_over(over))
+  stray = card.in_over(over).count(ball => ball.wides + ball.no_balls > 0)
+  if topic.kind is :big_over { return only_if(runs >= 18, "{runs} {over + 1}") }
+  only_if(stray >= 3, "{stray} {over + 1}")
+}
+
+// Plays the match a step at a time, and returns the points that were made.
+fn expect_true_points(played: Match) -> List<Point> {
+  allowed = played.allowed()
+  var replay = Replay.new(played.lines()), plain = Scorer(played), taken_down = 0
+  while replay.forward() {
+    // The first line of the notes isn't among those in `allowed`.
+    for note in allowed[taken_down..replay.shown - 1] { plain.take_down(note) }
+    taken_down = replay.shown - 1
+
+    panel = replay.board.panel
+    if panel.is_current and panel.points.last() is some(point) {
+      expect point.fact.topic.turn == plain.cards.size - 1
+      expect point.valid_balls == plain.cards[plain.cards.size - 1].valid()
+      expect some(figures_in(point.fact.words)) == figures_for(point.fact.topic, plain)
+    }
+  }
+
+  replay.board.panel.points
+}
+
+test "the point at the front has the right names and figures" (played: Match) {
+  _ = expect_true_points(played)
+}
+
+test "so has every point of a whole match" (seed: u64) {
+  set_time_limit(120s)
+  _ = expect_true_points(Match.drawn(seed))
+}
+
+test "whole matches bring every kind of point" {
+  set_time_limit(120s)
+  var kinds = Set<talk.Kind>()
+  for seed in 0..100 {
+    kinds.extend(expect_true_points(Match.drawn(u64(seed))).map(point => point.fact.topic.kind))
+  }
+
+  expect talk.Kind.all.filter(kind => not kinds.has(kind)) == []
+}
