@@ -102,7 +102,7 @@ fn Board.find_talking_point(edit self, latest: Entry) {
   var findings = Findings { turn }
   findings.add_milestones(@game)
   @streaks.report(side, @game.is_in_play(), edit findings)
-  @panel.update(findings.facts, side.valid_balls)
+  @panel.update(findings.facts, side.valid_balls, is_ball: latest is :ball(_))
 }
 
 // The next ball's number, and who will face it.

@@ -114,6 +114,16 @@ test "a streak has to be longer than the last to be mentioned" {
   expect points("{town}; 0;0;0;0; 4;4;4; 0; 4;4;4") == ["That's 3 boundaries in a row."]
 }
 
+test "a shorter streak isn't mentioned, even if a fifty hid that length the first time" {
+  said = points("{town}; 38; 0;0;0;0;lb; 4;4;4;4; 0; 4;4;4")
+  expect said.filter(point => point.contains("in a row")) == ["That's 4 boundaries in a row."]
+}
+
+test "an innings line isn't one of the three balls that a minor point waits for" {
+  second = "two innings; {town}; lbw; innings: City; 9; 9"
+  expect headline(second) is none and headline("{second}; 0") == "18 runs have come from over 1."
+}
+
 test "other unusual spells" {
   expect headline("{town}{"; 1".repeat(24)}") == "Town haven't hit a boundary for 24 balls."
   expect headline("{town}; 6; 6; 2; 4") == "18 runs have come from over 1."

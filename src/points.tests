@@ -198,10 +198,30 @@ fn of_over(topic: Topic, card: Card) -> Text? {
   only_if(stray >= 3, "{stray} {over + 1}")
 }
 
+// It goes by the words and not the topics, which are what could be wrong.
+fn expect_no_repeats(points: [Point]) {
+  for at, point in points {
+    for earlier in points[..at] {
+      if earlier.fact.topic.turn != point.fact.topic.turn { continue }
+      expect earlier.fact.words != point.fact.words
+      for streak in ["boundaries in a row", "in a row without a run", "haven't hit a boundary"] {
+        if earlier.fact.words.contains(streak) and point.fact.words.contains(streak) {
+          expect length_of(point) > length_of(earlier)
+        }
+      }
+    }
+  }
+}
+
+fn length_of(streak: Point) -> Int {
+  streak.fact.words.words().filter_map(word => word.to_int()).sum()
+}
+
 // Plays the match a step at a time, and returns the points that were made.
 fn expect_true_points(played: Match) -> List<Point> {
   allowed = played.allowed()
   var replay = Replay.new(played.lines()), plain = Scorer(played), taken_down = 0
+  var made = 0, last_made_at = -3
   while replay.forward() {
     // The first line of the notes isn't among those in `allowed`.
     for note in allowed[taken_down..replay.shown - 1] { plain.take_down(note) }
@@ -213,16 +233,25 @@ fn expect_true_points(played: Match) -> List<Point> {
       expect point.valid_balls == plain.cards[plain.cards.size - 1].valid()
       expect some(figures_in(point.fact.words)) == figures_for(point.fact.topic, plain)
     }
+
+    if panel.points.size > made {
+      balls = plain.cards.sum(card => card.balls.size)
+      expect panel.points[made].fact.topic.kind.weight >= 50 or balls >= last_made_at + 3
+      (made, last_made_at) = (made + 1, balls)
+    }
+
+    expect panel.points.size == made
   }
 
+  expect_no_repeats(replay.board.panel.points)
   replay.board.panel.points
 }
 
-test "the point at the front has the right names and figures" (played: Match) {
+test "each point is true and new, and a minor one waits three balls" (played: Match) {
   _ = expect_true_points(played)
 }
 
-test "so has every point of a whole match" (seed: u64) {
+test "so is every point of a whole match" (seed: u64) {
   set_time_limit(120s)
   _ = expect_true_points(Match.drawn(seed))
 }

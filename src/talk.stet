@@ -37,6 +37,20 @@ const breathing_space = 3
 // and `mark` is the milestone or the length of the streak.
 pub data Topic { kind: Kind, turn: Size, subject: Int, mark: Int }
 
+fn Kind.is_streak(self) -> Bool { self is :boundary_streak | :dot_streak | :boundary_drought }
+
+// Once a streak has been mentioned, a shorter one in that innings is no news either.
+fn Topic.is_outdone_by(self, earlier: Topic) -> Bool {
+  @kind.is_streak() and @kind == earlier.kind and @turn == earlier.turn and @mark <= earlier.mark
+}
+
+spec fn repeats(later: Topic, earlier: Topic) -> Bool {
+  is_same_streak = later.kind is :boundary_streak | :dot_streak | :boundary_drought
+    and later.kind == earlier.kind
+    and later.turn == earlier.turn
+  later == earlier or (is_same_streak and later.mark <= earlier.mark)
+}
+
 pub data Fact { topic: Topic, words: Text }
 
 // `valid_balls` says when in its innings the fact was worded.
@@ -50,9 +64,11 @@ pub type Panel {
   said: Set<Topic> = Set(),
   balls_since_point: Int = breathing_space,
 }
-  // No point is made twice.
+  // No point is made twice, and a streak has to be longer than the last.
   claim every later in 0..@points.size {
-    every earlier in 0..later { @points[earlier].fact.topic != @points[later].fact.topic }
+    every earlier in 0..later {
+      not repeats(@points[later].fact.topic, @points[earlier].fact.topic)
+    }
   }
   claim every point in @points { @said.has(point.fact.topic) }
   claim every topic in @said {
@@ -61,9 +77,16 @@ pub type Panel {
 
 pub fn Panel.new() -> Panel { Panel {} }
 
-// Takes all the facts that are true after a ball. If none is brought forward, the last point's
-// figures are kept up to date for as long as it's still true.
-pub fn Panel.update(edit self, facts: [Fact], valid_balls: Int) {
+fn Panel.has_covered(self, topic: Topic) -> Bool {
+  claim result == @points.any(point => repeats(topic, point.fact.topic))
+
+  @said.has(topic)
+    or (topic.kind.is_streak() and @points.any(point => topic.is_outdone_by(point.fact.topic)))
+}
+
+// Takes all the facts that are true after a step, which is usually a ball. If none is brought
+// forward, the last point's figures are kept up to date for as long as it's still true.
+pub fn Panel.update(edit self, facts: [Fact], valid_balls: Int, is_ball: Bool = true) {
   claim old @points.size <= @points.size <= old @points.size + 1
 
   // The point at the front is never out of date.
@@ -74,19 +97,28 @@ pub fn Panel.update(edit self, facts: [Fact], valid_balls: Int) {
     old @is_current and @points.last()?.fact.topic == (old @points).last()?.fact.topic
   }
 
+  // A minor point waits for three balls.
+  spec waited = old @balls_since_point + if is_ball { 1 } else { 0 }
+  claim if @points.size > old @points.size {
+    @balls_since_point == 0
+      and (waited >= 3 or @points[@points.size - 1].fact.topic.kind.weight >= urgent_weight)
+  } else {
+    @balls_since_point == waited
+  }
+
   // A new point is the weightiest that hadn't been made, and an urgent fact always brings one.
   claim every fact in facts {
-    if not (old @points).any(point => point.fact.topic == fact.topic) {
+    if not (old @points).any(point => repeats(fact.topic, point.fact.topic)) {
       if @points.size > old @points.size {
         @is_current and fact.topic.kind.weight <= @points[@points.size - 1].fact.topic.kind.weight
       } else {
-        fact.topic.kind.weight < urgent_weight and old @balls_since_point + 1 < breathing_space
+        fact.topic.kind.weight < urgent_weight and waited < 3
       }
     }
   }
 
-  @balls_since_point += 1
-  unsaid = facts.filter(fact => not @said.has(fact.topic))
+  if is_ball { @balls_since_point += 1 }
+  unsaid = facts.filter(fact => not @has_covered(fact.topic))
   if unsaid.max_by(fact => fact.topic.kind.weight) is some(best)
       and (best.topic.kind.weight >= urgent_weight or @balls_since_point >= breathing_space) {
     @said.add(best.topic)
