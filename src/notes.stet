@@ -3,8 +3,18 @@ import ./entry { Entry }
 import ./shorthand { Mistake }
 
 pub type Line { pub readonly text: Text, pub readonly entry: Entry }
+  // It's a single line, and it would mean the same if it were read again.
+  claim not @text.has('\n')
+  claim meaning_of(@text) == some(@entry)
+
+// It's none if the text makes no sense.
+pub fn meaning_of(text: Str) -> Entry? {
+  entry.parse(text.trim_prefix(byte_order_mark)) catch _ { none }
+}
 
 pub fn Line.parse(text: Str) -> Line {
+  claim if succeeds { result.text == text }
+
   if text.has('\n') { fail Mistake { message: "give just one line" } }
   Line { text, entry: entry.parse(text.trim_prefix(byte_order_mark)) }
 }
@@ -32,13 +42,17 @@ pub fn Line.rewritten(self, text: Str) -> Line {
 }
 
 // A line that's removed stays in the notes as a comment, so that it can be put back.
-pub fn Line.commented_out(self) -> Line { Line { text: "# removed: {@text}", entry: :remark } }
+pub fn Line.commented_out(self) -> Line { Line.parse("# removed: {@text}") }
 
 const byte_order_mark = "\u{feff}"
 
 pub data BadLine { number: Int, message: Text }
 
 pub fn parse(text: Str) -> List<Line> {
+  // The lines are written back byte for byte.
+  claim if succeeds { texts_of(result) == text.parts('\n') }
+  claim if succeeds { to_text(result) == text }
+
   var lines = List<Line>(), teams = List<Text>(), innings_each = 1
   for written in text.split('\n') {
     number = lines.size + 1
@@ -59,7 +73,23 @@ pub fn parse(text: Str) -> List<Line> {
   lines
 }
 
-pub fn to_text(lines: [Line]) -> Text { lines.map(line => line.text[..]).join("\n") }
+pub fn to_text(lines: [Line]) -> Text {
+  claim result == texts_of(lines).join("\n")
+  claim if lines.size > 0 { result.parts('\n') == texts_of(lines) }
+
+  lines.map(line => line.text[..]).join("\n")
+}
+
+// Notes that have been written out, and are accepted again, have just the lines that were written.
+pub proof fn reads_back(lines: [Line]) {
+  require lines.size > 0
+
+  claim if to_text(lines) returns text {
+    if parse(text) returns reopened { reopened == lines }
+  }
+}
+
+pub spec fn texts_of(lines: [Line]) -> [[u8]] { lines.map(line => line.text.bytes) }
 
 // Says why the entry can't come here, if it can't. `teams` has the team of each innings so far.
 // This never depends on the score, so no correction to a ball can make the notes unreadable.
