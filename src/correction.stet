@@ -17,7 +17,32 @@ pub fn can_change(line: Line) -> Bool { line.entry is :ball(_) | :bowler(_) }
 
 // Fails, and changes nothing, if what was typed isn't a ball or a bowler.
 pub fn Correction.apply(self, edit replay: Replay) {
+  require @line < replay.shown
+  require @action is :insert or can_change(replay.shown_line(@line))
+
+  spec before = old replay.all_lines()
+  spec text = @typed.trim() + if before[@line].text.ends_with("\r") { "\r".bytes } else { [] }
+  claim succeeds == (@action is :remove or is_ball_or_bowler(text))
   claim if fails { identical(replay, old replay) }
+
+  // One line is changed or added, and every other stays as it was.
+  spec at = if @action is :insert { @line + 1 } else { @line }
+  claim if succeeds {
+    replay.all_lines() == before[..at] + [replay.all_lines()[at]] + before[@line + 1..]
+  }
+
+  // It's what was typed, with the same line ending, or else the old line as a comment.
+  claim if succeeds {
+    if @action is :remove {
+      replay.all_lines()[at].text == "# removed: {before[@line].text}"
+        and replay.all_lines()[at].entry is :remark
+    } else {
+      replay.all_lines()[at].text == text
+    }
+  }
+
+  // The lines that were still to come still are.
+  claim replay.all_lines()[replay.shown..] == before[old replay.shown..]
 
   original = replay.shown_line(@line)
   if @action is :remove { return replay.correct(@line, original.commented_out()) }
@@ -28,4 +53,8 @@ pub fn Correction.apply(self, edit replay: Replay) {
   }
 
   if @action is :insert { replay.insert_after(@line, line) } else { replay.correct(@line, line) }
+}
+
+spec fn is_ball_or_bowler(text: Str) -> Bool {
+  not text.has('\n') and notes.meaning_of(text) is some(:ball(_) | :bowler(_))
 }

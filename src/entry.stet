@@ -20,6 +20,8 @@ pub type Entry =
   | end
 
 pub fn parse(line: Str) -> Entry {
+  claim if line.starts_with("#") { succeeds and result is :remark }
+
   text = unicode.trim(line.cut('#').0)
   if text.is_empty() { return :remark }
   if text.equals_no_case_ascii("two innings") { return :two_innings }

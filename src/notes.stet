@@ -42,7 +42,11 @@ pub fn Line.rewritten(self, text: Str) -> Line {
 }
 
 // A line that's removed stays in the notes as a comment, so that it can be put back.
-pub fn Line.commented_out(self) -> Line { Line.parse("# removed: {@text}") }
+pub fn Line.commented_out(self) -> Line {
+  claim succeeds and result.text == "# removed: {@text}" and result.entry is :remark
+
+  Line.parse("# removed: {@text}")
+}
 
 const byte_order_mark = "\u{feff}"
 

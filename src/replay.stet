@@ -99,7 +99,14 @@ pub fn Replay.insert_after(edit self, at: Size, take line: Line) {
 }
 
 // This has the lines that are still to come, so it's only for saving.
-pub fn Replay.whole_text(self) -> Text { notes.to_text(@lines) }
+pub fn Replay.whole_text(self) -> Text {
+  claim if @lines.size > 0 { result.parts('\n') == notes.texts_of(@lines) }
+
+  notes.to_text(@lines)
+}
+
+// Only a claim can call this.
+pub spec fn Replay.all_lines(self) -> [Line] { @lines[..] }
 
 // Two matches that have been the same so far have the same board, however they end.
 pub proof fn the_future_is_hidden(one: Replay, other: Replay) {
