@@ -121,6 +121,9 @@ pub fn App.begin_correction(edit self, action: Action) {
 }
 
 pub fn App.finish_correction(edit self) {
+  // No correction is left out of the file.
+  claim identical(@replay, old @replay) or @saving is :due
+
   var correction = @correction.take() else return
   correction.apply(edit @replay) catch mistake {
     correction.mistake = mistake.message

@@ -21,20 +21,36 @@ data Options {
 
 Options is cli.Cli { file as "NOTES", pace as "--pace TIME" }
 
+// The program writes nothing but the notes.
+claim never uses files except [files.read, save_notes]
+
 // How long the program has to finish after a signal such as SIGTERM.
 const time_to_stop = 5s
 
 type State { app: App, file: NotesFile }
 
+fn save_notes(edit state: State) {
+  // It saves every line, whether or not it has been shown.
+  claim never uses files except [NotesFile.save]
+  claim before NotesFile.save(_, text) {
+    spec lines = (old state).app.replay.all_lines()
+    if lines.size > 0 { text.parts('\n') == notes.texts_of(lines) }
+  }
+
+  // The notes are only marked as saved once they have been.
+  claim if succeeds { NotesFile.save returned _ }
+  claim state.app.saving == if succeeds { :saved } else { :failed }
+
+  state.app.saving = :failed
+  state.file.save(state.app.replay.whole_text())
+  state.app.saving = :saved
+}
+
 // The commentary can't wait for a disk, so play goes on after a failure. The save is tried again at
 // the next correction, and at the end.
 fn save_if_due(edit state: State) {
   if state.app.saving is not :due { return }
-  state.app.saving = :saved
-  state.file.save(state.app.replay.whole_text()) catch e {
-    state.app.saving = :failed
-    state.app.notice = "Not saved: {e}"
-  }
+  save_notes(edit state) catch e { state.app.notice = "Not saved: {e}" }
 }
 
 // Takes over the terminal, runs the view until it ends, and then puts the terminal back.
@@ -67,9 +83,8 @@ fn main() -> u8 {
   }
 
   if state.app.saving is not :saved {
-    corrected = state.app.replay.whole_text()
-    state.file.save(corrected) catch e {
-      Console.print(corrected)
+    save_notes(edit state) catch e {
+      Console.print(state.app.replay.whole_text())
       return io.report(
         1,
         "scoreboard: the corrected notes are printed above, as they couldn't be saved: {e}",

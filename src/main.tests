@@ -86,3 +86,30 @@ test "corrections that can't be saved are printed at the end" {
   expect main() == 1 and Fs.files["match.txt"] == match_notes
   expect Stdout.out.contains("Corrections not saved") and Stdout.out.contains(corrected_notes)
 }
+
+test "a correction keeps a byte order mark, and a removed line stays as a comment" {
+  run_as_written()
+  Fs.files["match.txt"] = copy "\u{feff}innings: T\r\n2\r\n4 # é\r\n6\r\n".bytes
+  Stdin.after(1s, "n\x1b[C\x1b[Cx\r")
+  Stdin.after(2s, "q")
+  expect main() == 0
+  expect Fs.files["match.txt"] == "\u{feff}innings: T\r\n2\r\n# removed: 4 # é\r\n6\r\n"
+}
+
+test "corrections that can't be saved are printed after a hangup too" {
+  run_as_written()
+  Fs.free_bytes = 0
+  Stdin.after(1s, correction_keys)
+  Signals.after(2s, :hup)
+  expect main() == 1 and Stdout.out.contains(corrected_notes)
+}
+
+test "corrections that can't be saved are printed even if the terminal can't be put back" {
+  run_as_written()
+  Fs.free_bytes = 0
+  Terminal.set_input_mode.answer_next(:done(:normal))
+  Terminal.set_input_mode.answer_next(:failed(:other))
+  Stdin.after(1s, correction_keys)
+  Stdin.after(2s, "q")
+  expect main() == 1 and Stdout.out.contains(corrected_notes)
+}

@@ -24,8 +24,15 @@ pub fn open(take path: Path) -> (NotesFile, Text) {
 
 // Replaces the file whole, unless that would lose someone else's changes.
 pub fn NotesFile.save(edit self, text: Str) {
+  claim never uses files except [io.update]
+  claim before io.update(path) { path.display() == (old @path).display() }
+  claim if succeeds { io.update returned _ }
+
   @expected.push(Frozen.of(Text(text)))
   io.update(@path, wait: longest_wait, contents => {
+    claim succeeds == (contents is some(found) and @expected.any(known => known.bytes == found))
+    claim if succeeds { result == text }
+
     if not (contents is some(found) and @expected.any(known => known.bytes == found)) {
       fail ChangedElsewhere {}
     }
