@@ -1,11 +1,12 @@
 // Tries the rules in NOTES.md on generated matches.
+import random
 import ./board { Board }
 import ./delivery { Extras }
 import ./desk { Desk, clear, escape, left, right, up }
 import ./game { Game }
-import ./generated { Ball, Few, Match, Note }
+import ./generated { Ball, Bowler, Few, Match, Note, batters }
 import ./innings { Innings }
-import ./notes
+import ./notes { Line }
 import ./scorer { Card, Scorer, runs_in, valid_in }
 
 fn written(balls: [Ball]) -> Text { balls.map(ball => ";{ball.written()}").join("") }
@@ -136,7 +137,38 @@ test "the screen is the same whatever is still to come" (
   expect ending_here.screens() == going_on.screens()
 }
 
-type Step = forward | back | over | select | other_innings | correct(Ball) | insert(Ball) | remove
+// It's quicker than a key for each, as it draws nothing.
+fn Desk.show_events(edit self, count: Int) {
+  for _ in 0..count { _ = @state.next_ball() }
+}
+
+test "the screen of a whole match is the same as if the notes ended there" (seed: u64, cut: u8) {
+  set_time_limit(120s)
+  played = Match.drawn(seed)
+  lines = played.lines()
+  first = lines.find_where(line => line.is_event()) else panic("a match has an innings")
+  so_far = lines[..notes.end_of_step(lines, first + Int(cut) % (lines.size - first))]
+  var ending_here = Desk(notes.to_text(so_far)), going_on = Desk(played.written())
+  ending_here.show_events(so_far.count(line => line.is_event()))
+  going_on.show_events(so_far.count(line => line.is_event()))
+  expect ending_here.screens() == going_on.screens()
+
+  // Nor does a correction, or its dialog, give anything away.
+  for keys in ["e", "{clear}wd\r", "i", "bowled\r", "x", "\r"] {
+    expect ending_here.press(keys) == going_on.press(keys)
+  }
+}
+
+type Step =
+  | forward
+  | back
+  | over
+  | select
+  | other_innings
+  | correct(Ball)
+  | insert(Ball)
+  | name_bowler(Bowler)
+  | remove
 
 fn Step.keys(self) -> Text {
   match self {
@@ -147,7 +179,28 @@ fn Step.keys(self) -> Text {
     :other_innings => "v"
     :correct(ball) => "e{clear}{ball.written()}\r"
     :insert(ball) => "i{ball.written()}\r"
+    :name_bowler(bowler) => "e{clear}bowler: {bowler.name}\r"
     :remove => "x\r"
+  }
+}
+
+// The lines that no correction may touch.
+fn fixed_lines(desk: Desk) -> List<Text> {
+  lines = notes.parse(desk.state.replay.whole_text())
+  lines
+    .filter(line => line.entry is not :ball(_) | :bowler(_) and not line.text.contains("removed"))
+    .map(line => line.text)
+}
+
+fn expect_same_on_reopening(edit desk: Desk, steps: [Step]) {
+  fixed = fixed_lines(desk)
+  for step in steps {
+    _ = desk.press("3{step.keys()}")
+    _ = desk.press(escape)
+    replay = desk.state.replay
+    reopened = notes.parse(replay.whole_text())
+    expect Frozen.of(Board.of(reopened[..replay.shown])) == replay.board
+    expect fixed_lines(desk) == fixed
   }
 }
 
@@ -159,11 +212,68 @@ test "after any corrections, the saved notes give the same board" (
   set_time_limit(120s)
   var desk = Desk(match_of(first, second))
   _ = desk.press("nn")
-  for step in steps {
-    _ = desk.press("3{step.keys()}")
-    _ = desk.press(escape)
-    replay = desk.state.replay
-    reopened = notes.parse(replay.whole_text())
-    expect Frozen.of(Board.of(reopened[..replay.shown])) == replay.board
+  expect_same_on_reopening(edit desk, steps)
+}
+
+test "so they do with every kind of line" (played: Match, shown: u8, steps: List<Step>) {
+  set_time_limit(120s)
+  var desk = Desk(played.written())
+  desk.show_events(Int(shown))
+  expect_same_on_reopening(edit desk, steps)
+}
+
+const every_key: List<Text> = [
+  " ",
+  left,
+  right,
+  up,
+  "n",
+  "p",
+  "1",
+  "2",
+  "3",
+  "v",
+  "e",
+  "i",
+  "x",
+  "\r",
+  escape,
+  clear,
+  "#",
+]
+
+test "no keys in any order break the screen or the notes" (played: Match, seed: u64) {
+  set_time_limit(120s)
+  var desk = Desk(played.written()), rng = random.new(seed)
+  fixed = fixed_lines(desk)
+  for _ in 0..30 {
+    _ = desk.press(every_key[rng.below(every_key.size)]) + desk.wait(1s)
+  }
+
+  expect fixed_lines(desk) == fixed
+}
+
+// The last `count` numbers on the row of the scorecard that begins with `label`.
+fn figures_on(screen: Str, label: Str, count: Int) -> List<Int> {
+  card = screen.lines().filter_map(line => line.split_text("│").get(1))
+  row = card.first_where(row => row.trim_prefix("▸").trim().starts_with(label)) else return []
+  copy row.words().filter_map(word => word.to_int()).last_items(count)
+}
+
+test "the scorecard on the screen has the plain scorer's runs, which add up" (seed: u64) {
+  set_time_limit(120s)
+  played = Match.drawn(seed)
+  var desk = Desk(played.written(), (120, 40)), plain = Scorer(played)
+  for note in played.allowed() { plain.take_down(note) }
+  while desk.state.next_ball() {}
+
+  for card in reverse plain.cards {
+    screen = desk.press("")
+    scores = batters.map(name => figures_on(screen, name, 4).first() else 0)
+    expect scores == List.filled_by(batters.size, batter => card.score_of(batter))
+    expect figures_on(screen, "Total", 1) == [card.total()]
+    expect figures_on(screen, "Extras", 1) == [card.total() - scores.sum()]
+    if card.in_hand() > 0 { expect screen.contains("│▸ {batters[card.striker()]}") }
+    _ = desk.press("v")
   }
 }
