@@ -255,7 +255,7 @@ test "no keys in any order break the screen or the notes" (played: Match, seed: 
 
 // The last `count` numbers on the row of the scorecard that begins with `label`.
 fn figures_on(screen: Str, label: Str, count: Int) -> List<Int> {
-  card = screen.lines().filter_map(line => line.split_text("│").get(1))
+  card = screen.lines().filter_map(line => line.strip_prefix("│")?.cut_text("│").0)
   row = card.first_where(row => row.trim_prefix("▸").trim().starts_with(label)) else return []
   copy row.words().filter_map(word => word.to_int()).last_items(count)
 }
