@@ -80,15 +80,6 @@ pub spec fn stepped_through(lines: [Line]) -> Board? {
   after_step(try stepped_through(lines[..from]), lines, from)
 }
 
-// The last step of these lines, which begins at `from`, brings at most one talking point.
-pub proof fn one_point_a_step(lines: [Line], from: Size, before: Board, after: Board) {
-  require lines.find_last_where(line => line.is_event()) == from
-  require identical(stepped_through(lines[..from]), some(before))
-  require identical(stepped_through(lines), some(after))
-
-  claim before.panel.points.size <= after.panel.points.size <= before.panel.points.size + 1
-}
-
 // A claim can't call a method that edits, so it calls one of these two.
 fn after_line(before: Game, next: Entry) -> Game? {
   var game = copy before

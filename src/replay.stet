@@ -14,6 +14,7 @@ pub type Replay {
   // The board is what the shown lines make it, whatever was played or corrected on the way, and
   // whatever comes next.
   claim identical(@board, Frozen.of(Board.of(@lines[..@shown])))
+  // This says the same a step at a time, so that a proof can compare one board with the next.
   claim board.stepped_through(@lines[..@shown]) is some(stepped)
     and identical(@board, Frozen.of(stepped))
   // It never stops between an event and the lines that are shown with it.
@@ -52,7 +53,6 @@ pub fn Replay.forward(edit self) -> Bool {
 
   if @shown == @lines.size { return false }
   self = showing(@lines, notes.end_of_step(@lines, @shown))
-  proof board.one_point_a_step(@lines[..@shown], old @shown, old @board, @board)
   true
 }
 
