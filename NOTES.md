@@ -5,6 +5,8 @@
 - **Should a correction change the notes file?** We assume so, since it would otherwise be lost.
 - **Do batters retire hurt?** SPEC.md speaks only of dismissals. For now `retired` costs a wicket,
   and that batter can't come back.
+- **Can a side lose by an innings without being all out,** as when a batter is absent? The notes
+  can't say so. For now `end` makes it a draw, and another `innings` line a win by wickets.
 
 ## Rules that must always hold
 1. The team's total is the batters' runs plus the extras.
@@ -30,7 +32,11 @@
 - A `bowler`, `overs` or `target` line is shown along with the ball before it, and the batting order
   from the start of the innings. Comments are hidden, apart from one on a line that's being corrected.
 - Stepping back pauses, and takes back that ball's talking point, so replaying it makes it again.
-- A ball brings at most one talking point, and a minor one waits until three balls after the last.
+- A ball brings at most one talking point, which allows for any `overs` or `target` line that's shown
+  with it. A minor one waits until three balls after the last, and no other line counts as a ball.
   The point at the front keeps its figures up to date, and is dated and dimmed once it has passed.
-- A streak of dots or boundaries is mentioned again in an innings only if it's longer.
+- A streak of dots, of boundaries or without a boundary is mentioned again in an innings only if
+  it's longer.
+- A batter is out "first ball" only on the first ball that they face.
 - A hat-trick can span overs and innings. A wide or a no-ball breaks one, but a dead ball doesn't.
+  In a later innings, it isn't mentioned until the bowler has a wicket there.

@@ -53,12 +53,37 @@ Each ball is a line, with the runs off the bat, then any extras, and then any di
 Only `innings` and the balls are needed.
 
 ## What's proved
-- An innings' total is its batters' runs plus its extras, and is also the sum of its partnerships.
-- A wide, a no-ball or a dead ball never adds to the count of balls, and any other ball of the innings adds one.
-- Runs off the bat go to the striker alone. On a ball with no dismissal, the batters swap ends on odd runs and after each sixth valid ball. Until the side is all out, neither batter at the crease is out.
+**The score**
+- An innings' total is its batters' runs plus its extras, and is also the sum of its partnerships. Runs off the bat go to the striker alone.
+- A wide, a no-ball or a dead ball never adds to the count of balls, any other ball that counts adds one, and six of those make an over.
+- The batters swap ends each time that they cross, and between overs. The batter whom a dismissal names is out, and nobody else. The next in the order takes the end that the one who's out reached.
+- Each shown ball is bowled once, in order, in the innings that it's listed under and by the bowler last named. It's bowled as it was read, except that nobody is out on the ball that wins the match. The list of balls has each one once, and an innings' runs and valid balls are the sum of those that count there.
+- A ball counts just when play hasn't ended, and its innings has wickets, balls and any target left. A chase is for one more than the side is behind, until a `target` line changes that. Once a match is over, no line changes it.
+
+**Corrections and spoilers**
 - The board, which holds every figure and talking point, is always what the lines shown so far would give if played from the start. So a correction updates everything after it, and nothing on the board depends on a line that's still to come.
-- A step forward shows at most one ball. A correction changes or adds one line, and shows no more of the notes.
-- The side panel never raises a topic twice, or puts a point back at the front. A new point is the weightiest of the unsaid facts that were found.
+- A step forward or back shows or hides exactly one ball, `innings` line or `end` line.
+- A correction is accepted just when it's a removal, or what was typed reads as a ball or a bowler. It puts in that one line, or makes the old one a comment. It leaves every other line as it was, and shows no more of the notes.
+
+**Saving**
+- Notes that were read are written back byte for byte. If saved notes are accepted when they're next opened, they have the same lines with the same meanings.
+- The program writes nothing but the notes, and always all their lines. A correction marks them as due to be saved, and a save only clears that if it succeeds.
+
+**Talking points**
+- A step brings at most one point. A new point is the weightiest of the unsaid facts that were found.
+- The side panel never raises a topic twice, or puts a point back at the front. Nor does it raise a streak whose topic has no greater length than one that it raised in that innings.
+
+These proofs stop at the board and at the text that's passed to be saved. They cover the calls that return, and don't rule out a panic.
+
+## What's checked at run time
+- Before each save, that the file still holds what the program read or tried to save. It's proved that a save makes this check, but a change by another program in the instant after it would be lost.
+- That the line being replaced or removed has been shown, and is a ball or a bowler.
+- Arithmetic and indexes that aren't proved safe.
 
 ## What's only tested
-Reading the notes, which innings a ball belongs to and whether that was already over, the ends after a dismissal, bowling figures, targets, rates and results; finding the facts, giving them topics and wording them; drawing the screen from the board; and saving. The tests compare the scorecard with a plain scorer, compare the screens of matches that differ only in their future, save to a failing disk, and play a 6,000-ball match through the built program. Arithmetic and indexes that aren't proved safe are checked at run time.
+- What a line of the notes means, which notes are refused, and that corrected notes are still accepted.
+- Which innings an `overs` line limits, balls faced, boundaries, kinds of extra, bowling figures, rates, and who won by how much. A plain scorer checks these figures, apart from the rates, after each line of generated matches. Those have every kind of line, several bowlers, and one or two innings a side.
+- Finding the facts, giving them topics and wording them, and that a minor point waits three balls. Each point in generated matches is checked against a plain count, and against the words of the earlier ones. That a fact is never missed is only tested by examples.
+- The keys, and drawing the screen from the board. The tests compare the screens of matches that differ only in their future, add up the scorecard as it's drawn, and press keys at random.
+- That a save which is due happens, and survives a failing disk or a power cut, and that unsaved corrections are printed.
+- A 6,000-ball match, which is played through the built program.
