@@ -67,7 +67,7 @@ Only `innings` and the balls are needed.
 
 **Saving**
 - Notes that were read are written back byte for byte. If saved notes are accepted when they're next opened, they have the same lines with the same meanings.
-- The program writes nothing but the notes, and always all their lines. A correction marks them as due to be saved, and a save only clears that if it succeeds.
+- The program writes nothing but the notes, and always all their lines. A correction marks them as due to be saved, and a save marks them as saved only if it succeeds.
 
 **Talking points**
 - A step brings at most one point. A new point is the weightiest of the unsaid facts that were found.

@@ -79,6 +79,9 @@ pub fn Game.apply(edit self, entry: Entry) -> Bool {
     }
   }
 
+  // These change only by their own lines.
+  claim @has_ended == if (old self).is_over() { old @has_ended } else { entry is :end }
+  claim @innings_each == if result and entry is :two_innings { 2 } else { old @innings_each }
   claim @bowler == match entry {
     :bowler(name) if result => name
     :innings(_) if result => none
