@@ -38,6 +38,16 @@ test "rain can shorten a chase and change its target" {
   expect game.turns[1].balls_left() == 11 and game.turns[1].runs_needed() == 2
 }
 
+test "a chase that rain has ended is judged by its revised target" {
+  stopped = "overs: 2; innings: Town; 18; innings: City; 6; 4; 0; 0; 0; 0; overs: 1"
+  expect played("{stopped}; target: 10").outcome() == :by_wickets("City", 10)
+  expect played("{stopped}; # rain; target: 11").outcome() == :tie
+  expect played("{stopped}; target: 14").outcome() == :by_runs("Town", 3)
+
+  // The result has been on the screen by the time of any later step.
+  expect played("{stopped}; {each("0", "end")}; target: 10").outcome() == :by_runs("Town", 8)
+}
+
 test "two innings each, with a declaration and a follow-on" {
   follow_on = "two innings; innings: Town; 6; innings: City = X, Y; 1; lbw; innings: City = X, Y"
   expect played(follow_on).turns[2].target is none and played(follow_on).lead_of("City") == -5
