@@ -1,6 +1,6 @@
 // A whole match: its innings, the target and the result.
 import ./delivery { Delivery }
-import ./entry { Entry, Overs }
+import ./entry { Entry, Overs, Target }
 import ./innings { Innings, Side, balls_per_over }
 
 // An innings, and the terms that it's played on. Only the last of the match has a target.
@@ -109,6 +109,20 @@ pub fn Game.apply(edit self, entry: Entry) -> Bool {
   }
 
   true
+}
+
+// New overs and a new target are announced together, so it can't matter which is written first.
+pub proof fn revised_terms_go_in_either_order(game: Game, overs: Overs, target: Target) {
+  claim outcome_after(game, :overs(overs), :target(target))
+    == outcome_after(game, :target(target), :overs(overs))
+}
+
+// This is for claims, which can't call a method that edits.
+fn outcome_after(before: Game, first: Entry, second: Entry) -> Outcome? {
+  var game = copy before
+  _ = game.apply(first)
+  _ = game.apply(second)
+  game.outcome()
 }
 
 // There are wickets in hand, balls to come and runs to get.

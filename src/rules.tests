@@ -90,6 +90,17 @@ test "the scores and the result of a whole match agree with a plain scorer" (see
   expect_same_scores(Match.drawn(seed))
 }
 
+test "so they do when rain revises a chase" (balls: List<Ball>, target: Few) {
+  start: List<Note> = [:innings(:town), :ball(:played(:hit(6))), :innings(:city), :target(99)]
+  so_far = start + (List.filled(6, Ball.played(:hit(1))) + balls).map(ball => Note.ball(ball))
+
+  // The chase is cut to the over that it has had, or to two.
+  terms: List<Note> = [:overs(each(0, 1)), :target(u8(3 * target))]
+  for rain in [terms, terms.reversed()] {
+    expect_same_scores(Match { has_two_innings: false, players: 11, notes: so_far + rain })
+  }
+}
+
 test "whole matches end in every way" {
   outcomes = List.filled_by(100, seed => Board.of(Match.drawn(u64(seed)).lines()).game.outcome())
   expect outcomes.any(outcome => outcome is some(:by_wickets(_, _)))

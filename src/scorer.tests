@@ -132,6 +132,8 @@ pub data Scorer {
   bowler: Text? = none,
   overs: Int? = none,
   has_ended: Bool = false,
+  // Whether the overs were cut to those already bowled, since the last ball, innings or end line.
+  was_stopped: Bool = false,
 }
 
 pub fn Scorer.new(played: Match) -> Scorer {
@@ -164,7 +166,8 @@ pub fn Scorer.outcome(self) -> Outcome? {
 }
 
 pub fn Scorer.take_down(edit self, note: Note) {
-  if @outcome() is not none { return }
+  if note is :ball(_) | :innings(_) | :end { @was_stopped = false }
+  if @outcome() is not none and not (@was_stopped and note is :target(_)) { return }
   match note {
     :remark => {}
     :end => @has_ended = true
@@ -177,7 +180,10 @@ pub fn Scorer.take_down(edit self, note: Note) {
     }
     :overs(overs) => {
       @overs = Int(overs) + 1
-      if edit @cards.last() is some(card) and not card.is_over() { card.overs = @overs }
+      if edit @cards.last() is some(card) and not card.is_over() {
+        card.overs = @overs
+        @was_stopped = card.is_over()
+      }
     }
     :target(runs) => @cards[@cards.size - 1].target = Int(runs) + 1
     :ball(ball) => {
