@@ -21,6 +21,8 @@
 - No figure on a ball's line is above 99, and overs and targets go from 1 to 1,000,000.
 - Notes with a mistake, or a ball that the laws don't allow, are refused at the start by line number.
 - Any 4 or 6 off the bat counts as a boundary, even if it was run.
+- An `overs` line ends an innings that has already had that many. If that's a chase, a `target` line
+  before the next ball or `end` line decides who won.
 - A dismissal on the ball that wins the match doesn't count.
 - A ball after its innings is over, as a correction can leave, is marked "not counted". It stays in
   the notes, and counts again if the innings is reopened.

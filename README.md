@@ -58,7 +58,7 @@ Only `innings` and the balls are needed.
 - A wide, a no-ball or a dead ball never adds to the count of balls, any other ball that counts adds one, and six of those make an over.
 - The batters swap ends each time that they cross, and between overs. The batter whom a dismissal names is out, and nobody else. The next in the order takes the end that the one who's out reached.
 - Each shown ball is bowled once, in order, in the innings that it's listed under and by the bowler last named. It's bowled as it was read, except that nobody is out on the ball that wins the match. The list of balls has each one once, and an innings' runs and valid balls are the sum of those that count there.
-- A ball counts just when play hasn't ended, and its innings has wickets, balls and any target left. A chase is for one more than the side is behind, until a `target` line changes that. Once a match is over, no line changes it.
+- A ball counts just when play hasn't ended, and its innings has wickets, balls and any target left. A chase is for one more than the side is behind, until a `target` line changes that. Once a match is over, no line changes it, except for a `target` that comes with the `overs` line which ended it. Those two give the same result in either order.
 
 **Corrections and spoilers**
 - The board, which holds every figure and talking point, is always what the lines shown so far would give if played from the start. So a correction updates everything after it, and nothing on the board depends on a line that's still to come.

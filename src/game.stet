@@ -30,26 +30,32 @@ pub type Game {
   pub readonly innings_each: Int = 1,
   overs: Overs? = none,
   has_ended: Bool = false,
+  // Whether an overs line has counted since the last ball, innings line or end line.
+  has_new_overs: Bool = false,
 }
 
 pub fn Game.new() -> Game { Game {} }
 
-// Returns false, and changes nothing, if the entry comes too late to count. A correction can
-// end an innings early, so notes may well have balls like that.
+// Returns false, and leaves the match as it was, if the entry comes too late to count. A correction
+// can end an innings early, so notes may well have balls like that.
 pub fn Game.apply(edit self, entry: Entry) -> Bool {
-  claim result or identical(self, old self)
+  claim result or @is_same_match_as(old self)
 
-  // A ball counts just when the latest innings is open, and anything else but a target does until
-  // the match is over.
+  // A ball counts just when the latest innings is open, and other lines do until the match is over.
+  // A target needs a chase, which may be one that new overs have just ended.
+  spec was_cut_short = old @has_new_overs and (old @turns).last()?.balls_left() == 0
   claim match entry {
     :ball(_) => result == (old self).has_open_innings()
     :remark | :end => result
-    :target(_) => result == (not (old self).is_over() and (old @turns).last()?.target is not none)
+    :target(_) => result
+      == ((was_cut_short or not (old self).is_over()) and (old @turns).last()?.target is not none)
     else => result == not (old self).is_over()
   }
 
-  // A match that's over stays as it is.
-  claim if (old self).is_over() { identical(self, old self) }
+  // A match that's over stays over, and only such a target can change it.
+  claim if (old self).is_over() {
+    @is_over() and (@is_same_match_as(old self) or (was_cut_short and entry is :target(_)))
+  }
 
   // Only an innings line begins an innings, and that closes the ones before it for good.
   claim if result and entry is :innings(side) {
@@ -82,13 +88,26 @@ pub fn Game.apply(edit self, entry: Entry) -> Bool {
   // These change only by their own lines.
   claim @has_ended == if (old self).is_over() { old @has_ended } else { entry is :end }
   claim @innings_each == if result and entry is :two_innings { 2 } else { old @innings_each }
+  claim @has_new_overs == match entry {
+    :ball(_) | :innings(_) | :end => false
+    :overs(_) if result => true
+    else => old @has_new_overs
+  }
+
   claim @bowler == match entry {
     :bowler(name) if result => name
     :innings(_) if result => none
     else => old @bowler
   }
 
-  if @outcome() is not none { return entry is :remark | :end }
+  if entry is :ball(_) | :innings(_) | :end { @has_new_overs = false }
+
+  // When rain ends a chase, the target that's announced with the new overs decides it.
+  is_cut_short = @has_new_overs and @turns.last()?.balls_left() == 0
+  if @outcome() is not none and not (is_cut_short and entry is :target(_)) {
+    return entry is :remark | :end
+  }
+
   match entry {
     :remark => {}
     :title(title) => @title = title
@@ -99,6 +118,7 @@ pub fn Game.apply(edit self, entry: Entry) -> Bool {
     :end => @has_ended = true
     :overs(overs) => {
       @overs = overs
+      @has_new_overs = true
       if edit @turns.last() is some(turn) and not turn.is_complete() { turn.overs = overs }
     }
     :target(runs) => {
@@ -123,6 +143,11 @@ fn outcome_after(before: Game, first: Entry, second: Entry) -> Outcome? {
   _ = game.apply(first)
   _ = game.apply(second)
   game.outcome()
+}
+
+// Nothing that the screen could show is different.
+spec fn Game.is_same_match_as(self, other: Game) -> Bool {
+  identical(self, Game { ..other, has_new_overs: @has_new_overs })
 }
 
 // There are wickets in hand, balls to come and runs to get.
