@@ -35,6 +35,12 @@ test "a line that can't be read says why" {
   expect mistake_in("bowled Khan") == `"Khan" isn't expected after "bowled"`
 }
 
+test "a misplaced extra or a misspelled non-striker isn't taken for a fielder" {
+  expect mistake_in("stumped WD") == `put "WD" before the dismissal`
+  expect mistake_in("run out non striker") == `"striker" isn't part of a fielder's name`
+  expect mistake_in("run out non-striker, Reid") == `"non-striker," isn't part of a fielder's name`
+}
+
 test "a delivery that the laws don't allow is refused" {
   expect mistake_in("1 2b") == "runs come from only one of the bat, byes and leg byes"
   expect mistake_in(each("1 wd", "wd b", "0wd")).starts_with("all the runs from a wide")
