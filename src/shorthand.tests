@@ -41,6 +41,32 @@ test "a misplaced extra or a misspelled non-striker isn't taken for a fielder" {
   expect mistake_in("run out non-striker, Reid") == `"non-striker," isn't part of a fielder's name`
 }
 
+// Words that would change the score, the over or the strike if they were understood.
+const scoring_words: List<Text> = [
+  "2", "wd", "3wd", "wide", "wides", "nb", "no-ball", "no ball", "dead", "dead ball", "lb", "2b",
+  "leg bye", "byes", "pen", "penalty", "non-striker", "non striker", "nonstriker", "crossed",
+  "not crossed",
+]
+
+test "a word that bears on the score is understood or refused, and is never part of a name" {
+  word = scoring_words[each(0..scoring_words.size)]
+  cased = each(word, word.upper_ascii(), word[..1].upper_ascii() + word[1..])
+  written = each(cased, "{cased},", "({cased})")
+  (line, fielder): (Text, Text?) = each(
+    ("run out {written}", none),
+    ("run out Reid {written}", "Reid"),
+    ("run out {written} non-striker", none),
+  )
+  delivery = parse(line) catch _ { return }
+  expect delivery.dismissal?.fielder == fielder
+  expect word is "non-striker" | "crossed"
+}
+
+test "a name that's like one of those words is still a name" {
+  name = each("WD Parnell", "NO Miller", "B. Lee", "Lee B", "Ball", "Cross", "sub (NB de Silva)")
+  expect parse("caught {name} crossed").dismissal?.fielder == name
+}
+
 test "a delivery that the laws don't allow is refused" {
   expect mistake_in("1 2b") == "runs come from only one of the bat, byes and leg byes"
   expect mistake_in(each("1 wd", "wd b", "0wd")).starts_with("all the runs from a wide")
