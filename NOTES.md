@@ -20,6 +20,8 @@
 ## Other rules
 - No figure on a ball's line is above 99, and overs and targets go from 1 to 1,000,000.
 - Notes with a mistake, or a ball that the laws don't allow, are refused at the start by line number.
+- A fielder's name can't have a word such as `wd`, `wide` or `striker`, in capitals or not. Initials
+  are allowed, as in `caught WD Parnell`.
 - Any 4 or 6 off the bat counts as a boundary, even if it was run.
 - An `overs` line ends an innings that has already had that many. If that's a chase, a `target` line
   before the next ball or `end` line decides who won.

@@ -70,18 +70,43 @@ fn parse_dismissal(words: [Str]) -> Dismissal {
     match word.lower_ascii() {
       "non-striker" => dismissal.is_non_striker = true
       "crossed" => dismissal.has_crossed = true
-      _ if looks_like_score(word) => fail Mistake { message: "put \"{word}\" before the dismissal" }
       else => name.push(word)
     }
   }
 
-  if not name.is_empty() { dismissal.fielder = name.join(" ") }
+  if not name.is_empty() { dismissal.fielder = fielder_from(name) }
   dismissal
 }
 
-// Without this, "stumped wd" would be a valid ball, with a fielder called wd.
+const punctuation = ascii_set("(),.;")
+
+// Almost anything can be a name, so this refuses the words that were meant to change the score.
+// Otherwise "stumped WD" would be a valid ball, with a fielder called WD.
+fn fielder_from(name: [Str]) -> Text {
+  plain = name.map(word => word.trim_chars(punctuation).lower_ascii())
+  for at, word in name {
+    if is_initials(word.trim_chars(punctuation), is_last: at + 1 == name.size) { continue }
+    if looks_like_score(plain[at]) or (plain[at] == "ball" and plain.has("no")) {
+      fail Mistake { message: "put \"{word}\" before the dismissal" }
+    }
+
+    if plain[at].contains("striker") or plain[at] is "crossed" | "not" {
+      fail Mistake { message: "\"{word}\" isn't part of a fielder's name" }
+    }
+  }
+
+  name.join(" ")
+}
+
+// As in "WD Parnell" or "Lee B".
+fn is_initials(word: Str, is_last: Bool) -> Bool {
+  word == "B" or (word is "WD" | "NB" | "LB" and not is_last)
+}
+
 fn looks_like_score(word: Str) -> Bool {
-  word[0].is_digit() or word is "wd" | "nb" | "dead" | "b" | "lb" | "pen"
+  word.get(0)?.is_digit() == true
+    or word is "wd" | "nb" | "dead" | "b" | "lb" | "pen"
+    or word is "wide" | "wides" | "no-ball" | "bye" | "byes" | "penalty"
 }
 
 // Says why the laws don't allow this delivery, if they don't.
