@@ -55,3 +55,10 @@ test "two innings each, with a declaration and a follow-on" {
   expect played("{follow_on}; 5; lbw").outcome() is none
   expect played("{follow_on}; 6; 2; lbw; innings: Town").turns[3].target == 4
 }
+
+test "a side that's still behind loses by an innings, even if it wasn't all out" {
+  closed = "two innings; innings: Town; 1; innings: City; 6; innings: Town"
+  expect played("{closed}; 1; innings: City").outcome() == :by_innings("City", 4)
+  expect played("{closed}; 4; innings: City").outcome() == :by_innings("City", 1)
+  expect played("{closed}; 5; innings: City").outcome() is none
+}
