@@ -232,6 +232,22 @@ pub fn Game.is_in_play(self) -> Bool {
 pub fn Game.outcome(self) -> Outcome? {
   claim (result is not none) == @is_over()
 
+  // A win by wickets takes a chase that needed runs, and got them. A win by runs, or a tie, takes
+  // one that fell short. A win by an innings is by the difference between the sides.
+  claim if @turns.last() is some(turn) {
+    spec side = turn.innings
+    match result {
+      some(:by_wickets(team, _)) =>
+        team == side.team and turn.target is some(target) and 1 <= target <= side.total
+      some(:by_runs(team, runs)) =>
+        team != side.team and runs > 0 and turn.target == side.total + runs + 1
+      some(:tie) => turn.target == side.total + 1
+      some(:by_innings(team, runs)) => runs
+        == runs_behind(@turns, side.team) * if team == side.team { -1 } else { 1 }
+      else => true
+    }
+  }
+
   if @decision() is some(decision) { decision } else if @has_ended { :unfinished } else { none }
 }
 

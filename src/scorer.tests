@@ -152,6 +152,8 @@ pub fn Scorer.outcome(self) -> Outcome? {
   if @cards.last() is some(card) and card.is_over() {
     rival = rival_of(card.team)
     if card.target is some(target) {
+      lead = @runs_of(card.team) - @runs_of(rival)
+      if target <= 0 { return :by_innings(card.team, lead) }
       if card.total() >= target { return :by_wickets(card.team, card.in_hand()) }
       if card.total() + 1 == target { return :tie }
       return :by_runs(rival, target - 1 - card.total())
