@@ -5,8 +5,6 @@
 - **Should a correction change the notes file?** We assume so, since it would otherwise be lost.
 - **Do batters retire hurt?** SPEC.md speaks only of dismissals. For now `retired` costs a wicket,
   and that batter can't come back.
-- **Can a side lose by an innings without being all out,** as when a batter is absent? The notes
-  can't say so. For now `end` makes it a draw, and another `innings` line a win by wickets.
 
 ## Rules that must always hold
 1. The team's total is the batters' runs plus the extras.
@@ -25,6 +23,8 @@
 - Any 4 or 6 off the bat counts as a boundary, even if it was run.
 - An `overs` line ends an innings that has already had that many. If that's a chase, a `target` line
   before the next ball or `end` line decides who won.
+- A side that's still behind when an `innings` line closes its second innings loses by an innings.
+  An `end` line there makes it a draw.
 - A dismissal on the ball that wins the match doesn't count.
 - A ball after its innings is over, as a correction can leave, is marked "not counted". It stays in
   the notes, and counts again if the innings is reopened.

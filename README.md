@@ -59,6 +59,7 @@ Only `innings` and the balls are needed.
 - The batters swap ends each time that they cross, and between overs. The batter whom a dismissal names is out, and nobody else. The next in the order takes the end that the one who's out reached.
 - Each shown ball is bowled once, in order, in the innings that it's listed under and by the bowler last named. It's bowled as it was read, except that nobody is out on the ball that wins the match. The list of balls has each one once, and an innings' runs and valid balls are the sum of those that count there.
 - A ball counts just when play hasn't ended, and its innings has wickets, balls and any target left. A chase is for one more than the side is behind, until a `target` line changes that. Once a match is over, no line changes it, except for a `target` that comes with the `overs` line which ended it. Those two give the same result in either order.
+- A side wins by wickets only by reaching a target of at least one run. It loses by runs, or ties, only by falling that far short. The margin of an innings victory is the difference between the sides.
 
 **Corrections and spoilers**
 - The board, which holds every figure and talking point, is always what the lines shown so far would give if played from the start. So a correction updates everything after it, and nothing on the board depends on a line that's still to come.
@@ -82,7 +83,7 @@ These proofs stop at the board and at the text that's passed to be saved. They c
 
 ## What's only tested
 - What a line of the notes means, which notes are refused, and that corrected notes are still accepted.
-- Which innings an `overs` line limits, balls faced, boundaries, kinds of extra, bowling figures, rates, and who won by how much. A plain scorer checks these figures, apart from the rates, after each line of generated matches. Those have every kind of line, several bowlers, and one or two innings a side.
+- Which innings an `overs` line limits, balls faced, boundaries, kinds of extra, bowling figures, rates, who wins by an innings, and the number of wickets in a win. A plain scorer checks these figures, apart from the rates, after each line of generated matches. Those have every kind of line, several bowlers, and one or two innings a side.
 - Finding the facts, giving them topics and wording them, and that a minor point waits three balls. Each point in generated matches is checked against a plain count, and against the words of the earlier ones. That a fact is never missed is only tested by examples.
 - The keys, and drawing the screen from the board. The tests compare the screens of matches that differ only in their future, add up the scorecard as it's drawn, and press keys at random.
 - That a save which is due happens, and survives a failing disk or a power cut, and that unsaved corrections are printed.

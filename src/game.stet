@@ -133,8 +133,11 @@ pub fn Game.apply(edit self, entry: Entry) -> Bool {
 
 // New overs and a new target are announced together, so it can't matter which is written first.
 pub proof fn revised_terms_go_in_either_order(game: Game, overs: Overs, target: Target) {
-  claim outcome_after(game, :overs(overs), :target(target))
-    == outcome_after(game, :target(target), :overs(overs))
+  claim if outcome_after(game, :overs(overs), :target(target)) returns overs_first {
+    if outcome_after(game, :target(target), :overs(overs)) returns target_first {
+      overs_first == target_first
+    }
+  }
 }
 
 // This is for claims, which can't call a method that edits.
@@ -256,6 +259,10 @@ fn Game.decision(self) -> Outcome? {
   if not turn.is_complete() { return none }
   team = turn.innings.team[..]
   rival = (try @turns.first_where(other => other.innings.team != team)).innings.team[..]
+
+  // The rival's second innings was closed while it was still behind.
+  if turn.target is some(target) and target <= 0 { return :by_innings(team, @lead_of(team)) }
+
   if turn.runs_needed() is some(needed) {
     if needed <= 0 { return :by_wickets(team, turn.innings.wickets_left()) }
     return if needed == 1 { :tie } else { :by_runs(rival, needed - 1) }
