@@ -64,3 +64,9 @@ test "a maiden is one bowler's whole over, with nothing charged to that bowler" 
   shared_over.bowl_all("Reid", "0,0,0")
   expect shared_over.bowlers.map(bowler => (bowler.balls, bowler.maidens)) == [(3, 0), (3, 0)]
 }
+
+test "a retirement between overs doesn't cost the next bowler a maiden" {
+  var innings = after("0,0,0,0,0,0,dead retired")
+  innings.bowl_all("Reid", "0,0,0,0,0,0")
+  expect innings.bowlers.map(bowler => bowler.maidens) == [1, 1]
+}
