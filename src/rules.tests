@@ -101,6 +101,22 @@ test "so they do when rain revises a chase" (balls: List<Ball>, target: Few) {
   }
 }
 
+// It needs no scorer, so it can't share a mistake with one.
+test "dead balls within overs and between them change no figure" (overs: List<(Bowler, Ball?)>) {
+  // Each over is a maiden, unless it begins with some other ball.
+  var lines = "innings: Town"
+  for (bowler, first) in overs {
+    lines.add(";bowler: {bowler.name};{first?.written() else "0"}{";0".repeat(5)}")
+  }
+
+  with_dead_balls = lines.replace(";0;", ";0;dead;").replace(";bowler", ";dead;bowler")
+  one = board_of(lines).game.turns[0].innings
+  other = board_of(with_dead_balls).game.turns[0].innings
+  expect one.batters == other.batters and one.extras == other.extras
+  expect one.partnerships == other.partnerships and one.striker == other.striker
+  expect one.bowlers == other.bowlers.filter(bowler => bowler.name is not none)
+}
+
 test "whole matches end in every way" {
   outcomes = List.filled_by(100, seed => Board.of(Match.drawn(u64(seed)).lines()).game.outcome())
   expect outcomes.any(outcome => outcome is some(:by_wickets(_, _)))

@@ -74,7 +74,8 @@ pub fn Card.in_stand(self, stand: Int) -> List<Counted> {
 pub fn Card.maidens_of(self, name: Text?) -> Int {
   List
     .filled_by(@valid() / 6, over => over)
-    .count(over => @in_over(over).all(ball => ball.bowler == name and ball.conceded() == 0))
+    .map(over => @in_over(over).filter(ball => not ball.is_dead))
+    .count(balls => balls.all(ball => ball.bowler == name and ball.conceded() == 0))
 }
 
 pub fn Card.is_over(self) -> Bool {
