@@ -188,9 +188,11 @@ fn add_to_over(edit over: List<Bowled>, take ball: Bowled) {
   over.push(ball)
 }
 
-// An over that two bowlers shared is a maiden for neither.
+// An over that two bowlers shared is a maiden for neither. A dead ball is no share of it.
 fn is_maiden(over: [Bowled], bowler: Text?) -> Bool {
-  over.all(ball => ball.bowler == bowler and ball.delivery.bowlers_runs() == 0)
+  over.all(ball => {
+    ball.delivery.call is :dead or (ball.bowler == bowler and ball.delivery.bowlers_runs() == 0)
+  })
 }
 
 fn charge(edit bowlers: List<Bowler>, name: Text?, delivery: Delivery, completes_maiden: Bool) {
