@@ -114,6 +114,12 @@ test "the log lists each ball, with the score after it" {
   }
 }
 
+test "the log doesn't give a batter out on the ball that wins the match" {
+  var desk = Desk("innings: Town; 0; innings: City = Khan, Reid; wd stumped")
+  screen = desk.press("3nnn")
+  expect has_row(screen, "0.1 1/0 Khan: wide │") and not screen.contains("OUT")
+}
+
 test "e corrects the latest ball" {
   var desk = Desk(short_match)
   expect desk.press("nne").contains("Correct this line")
