@@ -304,3 +304,16 @@ test "the scorecard on the screen has the plain scorer's runs, which add up" (se
     _ = desk.press("v")
   }
 }
+
+test "the list of balls describes each as the summary does" (balls: List<Ball>, target: Few) {
+  set_time_limit(120s)
+  chase = "innings: Town;innings: City;target: {target + 1}{written(balls)}"
+  var desk = Desk(chase, (160, 24))
+  desk.show_events(2)
+  while desk.state.replay.board.game.is_in_play() and desk.state.next_ball() {
+    rows = desk.press("3").lines().map(row => Text(row))
+    summary = rows.first_where(row => row.contains("This over")) else panic("a ball was bowled")
+    listed = rows.filter_map(row => row.strip_prefix("│")?.cut_text("│").0.cut_text(": ").1)
+    expect listed.last()?.trim_suffix("┃").trim() == summary.cut_text(": ").1?.trim()
+  }
+}
