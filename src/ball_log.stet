@@ -18,12 +18,12 @@ pub fn show(edit state: App) {
 fn row_text(board: Board, row: Row) -> List<Run> {
   side = board.game.turns[row.turn].innings
   match (row.entry, row.effect) {
-    (:ball(ball), :scored(score)) => [
+    (_, :scored(score)) => [
       run(
         "{words.ball_number(score.number).pad_start(5)} {"{score.total}/{score.wickets}".pad_start(6)}  "
       ),
       run("{side.batters[score.striker].name}: "),
-      run(words.description(ball), look.of_ball(ball)),
+      run(words.description(score.delivery), look.of_ball(score.delivery)),
     ]
     (:ball(ball), _) => [
       run(" not counted  ", look.alarm),

@@ -1,4 +1,5 @@
 // All that the screen may say about the match, worked out from the lines that have been shown.
+import ./delivery { Delivery }
 import ./entry { Entry }
 import ./facts { Findings }
 import ./game { Game }
@@ -18,7 +19,8 @@ pub type Effect =
   | too_late
 
 // `number` counts valid balls from 1, so a wide has the same number as the ball after it.
-pub data Score { number: Int, striker: Size, total: Int, wickets: Int }
+// `delivery` is what counted, which has no dismissal if the ball won the match.
+pub data Score { number: Int, striker: Size, delivery: Delivery, total: Int, wickets: Int }
 
 pub data Board { game: Game, streaks: Streaks, panel: Panel, log: List<Row> = [] }
 
@@ -84,7 +86,9 @@ fn Board.add_last(edit self, lines: [Line]) -> Bool {
   effect: Effect = if not counts {
     :too_late
   } else if next is :ball(_) and before is some((number, striker)) {
-    :scored(Score { number, striker, total: turn.innings.total, wickets: turn.innings.wickets })
+    side = turn.innings
+    delivery = side.over[side.over.size - 1].delivery
+    :scored(Score { number, striker, delivery, total: side.total, wickets: side.wickets })
   } else {
     :noted
   }
