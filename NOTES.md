@@ -5,6 +5,19 @@
 - **Should a correction change the notes file?** We assume so, since it would otherwise be lost.
 - **Do batters retire hurt?** SPEC.md speaks only of dismissals. For now `retired` costs a wicket,
   and that batter can't come back.
+- **Should `retired` or `pen` alone on a line be a ball of the over?** For now it is, and it takes
+  `dead retired` or `dead pen` to say that no ball was bowled.
+- **Should a revised target decide a match that just stops?** For now it takes an `overs` line.
+  `end` gives no result, and a `target` line after the chase's last ball is ignored with no warning.
+  A side that's ahead when rain ends play wins by wickets, where the records would say by runs.
+- **Should fielders be checked against a list?** Any unknown word is a name for now, so the slip
+  `run out non-stirker` gives the striker out, and `run out WD Reid` isn't a wide.
+- **May the correction dialog show a line's comment?** It does, so that the comment is kept, but one
+  such as `4 # bowled next ball` gives that ball away.
+- **Should later balls change bowler when a correction moves the end of an over?** For now each stays
+  with the bowler that the notes name, so one can have five balls of an over.
+- **Can the notes grow during a replay?** We assume not. New lines aren't read, and once the file has
+  changed, corrections can only be printed at the end.
 
 ## Rules that must always hold
 1. The team's total is the batters' runs plus the extras.
@@ -20,6 +33,7 @@
 - Notes with a mistake, or a ball that the laws don't allow, are refused at the start by line number.
 - A fielder's name can't have a word such as `wd`, `wide` or `striker`, in capitals or not. Initials
   are allowed, as in `caught WD Parnell`.
+- An over that two bowlers shared is a maiden for neither. A dead ball is no share of it.
 - Any 4 or 6 off the bat counts as a boundary, even if it was run.
 - An `overs` line ends an innings that has already had that many. If that's a chase, a `target` line
   before the next ball or `end` line decides who won.
@@ -28,7 +42,6 @@
 - A dismissal on the ball that wins the match doesn't count.
 - A ball after its innings is over, as a correction can leave, is marked "not counted". It stays in
   the notes, and counts again if the innings is reopened.
-- A correction that moves the end of an over leaves each ball with the bowler that the notes name.
 - Only balls and bowlers that have been shown can be corrected. Play waits while that's typed.
 - A removed line stays in the file as a comment.
 - A file that something else has changed is never overwritten. If corrections still can't be saved
@@ -42,5 +55,6 @@
 - A streak of dots, of boundaries or without a boundary is mentioned again in an innings only if
   it's longer.
 - A batter is out "first ball" only on the first ball that they face.
-- A hat-trick can span overs and innings. A wide or a no-ball breaks one, but a dead ball doesn't.
-  In a later innings, it isn't mentioned until the bowler has a wicket there.
+- A hat-trick can span overs and innings. A wide or a no-ball breaks one, unless the bowler takes a
+  wicket with it, and a dead ball doesn't. In a later innings, it isn't mentioned until the bowler
+  has a wicket there.

@@ -39,6 +39,7 @@ Each ball is a line, with the runs off the bat, then any extras, and then any di
 | `2b`, `1lb`, `5pen`, `dead` | byes, a leg bye, penalty runs and a dead ball |
 | `bowled`, `lbw`, `hit wicket`, `obstructing`, `handled`, `retired` | a dismissal |
 | `caught Reid`, `stumped Reid`, `1 run out Reid` | one that may name a fielder |
+| `dead retired`, `dead pen` | a retirement or a penalty when no ball was bowled |
 | `run out non-striker` | the batter who wasn't facing that ball is out |
 | `caught Reid crossed` | the batters had crossed on a run that didn't count |
 
@@ -58,8 +59,8 @@ Only `innings` and the balls are needed.
 - A wide, a no-ball or a dead ball never adds to the count of balls, any other ball that counts adds one, and six of those make an over.
 - The batters swap ends each time that they cross, and between overs. The batter whom a dismissal names is out, and nobody else. The next in the order takes the end that the one who's out reached.
 - Each shown ball is bowled once, in order, in the innings that it's listed under and by the bowler last named. It's bowled as it was read, except that nobody is out on the ball that wins the match. The list of balls has each one once, and an innings' runs and valid balls are the sum of those that count there.
-- A ball counts just when play hasn't ended, and its innings has wickets, balls and any target left. A chase is for one more than the side is behind, until a `target` line changes that. Once a match is over, no line changes it, except for a `target` that comes with the `overs` line which ended it. Those two give the same result in either order.
-- A side wins by wickets only by reaching a target of at least one run. It loses by runs, or ties, only by falling that far short. The margin of an innings victory is the difference between the sides.
+- A ball counts just when play hasn't ended, and its innings has wickets, balls and any target left. A chase is for one more than the side is behind, until a `target` line changes that. Once a match is over, no line changes it, except for a `target` that comes with the `overs` line which ended it. Side by side, those two lines give the same result in either order.
+- A side wins by wickets only by reaching a target of at least one run. A tie is a chase that ends one run short of its target, and a defeat by runs is by the number that it needed to tie. The margin of an innings victory is the difference between the sides.
 
 **Corrections and spoilers**
 - The board, which holds every figure and talking point, is always what the lines shown so far would give if played from the start. So a correction updates everything after it, and nothing on the board depends on a line that's still to come.
@@ -83,8 +84,8 @@ These proofs stop at the board and at the text that's passed to be saved. They c
 
 ## What's only tested
 - What a line of the notes means, which notes are refused, and that corrected notes are still accepted.
-- Which innings an `overs` line limits, balls faced, boundaries, kinds of extra, bowling figures, rates, who wins by an innings, and the number of wickets in a win. A plain scorer checks these figures, apart from the rates, after each line of generated matches. Those have every kind of line, several bowlers, and one or two innings a side.
+- The limit that an `overs` line sets, and on which innings. Also balls faced, boundaries, kinds of extra, bowling figures, rates, who wins by an innings, and the number of wickets in a win. A plain scorer checks these figures, apart from the rates, after each line of generated matches. Those have every kind of line, several bowlers, and one or two innings a side.
 - Finding the facts, giving them topics and wording them, and that a minor point waits three balls. Each point in generated matches is checked against a plain count, and against the words of the earlier ones. That a fact is never missed is only tested by examples.
-- The keys, and drawing the screen from the board. The tests compare the screens of matches that differ only in their future, add up the scorecard as it's drawn, and press keys at random.
+- The keys, the figures beside each ball in the list, and drawing the screen from the board. The tests compare the screens of matches that differ only in their future, add up the scorecard as it's drawn, and press keys at random.
 - That a save which is due happens, and survives a failing disk or a power cut, and that unsaved corrections are printed.
 - A 6,000-ball match, which is played through the built program.
