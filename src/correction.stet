@@ -41,6 +41,12 @@ pub fn Correction.apply(self, edit replay: Replay) {
     }
   }
 
+  // No comment is lost.
+  spec was = before[@line].text.bytes
+  claim if succeeds and was.has('#') {
+    replay.all_lines()[@line].text.bytes.ends_with(was[was.find_or_end('#')..])
+  }
+
   // The lines that were still to come still are.
   claim replay.all_lines()[replay.shown..] == before[old replay.shown..]
 

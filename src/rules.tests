@@ -249,6 +249,45 @@ test "so they do with every kind of line" (played: Match, shown: u8, steps: List
   expect_same_on_reopening(edit desk, steps)
 }
 
+const comments: List<Text> = [
+  "# out next ball",
+  " #",
+  "  # six to come  ",
+  "\t#: a # b",
+  " \u{a0}# é",
+]
+
+test "comments never show, and corrections keep each on its line" (seed: u64, steps: List<Step>) {
+  set_time_limit(120s)
+  var rng = random.new(seed)
+  ending = if rng.below(2) == 0 { "" } else { "\r" }
+  lines = Match.drawn(seed).lines().map(line => line.text)
+  var added = lines.map(_ => comments[rng.below(comments.size)])
+  var bare = Desk(lines.join(";")), commented = Desk(with_comments(lines, added, ending).join(";"))
+  shown = rng.below(20)
+  bare.show_events(shown)
+  commented.show_events(shown)
+
+  for step in steps + [:correct(:bowled)] {
+    // The first key opens any dialog.
+    keys = step.keys()
+    opening = if keys[0] is 'e' | 'i' | 'x' { 1 } else { 0 }
+    expect bare.press("3{keys[..opening]}") == commented.press("3{keys[..opening]}")
+    if bare.state.correction is some(correction) and correction.action is :insert {
+      added.insert(correction.line + 1, "")
+    }
+
+    expect bare.press(keys[opening..]) == commented.press(keys[opening..])
+    expect bare.press(escape) == commented.press(escape)
+    corrected = notes.parse(bare.state.replay.whole_text()).map(line => line.text)
+    expect commented.state.replay.whole_text() == with_comments(corrected, added, ending).join("\n")
+  }
+}
+
+fn with_comments(lines: [Text], added: [Text], ending: Str) -> List<Text> {
+  List.filled_by(lines.size, at => "{lines[at]}{added[at]}{ending}")
+}
+
 const every_key: List<Text> = [
   " ",
   left,
