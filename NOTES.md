@@ -12,8 +12,6 @@
   A side that's ahead when rain ends play wins by wickets, where the records would say by runs.
 - **Should fielders be checked against a list?** Any unknown word is a name for now, so the slip
   `run out non-stirker` gives the striker out, and `run out WD Reid` isn't a wide.
-- **May the correction dialog show a line's comment?** It does, so that the comment is kept, but one
-  such as `4 # bowled next ball` gives that ball away.
 - **Should later balls change bowler when a correction moves the end of an over?** For now each stays
   with the bowler that the notes name, so one can have five balls of an over.
 - **Can the notes grow during a replay?** We assume not. New lines aren't read, and once the file has
@@ -24,9 +22,10 @@
 2. A wide, a no-ball or a dead ball never advances the over, and six valid balls complete it.
 3. The right batter is on strike: they swap ends on odd runs and between overs.
 4. After I correct a ball, everything is as if the notes had always said so.
-5. Nothing on the screen gives away a ball that hasn't been shown.
+5. Nothing on the screen gives away a ball that hasn't been shown, and that includes comments.
 6. The side panel never makes the same point twice.
 7. Saving a correction never damages the rest of my notes.
+8. Correcting a ball never loses a comment.
 
 ## Other rules
 - No figure on a ball's line is above 99, and overs and targets go from 1 to 1,000,000.
@@ -47,7 +46,7 @@
 - A file that something else has changed is never overwritten. If corrections still can't be saved
   at the end, the corrected notes are printed, and the exit code is 1.
 - A `bowler`, `overs` or `target` line is shown along with the ball before it, and the batting order
-  from the start of the innings. Comments are hidden, apart from one on a line that's being corrected.
+  from the start of the innings.
 - Stepping back pauses, and takes back that ball's talking point, so replaying it makes it again.
 - A ball brings at most one talking point, which allows for any `overs` or `target` line that's shown
   with it. A minor one waits until three balls after the last, and no other line counts as a ball.

@@ -53,6 +53,8 @@ Each ball is a line, with the runs off the bat, then any extras, and then any di
 
 Only `innings` and the balls are needed.
 
+A comment is never shown, even while its line is being corrected. The saved line is what you typed, followed by the old comment as it was. An inserted line has only what you typed.
+
 ## What's proved
 **The score**
 - An innings' total is its batters' runs plus its extras, and is also the sum of its partnerships. Runs off the bat go to the striker alone.

@@ -116,7 +116,7 @@ pub fn App.begin_correction(edit self, action: Action) {
     return
   }
 
-  typed = if action is :correct { line.text.trim() } else { "" }
+  typed = if action is :correct { line.without_comment() } else { "" }
   @correction = Correction { action, line: row.line, typed }
 }
 

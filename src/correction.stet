@@ -21,7 +21,14 @@ pub fn Correction.apply(self, edit replay: Replay) {
   require @action is :insert or can_change(replay.shown_line(@line))
 
   spec before = old replay.all_lines()
-  spec text = @typed.trim() + if before[@line].text.ends_with("\r") { "\r".bytes } else { [] }
+  spec ending = if before[@line].text.ends_with("\r") { "\r".bytes } else { [] }
+  spec text = @typed.trim()
+    + if @action is :correct and before[@line].comment() is some(kept) {
+      kept.bytes
+    } else {
+      ending
+    }
+
   claim succeeds == (@action is :remove or is_ball_or_bowler(text))
   claim if fails { identical(replay, old replay) }
 
@@ -31,7 +38,8 @@ pub fn Correction.apply(self, edit replay: Replay) {
     replay.all_lines() == before[..at] + [replay.all_lines()[at]] + before[@line + 1..]
   }
 
-  // It's what was typed, with the same line ending, or else the old line as a comment.
+  // It's what was typed, with a corrected line's comment and the same line ending, or else the old
+  // line as a comment.
   claim if succeeds {
     if @action is :remove {
       replay.all_lines()[at].text == "# removed: {before[@line].text}"
@@ -53,7 +61,8 @@ pub fn Correction.apply(self, edit replay: Replay) {
   original = replay.shown_line(@line)
   if @action is :remove { return replay.correct(@line, original.commented_out()) }
 
-  line = original.rewritten(@typed)
+  comment = if @action is :correct { original.comment() } else { none }
+  line = Line.parse(@typed.trim() + (comment else original.ending()))
   if not can_change(line) {
     fail Mistake { message: "give a ball, or a bowler as in \"bowler: Khan\"" }
   }

@@ -1,4 +1,5 @@
 // The notes as lines, each with its own text, so that they can be written back as they were.
+import unicode
 import ./entry { Entry }
 import ./shorthand { Mistake }
 
@@ -36,9 +37,19 @@ pub fn end_of_step(lines: [Line], from: Size) -> Size {
   end
 }
 
-// A line with this text, which ends with CR LF if this one does.
-pub fn Line.rewritten(self, text: Str) -> Line {
-  Line.parse(text.trim() + if @text.ends_with("\r") { "\r" } else { "" })
+// This is all of a line that the screen may show, since a comment can give away a later ball.
+pub fn Line.without_comment(self) -> Str { unicode.trim(@text.cut('#').0) }
+
+// It has the spaces before the `#`, and any CR after the comment.
+pub fn Line.comment(self) -> Str? {
+  mark = try @text.find('#')
+  spaces = unicode.split_suffix_where(@text[..mark], char => char.is_space()).1
+  @text[mark - spaces.size..]
+}
+
+// The CR, if the line ends with CR LF.
+pub fn Line.ending(self) -> Str {
+  if @text.ends_with("\r") { "\r" } else { "" }
 }
 
 // A line that's removed stays in the notes as a comment, so that it can be put back.
