@@ -49,6 +49,36 @@ test "a chase has its required rate, and then its result" {
   expect desk.wait(5s).contains("q quit")
 }
 
+// Town have made 24, and City are 12/0 after the first of their two overs.
+fn chase_then(lines: Str) -> Desk {
+  town = "overs: 2;innings: Town = Ames, Bell, Cole{";2".repeat(12)}"
+  var desk = Desk("{town};innings: City = Lowe, Moss, Nair{";2".repeat(6)};{lines}")
+  while desk.state.next_ball() {}
+  desk
+}
+
+// It's at the top of the screen, and in the side panel.
+fn has_result(screen: Str, result: Str) -> Bool {
+  screen.lines()[2].trim() == result and screen.contains("│ {result}.")
+}
+
+test "a side that a revised target puts ahead wins by runs" {
+  var desk = chase_then(each("overs: 1;target: 10", "target: 10;overs: 1", "target: 10"))
+  expect has_result(desk.press(""), "City won by 3 runs")
+  expect has_result(desk.press("e{clear}0\r"), "City won by 1 run")
+}
+
+test "a chase that rain has ended is won, tied or lost by its revised target" {
+  (target, result) = each((12, "City won by 1 run"), (13, "Match tied"), (15, "Town won by 2 runs"))
+  var desk = chase_then("overs: 1;target: {target}")
+  expect has_result(desk.press(""), result)
+}
+
+test "a side that reaches a revised target on a later ball wins by wickets" {
+  var desk = chase_then("target: 14;2")
+  expect has_result(desk.press(""), "City won by 2 wickets")
+}
+
 test "a match of two innings each has a lead, and may be drawn" {
   var desk = Desk("two innings; innings: Town; 4; innings: City; 1; 6; end")
   expect desk.press(right.repeat(4)).contains("City trail by 3 runs")
