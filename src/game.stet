@@ -85,6 +85,25 @@ pub fn Game.apply(edit self, entry: Entry) -> Bool {
     }
   }
 
+  // Only a ball brings a win by wickets. A side that a target line puts at or past its target wins
+  // by its total, less the score that would have tied.
+  claim if @outcome() is some(:by_wickets(_, _)) {
+    (result and entry is :ball(_)) or (old self).outcome() is some(:by_wickets(_, _))
+  }
+
+  claim if result and @is_over() and @turns.last() is some(turn) and turn.target is some(target) {
+    spec side = turn.innings
+    if 1 <= target <= side.total {
+      match entry {
+        :ball(_) => @outcome() is some(:by_wickets(_, _))
+        :target(_) => @outcome() is some(:by_runs(team, runs))
+          and team == side.team
+          and runs == side.total - (target - 1)
+        else => true
+      }
+    }
+  }
+
   // These change only by their own lines.
   claim @has_ended == if (old self).is_over() { old @has_ended } else { entry is :end }
   claim @innings_each == if result and entry is :two_innings { 2 } else { old @innings_each }

@@ -39,6 +39,8 @@ pub data Card {
   players: Int,
   overs: Int?,
   target: Int?,
+  // How many of the balls came before the target was set.
+  before_target: Size = 0,
   ends: List<Int> = [0, 1],
   balls: List<Counted> = [],
 }
@@ -155,6 +157,8 @@ pub fn Scorer.outcome(self) -> Outcome? {
     if card.target is some(target) {
       lead = @runs_of(card.team) - @runs_of(rival)
       if target <= 0 { return :by_innings(card.team, lead) }
+      had = runs_in(card.balls[..card.before_target])
+      if had >= target { return :by_runs(card.team, had - (target - 1)) }
       if card.total() >= target { return :by_wickets(card.team, card.in_hand()) }
       if card.total() + 1 == target { return :tie }
       return :by_runs(rival, target - 1 - card.total())
@@ -188,7 +192,11 @@ pub fn Scorer.take_down(edit self, note: Note) {
         @was_stopped = card.is_over()
       }
     }
-    :target(runs) => @cards[@cards.size - 1].target = Int(runs) + 1
+    :target(runs) => {
+      edit card = @cards[@cards.size - 1]
+      card.target = Int(runs) + 1
+      card.before_target = card.balls.size
+    }
     :ball(ball) => {
       edit card = @cards[@cards.size - 1]
       if not card.is_over() { card.play(@bowler, ball) }
