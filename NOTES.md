@@ -9,7 +9,6 @@
   `dead retired` or `dead pen` to say that no ball was bowled.
 - **Should a revised target decide a match that just stops?** For now it takes an `overs` line.
   `end` gives no result, and a `target` line after the chase's last ball is ignored with no warning.
-  A side that's ahead when rain ends play wins by wickets, where the records would say by runs.
 - **Should fielders be checked against a list?** Any unknown word is a name for now, so the slip
   `run out non-stirker` gives the striker out, and `run out WD Reid` isn't a wide.
 - **Should later balls change bowler when a correction moves the end of an over?** For now each stays
@@ -26,6 +25,7 @@
 6. The side panel never makes the same point twice.
 7. Saving a correction never damages the rest of my notes.
 8. Correcting a ball never loses a comment.
+9. A side wins by wickets only by reaching its target on a ball.
 
 ## Other rules
 - No figure on a ball's line is above 99, and overs and targets go from 1 to 1,000,000.

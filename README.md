@@ -53,6 +53,8 @@ Each ball is a line, with the runs off the bat, then any extras, and then any di
 
 Only `innings` and the balls are needed.
 
+A side that a `target` line puts at or past its target wins by runs. The margin is its total, less the score that would have tied.
+
 A comment is never shown, even while its line is being corrected. The saved line is what you typed, followed by the old comment as it was. An inserted line has only what you typed.
 
 ## What's proved
@@ -62,7 +64,7 @@ A comment is never shown, even while its line is being corrected. The saved line
 - The batters swap ends each time that they cross, and between overs. The batter whom a dismissal names is out, and nobody else. The next in the order takes the end that the one who's out reached.
 - Each shown ball is bowled once, in order, in the innings that it's listed under and by the bowler last named. It's bowled as it was read, except that nobody is out on the ball that wins the match. The list of balls has each one once, and an innings' runs and valid balls are the sum of those that count there.
 - A ball counts just when play hasn't ended, and its innings has wickets, balls and any target left. A chase is for one more than the side is behind, until a `target` line changes that. Once a match is over, no line changes it, except for a `target` that comes with the `overs` line which ended it. Side by side, those two lines give the same result in either order.
-- A side wins by wickets only by reaching a target of at least one run. A tie is a chase that ends one run short of its target, and a defeat by runs is by the number that it needed to tie. The margin of an innings victory is the difference between the sides.
+- A side wins by wickets only by reaching a target of at least one run on a ball. One that a `target` line puts at or past its target wins by its total, less the score that would have tied. A tie is a chase that ends one run short of its target, and a chasing side that loses does so by the number of runs that it needed to tie. The margin of an innings victory is the difference between the sides.
 
 **Corrections and spoilers**
 - The board, which holds every figure and talking point, is always what the lines shown so far would give if played from the start. So a correction updates everything after it, and nothing on the board depends on a line that's still to come.

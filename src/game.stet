@@ -4,7 +4,13 @@ import ./entry { Entry, Overs, Target }
 import ./innings { Innings, Side, balls_per_over }
 
 // An innings, and the terms that it's played on. Only the last of the match has a target.
-pub data Turn { innings: Innings, overs: Overs?, target: Int? = none }
+pub data Turn {
+  innings: Innings,
+  overs: Overs?,
+  target: Int? = none,
+  // Whether a target line has counted since the last ball.
+  has_new_target: Bool = false,
+}
 
 pub fn Turn.balls_left(self) -> Int? {
   @overs.map(overs => max(overs * balls_per_over - @innings.valid_balls, 0))
@@ -91,9 +97,9 @@ pub fn Game.apply(edit self, entry: Entry) -> Bool {
     (result and entry is :ball(_)) or (old self).outcome() is some(:by_wickets(_, _))
   }
 
-  claim if result and @is_over() and @turns.last() is some(turn) and turn.target is some(target) {
+  claim if result and @turns.last() is some(turn) and turn.target is some(target) {
     spec side = turn.innings
-    if 1 <= target <= side.total {
+    if 1 <= target <= side.total and @turns.any(other => other.innings.team != side.team) {
       match entry {
         :ball(_) => @outcome() is some(:by_wickets(_, _))
         :target(_) => @outcome() is some(:by_runs(team, runs))
@@ -144,6 +150,7 @@ pub fn Game.apply(edit self, entry: Entry) -> Bool {
       edit turn = @turns.last() else return false
       if turn.target is none { return false }
       turn.target = runs
+      turn.has_new_target = true
     }
   }
 
@@ -231,6 +238,7 @@ fn Game.bowl(edit self, delivery: Delivery) -> Bool {
   // The match is over as soon as the winning run is scored, so nobody can be out after that.
   wins = turn.runs_needed() is some(runs) and delivery.total() >= runs
   turn.innings.bowl(@bowler, if wins { Delivery { ..delivery, dismissal: none } } else { delivery })
+  turn.has_new_target = false
   true
 }
 
@@ -254,15 +262,19 @@ pub fn Game.is_in_play(self) -> Bool {
 pub fn Game.outcome(self) -> Outcome? {
   claim (result is not none) == @is_over()
 
-  // A win by wickets takes a chase that needed runs, and got them. A win by runs, or a tie, takes
-  // one that fell short. A win by an innings is by the difference between the sides.
+  // A win by wickets takes a chase that needed runs, and got them on a ball. A win by runs is by
+  // the distance from a tie, and a chasing side's takes a new target. A win by an innings is by the
+  // difference between the sides.
   claim if @turns.last() is some(turn) {
     spec side = turn.innings
     match result {
-      some(:by_wickets(team, _)) =>
-        team == side.team and turn.target is some(target) and 1 <= target <= side.total
-      some(:by_runs(team, runs)) =>
-        team != side.team and runs > 0 and turn.target == side.total + runs + 1
+      some(:by_wickets(team, _)) => team == side.team
+        and not turn.has_new_target
+        and turn.target is some(target)
+        and 1 <= target <= side.total
+      some(:by_runs(team, runs)) if team == side.team =>
+        turn.has_new_target and runs > 0 and turn.target == side.total - runs + 1
+      some(:by_runs(_, runs)) => runs > 0 and turn.target == side.total + runs + 1
       some(:tie) => turn.target == side.total + 1
       some(:by_innings(team, runs)) => runs
         == runs_behind(@turns, side.team) * if team == side.team { -1 } else { 1 }
@@ -283,6 +295,7 @@ fn Game.decision(self) -> Outcome? {
   if turn.target is some(target) and target <= 0 { return :by_innings(team, @lead_of(team)) }
 
   if turn.runs_needed() is some(needed) {
+    if needed <= 0 and turn.has_new_target { return :by_runs(team, 1 - needed) }
     if needed <= 0 { return :by_wickets(team, turn.innings.wickets_left()) }
     return if needed == 1 { :tie } else { :by_runs(rival, needed - 1) }
   }
