@@ -7,6 +7,8 @@ const short_match = """
   innings: City = Khan, Reid, Shaw; bowler: Cole; 1; 4 nb; 6; 4
   """
 
+const short_notes = "innings: Town = Ames, Bell, Cole;bowler: Khan"
+
 test "balls are played at the chosen pace, until the pause" {
   var desk = Desk(short_match)
   expect desk.press("").contains("Cup final") and desk.press("").contains("Paused · 2s a ball")
@@ -113,6 +115,27 @@ test "the scorecard has each batter, the extras, the total and each bowler" {
   }
 }
 
+fn screen_after(lines: Str) -> Text {
+  var desk = Desk(lines)
+  while desk.state.next_ball() {}
+  desk.press("")
+}
+
+test "a retirement is no ball of the over, unless runs or extras come before it" {
+  screen = screen_after("{short_notes};4;retired")
+  for row in ["Town 4/1 0.1 overs", "Ames retired 4 1 1 0", "Khan 0.1-0-4-0", "▸ Cole 0 (0)"] {
+    expect has_row(screen, row)
+  }
+
+  other_end = screen_after("{short_notes};4;retired non-striker")
+  for row in ["Town 4/1 0.1 overs", "Bell retired 0 0 0 0", "▸ Ames 4 (1)"] {
+    expect has_row(other_end, row)
+  }
+
+  expect has_row(screen_after("{short_notes};4;0 retired"), "Town 4/1 0.2 overs")
+  expect has_row(screen_after("{short_notes};4;1 retired"), "Town 5/1 0.2 overs")
+}
+
 test "the partnerships have the fall of each wicket" {
   var desk = Desk(short_match)
   screen = desk.press("2nnn{left}")
@@ -175,8 +198,6 @@ test "a ball can be inserted or removed" {
   expect desk.press("{up}x\r").contains("Town 4/0   0.1")
   expect desk.state.replay.whole_text().contains("Khan\n2 nb\n# removed:  4\n")
 }
-
-const short_notes = "innings: Town = Ames, Bell, Cole;bowler: Khan"
 
 fn Desk.line(self, at: Size) -> Text { @state.replay.whole_text().lines()[at] }
 
