@@ -21,7 +21,7 @@ pub type Ball =
   | caught(has_crossed: Bool)
   | stumped(is_wide: Bool)
   | run_out(play: Play, is_non_striker: Bool, has_crossed: Bool)
-  | retired(is_non_striker: Bool)
+  | retired(after: Play?, is_non_striker: Bool)
 
 pub type Team = town | city
 pub type Bowler = khan | reid | shaw
@@ -65,7 +65,8 @@ pub fn Ball.written(self) -> Text {
       details = word_if(is_non_striker, "non-striker") + word_if(has_crossed, "crossed")
       "{play.written()} run out{details}"
     }
-    :retired(is_non_striker) => "dead retired{word_if(is_non_striker, "non-striker")}"
+    :retired(after, is_non_striker) =>
+      "{after?.written() else ""} retired{word_if(is_non_striker, "non-striker")}".trim()
   }
 }
 
@@ -164,7 +165,12 @@ fn draw_ball(edit rng: random.Rng) -> Ball {
     2 => :caught(is_either)
     3 => :stumped(is_either)
     4..=5 => :run_out(draw_play(edit rng), is_either, rng.below(2) == 0)
-    6 => if rng.below(2) == 0 { :retired(is_either) } else { :with_penalty(draw_play(edit rng)) }
+    6 => match rng.below(6) {
+      0 => :retired(none, is_either)
+      1 => :retired(some(:dead), is_either)
+      2 => :retired(draw_play(edit rng), is_either)
+      else => :with_penalty(draw_play(edit rng))
+    }
     7..=18 => :played(:hit(0))
     19..=30 => :played(:hit(if is_either { 4 } else { 6 }))
     else => :played(draw_play(edit rng))

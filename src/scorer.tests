@@ -106,14 +106,14 @@ fn Card.play(edit self, bowler: Text?, ball: Ball) {
   ran = counted.score(match ball {
     :played(play) | :with_penalty(play) | :run_out(play, _, _) => play
     :stumped(true) => :wide(0)
-    :retired(_) => :dead
+    :retired(after, _) => after else :dead
     :bowled | :caught(_) | :stumped(false) => :hit(0)
   })
 
   if ball is :with_penalty(_) { counted.penalties = 5 }
   wins = @target is some(target) and @total() + counted.runs() >= target
   if not wins and ball is not :played(_) | :with_penalty(_) {
-    counted.out = if ball is :run_out(_, true, _) | :retired(true) {
+    counted.out = if ball is :run_out(_, true, _) | :retired(_, true) {
       @partner()
     } else {
       @striker()

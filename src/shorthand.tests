@@ -24,6 +24,22 @@ test "dismissals" {
   expect parse("wd stumped").dismissal == Dismissal { way: :stumped }
 }
 
+fn reading_of(line: Str) -> Delivery? {
+  parse(line) catch _ { none }
+}
+
+test "a line that begins with retired reads as it would after dead" (other: Text) {
+  start = each("retired", " Retired", "RETIRED")
+  line = "{start} {each("", "non-striker", "crossed", "crossed Non-Striker", "hurt", "1", other)}"
+  expect reading_of(line) == reading_of("dead {line}")
+  expect mistake_in(line) == mistake_in("dead {line}")
+}
+
+test "any other dismissal alone is a ball, and so is a penalty" {
+  way = each(Way.all)
+  expect parse(way.words).is_valid() == (way is not :retired) and parse("pen").is_valid()
+}
+
 test "a line that can't be read says why" {
   expect mistake_in("") == "give the runs, such as 0 or 4"
   expect mistake_in(each("four", "-1", "1é")).ends_with("isn't runs, an extra or a dismissal")
