@@ -5,8 +5,8 @@
 - **Should a correction change the notes file?** We assume so, since it would otherwise be lost.
 - **Do batters retire hurt?** SPEC.md speaks only of dismissals. For now `retired` costs a wicket,
   and that batter can't come back.
-- **Should `retired` or `pen` alone on a line be a ball of the over?** For now it is, and it takes
-  `dead retired` or `dead pen` to say that no ball was bowled.
+- **Should `pen` alone on a line be a ball of the over?** For now it is, and it takes `dead pen` to
+  say that no ball was bowled.
 - **Should a revised target decide a match that just stops?** For now it takes an `overs` line.
   `end` gives no result, and a `target` line after the chase's last ball is ignored with no warning.
 - **Should fielders be checked against a list?** Any unknown word is a name for now, so the slip

@@ -30,16 +30,17 @@ Corrections are saved to the notes file, which is why that plays a copy. The scr
     innings: City
     6
 
-Each ball is a line, with the runs off the bat, then any extras, and then any dismissal. A leading `0` may be left out.
+Each ball is a line, with the runs off the bat, then any extras, and then any dismissal. A leading `0` may be left out, except before `retired`.
 
 | Write | For |
 |-|-|
 | `wd`, `3wd` | a wide, and one that cost three runs in all |
 | `nb`, `4 nb`, `4 0nb` | a no-ball, one that was hit for four, and the same in a match that added no run for it |
 | `2b`, `1lb`, `5pen`, `dead` | byes, a leg bye, penalty runs and a dead ball |
-| `bowled`, `lbw`, `hit wicket`, `obstructing`, `handled`, `retired` | a dismissal |
+| `bowled`, `lbw`, `hit wicket`, `obstructing`, `handled` | a dismissal |
 | `caught Reid`, `stumped Reid`, `1 run out Reid` | one that may name a fielder |
-| `dead retired`, `dead pen` | a retirement or a penalty when no ball was bowled |
+| `retired`, `dead retired`, `dead pen` | a retirement or a penalty when no ball was bowled |
+| `0 retired`, `1 retired` | a ball, and then a retirement |
 | `run out non-striker` | the batter who wasn't facing that ball is out |
 | `caught Reid crossed` | the batters had crossed on a run that didn't count |
 

@@ -24,6 +24,9 @@ pub fn parse(line: Str) -> Delivery {
   }
 
   if dismissal_at < words.size { delivery.dismissal = parse_dismissal(words[dismissal_at..]) }
+
+  // A batter retires between balls, unless the line has runs or extras first.
+  if dismissal_at == 0 and delivery.dismissal?.way == :retired { delivery.call = :dead }
   if impossibility(delivery) is some(message) { fail Mistake { message } }
   delivery
 }
