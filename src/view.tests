@@ -136,6 +136,12 @@ test "a retirement is no ball of the over, unless runs or extras come before it"
   expect has_row(screen_after("{short_notes};4;1 retired"), "Town 5/1 0.2 overs")
 }
 
+test "at 80 columns, the scorecard has the fielder and the bowler in full" {
+  town = "innings: Town = Jayawardene, Sangakkara, Muralitharan"
+  screen = screen_after("{town};bowler: Harbhajan;4;caught Tendulkar")
+  expect has_row(screen, "c Tendulkar b Harbhajan") and has_row(screen, "│ Jayawardene 4 2 1 0")
+}
+
 test "the partnerships have the fall of each wicket" {
   var desk = Desk(short_match)
   screen = desk.press("2nnn{left}")
