@@ -142,6 +142,34 @@ test "at 80 columns, the scorecard has the fielder and the bowler in full" {
   expect has_row(screen, "c Tendulkar b Harbhajan") and has_row(screen, "│ Jayawardene 4 2 1 0")
 }
 
+type Letters = Int where 1 <= it <= 16
+
+test "names of up to 16 letters are never cut, and what fits is on one row" (
+  lengths: [Letters; 4],
+) {
+  set_time_limit(120s)
+  (batter, partner) = ("A".repeat(lengths[0]), "P".repeat(lengths[1]))
+  (fielder, bowler) = ("F".repeat(lengths[2]), "K".repeat(lengths[3]))
+  for (ball, how) in [
+    ("caught {fielder}", "c {fielder} b {bowler}"),
+    ("stumped {fielder}", "st {fielder} b {bowler}"),
+    ("caught {bowler}", "c & b {bowler}"),
+    ("run out {fielder}", "run out ({fielder})"),
+    ("hit wicket", "hit wicket b {bowler}"),
+    ("bowled", "b {bowler}"),
+  ] {
+    screen = screen_after("innings: Town = {batter}, {partner};bowler: {bowler};98;4;{ball}")
+    expect has_row(screen, "│ {partner} not out 0 0 0 0 │")
+
+    // At 80 columns, there are 29 before the figures.
+    if "{batter} {how}".size <= 29 {
+      expect has_row(screen, "│ {batter} {how} 102 3 1 0 │")
+    } else {
+      expect has_row(screen, "│ {batter} 102 3 1 0 │") and has_row(screen, "│ {how} │")
+    }
+  }
+}
+
 test "the partnerships have the fall of each wicket" {
   var desk = Desk(short_match)
   screen = desk.press("2nnn{left}")
