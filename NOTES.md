@@ -42,6 +42,8 @@
 - A ball after its innings is over, as a correction can leave, is marked "not counted". It stays in
   the notes, and counts again if the innings is reopened.
 - Only balls and bowlers that have been shown can be corrected. Play waits while that's typed.
+- A dismissal that doesn't fit beside its batter goes below, whole. At 80 columns, the scorecard has
+  names of up to 16 letters in full.
 - A removed line stays in the file as a comment.
 - A file that something else has changed is never overwritten. If corrections still can't be saved
   at the end, the corrected notes are printed, and the exit code is 1.

@@ -11,7 +11,7 @@ pub fn scorecard(side: Innings, width: Int) -> List<List<Run>> {
 
 fn batting(side: Innings, width: Int) -> List<List<Run>> {
   room = width - 2 - 4 * figure_width
-  name_width = min(longest_name(side) + 1, room / 2)
+  longest = longest_name(side)
   var rows: List<List<Run>> = [
     [run(cell("  Batter", room + 2) + figures(["R", "B", "4s", "6s"]), look.muted)],
   ]
@@ -20,12 +20,19 @@ fn batting(side: Innings, width: Int) -> List<List<Run>> {
     is_in = batter.wicket is none
     has_strike = is_in and at == side.striker and not side.is_all_out()
     style = if is_in { look.strong } else { look.plain }
+    how = run(standing(batter), if is_in { look.accent } else { look.plain })
+
+    // The dismissals line up after the longest name, but one starts further left if it needs to.
+    name_width = min(longest + 1, room - unicode.display_width(how.text))
+    fits = unicode.display_width(batter.name) < name_width
     rows.push([
       run(if has_strike { "▸ " } else { "  " }, look.accent),
-      run(cell(batter.name, name_width), style),
-      run(cell(standing(batter), room - name_width), if is_in { look.accent } else { look.plain }),
+      run(cell(batter.name, if fits { name_width } else { room }), style),
+      run(if fits { unicode.pad_end(how.text, room - name_width) } else { "" }, how.style),
       run(counts([batter.runs, batter.balls, batter.fours, batter.sixes]), style),
     ])
+
+    if not fits { rows.append(indented(how, width)) }
   }
 
   total = "  Total ({side.wickets} wkt, {words.overs(side.valid_balls)} overs)"
@@ -37,6 +44,12 @@ fn batting(side: Innings, width: Int) -> List<List<Run>> {
   }
 
   rows
+}
+
+// The last column is left for the space that a wrapped row may end with.
+fn indented(text: Run, width: Int) -> List<List<Run>> {
+  indent = "    "
+  tui.wrap([text], max(width - indent.size - 1, 1)).map(row => [run(indent)] + row)
 }
 
 fn standing(batter: Batter) -> Text {

@@ -170,6 +170,13 @@ test "names of up to 16 letters are never cut, and what fits is on one row" (
   }
 }
 
+test "a dismissal that's longer than a row is wrapped" {
+  fielder = "sub (Warnakulasuriya Patabendige Ushantha Joseph Chaminda Vaas)"
+  screen = screen_after("{short_notes};caught {fielder}")
+  expect has_row(screen, "│ c sub (Warnakulasuriya Patabendige │")
+  expect has_row(screen, "│ Ushantha Joseph Chaminda Vaas) b Khan │")
+}
+
 test "the partnerships have the fall of each wicket" {
   var desk = Desk(short_match)
   screen = desk.press("2nnn{left}")
