@@ -1,4 +1,5 @@
 // These tests run the real main on a fake terminal. Time is simulated, so waiting takes no time.
+import file_details
 import sockets { FakeSignals }
 import system { FakeDisk, FakeEnv, FakeLog, FakeStdin, FakeStdout }
 import unix { FakeTerminal }
@@ -12,7 +13,7 @@ fn disk_with_notes() -> FakeDisk {
 }
 
 with Env = FakeEnv { vars: Map(), arguments: ["match.txt"] },
-  Fs, Disk = disk_with_notes(),
+  Fs, Disk, FileInfo, FileControl = disk_with_notes(),
   Log = FakeLog.new(),
   Signals = FakeSignals.new(),
   Stdin = FakeStdin { input: [], stays_open: true },
@@ -85,6 +86,32 @@ test "corrections that can't be saved are printed at the end" {
   Stdin.after(2s, "q")
   expect main() == 1 and Fs.files["match.txt"] == match_notes
   expect Stdout.out.contains("Corrections not saved") and Stdout.out.contains(corrected_notes)
+}
+
+const archived_notes = "innings: Town = Ames, Bell, Cole\nbowler: Khan\n4\n1\n"
+
+fn archive_notes(is_root: Bool) {
+  Fs.files["match.txt"] = copy archived_notes.bytes
+  file_details.chmod("match.txt", 0o444)
+  Fs.ignores_modes = is_root
+}
+
+test "a correction to a read-only file is shown and printed, and isn't saved" {
+  run_as_written()
+  archive_notes(is_root: each(true, false))
+  Stdin.after(1s, "n\x1b[Ce\x156\r")
+  Stdin.after(2s, "q")
+  expect main() == 1 and Fs.files["match.txt"] == archived_notes
+  expect Stdout.out.contains("Town 6/0") and Stdout.out.contains("the notes file is read-only")
+  expect Stdout.out.contains(archived_notes.replace("4", "6"))
+}
+
+test "a read-only file plays like any other" {
+  run_as_written()
+  archive_notes(is_root: each(true, false))
+  Stdin.after(1s, "n\x1b[C")
+  Stdin.after(2s, "q")
+  expect main() == 0 and Stdout.out.contains("Town 4/0") and Log.lines.is_empty()
 }
 
 test "a correction keeps a byte order mark, and a removed line stays as a comment" {
