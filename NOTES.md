@@ -26,6 +26,7 @@
 7. Saving a correction never damages the rest of my notes.
 8. Correcting a ball never loses a comment.
 9. A side wins by wickets only by reaching its target on a ball.
+10. A file that nobody has permission to write is never changed, whoever runs the program.
 
 ## Other rules
 - No figure on a ball's line is above 99, and overs and targets go from 1 to 1,000,000.

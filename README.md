@@ -5,7 +5,9 @@ A commentator's cricket screen for the terminal. It plays a match from ball-by-b
     cp matches/harbour-cup.txt tmp/match.txt
     tmp/main tmp/match.txt --pace 1s
 
-Corrections are saved to the notes file, which is why that plays a copy. The screen is laid out for 80 columns and 24 rows, or more.
+Corrections are saved to the notes file, which is why that plays a copy. A read-only file is never changed, even by root. A correction that can't be saved still holds on the screen, which says why. If it can't be saved at the end either, the corrected notes are printed, and the exit code is 1.
+
+The screen is laid out for 80 columns and 24 rows, or more.
 
 | Key | What it does |
 |-|-|
@@ -83,7 +85,7 @@ A comment is never shown, even while its line is being corrected. The saved line
 These proofs stop at the board and at the text that's passed to be saved. They cover the calls that return, and don't rule out a panic.
 
 ## What's checked at run time
-- Before each save, that the file still holds what the program read or tried to save. It's proved that a save makes this check, but a change by another program in the instant after it would be lost.
+- Before each save, that someone has permission to write the file, and that it still holds what the program read or tried to save. It's proved that a save makes these checks, but another program's change to the file or its mode in the instant after them would be lost.
 - That the line being replaced or removed has been shown, and is a ball or a bowler.
 - Arithmetic and indexes that aren't proved safe.
 

@@ -1,4 +1,5 @@
 // The file that the notes came from, to which corrections are saved.
+import file_details
 import io
 
 pub type NotesFile {
@@ -14,6 +15,12 @@ ChangedElsewhere is Shown {
   fn text(self) -> LogLine { "something else has changed the notes file" }
 }
 
+pub type ReadOnly {}
+
+ReadOnly is Shown {
+  fn text(self) -> LogLine { "the notes file is read-only" }
+}
+
 // The screen stands still during a save, so it doesn't wait long for another program's.
 const longest_wait = 2s
 
@@ -22,17 +29,24 @@ pub fn open(take path: Path) -> (NotesFile, Text) {
   (NotesFile { path, expected: [Frozen.of(text)] }, text)
 }
 
-// Replaces the file whole, unless that would lose someone else's changes.
+// Replaces the file whole, unless it's read-only, or that would lose someone else's changes.
 pub fn NotesFile.save(edit self, text: Str) {
-  claim never uses files except [io.update]
+  claim never uses files except [files.read, io.update]
   claim before io.update(path) { path.display() == (old @path).display() }
   claim if succeeds { io.update returned _ }
 
+  // In a read-only folder, the update would fail first, and not say that the file is read-only.
+  refuse_if_read_only(@path)
   @expected.push(Frozen.of(Text(text)))
   io.update(@path, wait: longest_wait, contents => {
-    claim succeeds == (contents is some(found) and @expected.any(known => known.bytes == found))
+    claim succeeds
+      == (refuse_if_read_only returned _
+        and contents is some(found)
+        and @expected.any(known => known.bytes == found))
     claim if succeeds { result == text }
 
+    // It may have been marked while this waited for its turn.
+    refuse_if_read_only(@path)
     if not (contents is some(found) and @expected.any(known => known.bytes == found)) {
       fail ChangedElsewhere {}
     }
@@ -41,4 +55,14 @@ pub fn NotesFile.save(edit self, text: Str) {
   })
 
   @expected = [Frozen.of(Text(text))]
+}
+
+// The system would let root replace such a file, so this goes by its mode.
+fn refuse_if_read_only(path: Path) {
+  claim succeeds
+    == (last file_details.metadata returned found
+      and not (found is some(file) and (file.mode & 0o222) == 0))
+
+  details = file_details.metadata(path, follow: true) else return
+  if (details.mode & 0o222) == 0 { fail ReadOnly {} }
 }
