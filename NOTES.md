@@ -1,20 +1,7 @@
 # Notes
 
 ## Open questions about the spec
-- **What do the broadcaster's notes look like?** SPEC.md gives no format, so README.md defines one.
-- **Should a correction change the notes file?** We assume so, since it would otherwise be lost.
-- **Do batters retire hurt?** SPEC.md speaks only of dismissals. For now `retired` costs a wicket,
-  and that batter can't come back.
-- **Should `pen` alone on a line be a ball of the over?** For now it is, and it takes `dead pen` to
-  say that no ball was bowled.
-- **Should a revised target decide a match that just stops?** For now it takes an `overs` line.
-  `end` gives no result, and a `target` line after the chase's last ball is ignored with no warning.
-- **Should fielders be checked against a list?** Any unknown word is a name for now, so the slip
-  `run out non-stirker` gives the striker out, and `run out WD Reid` isn't a wide.
-- **Should later balls change bowler when a correction moves the end of an over?** For now each stays
-  with the bowler that the notes name, so one can have five balls of an over.
-- **Can the notes grow during a replay?** We assume not. New lines aren't read, and once the file has
-  changed, corrections can only be printed at the end.
+None.
 
 ## Rules that must always hold
 1. The team's total is the batters' runs plus the extras.
@@ -34,7 +21,6 @@
 - A fielder's name can't have a word such as `wd`, `wide` or `striker`, in capitals or not. Initials
   are allowed, as in `caught WD Parnell`.
 - An over that two bowlers shared is a maiden for neither. A dead ball is no share of it.
-- Any 4 or 6 off the bat counts as a boundary, even if it was run.
 - An `overs` line ends an innings that has already had that many. If that's a chase, a `target` line
   before the next ball or `end` line decides who won.
 - A side that's still behind when an `innings` line closes its second innings loses by an innings.
@@ -43,8 +29,6 @@
 - A ball after its innings is over, as a correction can leave, is marked "not counted". It stays in
   the notes, and counts again if the innings is reopened.
 - Only balls and bowlers that have been shown can be corrected. Play waits while that's typed.
-- A dismissal that doesn't fit beside its batter goes below, whole. At 80 columns, the scorecard has
-  names of up to 16 letters in full.
 - A removed line stays in the file as a comment.
 - A file that something else has changed is never overwritten. If corrections still can't be saved
   at the end, the corrected notes are printed, and the exit code is 1.

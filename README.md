@@ -60,6 +60,17 @@ A side that a `target` line puts at or past its target wins by runs. The margin 
 
 A comment is never shown, even while its line is being corrected. The saved line is what you typed, followed by the old comment as it was. An inserted line has only what you typed.
 
+## Limits
+- `pen` alone is a ball of the over. Write `dead pen` if none was bowled.
+- Any 4 or 6 off the bat is a boundary, even if it was run.
+- Retired hurt can't be written yet. `retired` costs a wicket, and that batter can't come back.
+- It takes an `overs` line to decide a chase against the batting side, so if that side is behind, just `target` and then `end` is no result. A `target` after the chase's last ball is ignored with no warning, unless it comes with the `overs` line which ended that chase.
+- Fielders aren't checked against a list. The slip `run out non-stirker` gives the striker out, and `run out WD Reid` isn't a wide.
+- A ball stays with the bowler that the notes name. If a correction moves the end of an over, a bowler can be left with five balls of it.
+- The notes are read once, at the start. Lines that are added during a replay aren't played, and once the file has changed, corrections can only be printed at the end.
+- A save replaces the file, so any other hard link to it keeps the old notes.
+- At 80 columns, the scorecard has names of up to 16 letters in full, and a dismissal that doesn't fit beside its batter goes below. A longer name may be cut. So may long names at the top of the screen, in the "To bat" row and on the other pages.
+
 ## What's proved
 **The score**
 - An innings' total is its batters' runs plus its extras, and is also the sum of its partnerships. Runs off the bat go to the striker alone.
@@ -72,7 +83,7 @@ A comment is never shown, even while its line is being corrected. The saved line
 **Corrections and spoilers**
 - The board, which holds every figure and talking point, is always what the lines shown so far would give if played from the start. So a correction updates everything after it, and nothing on the board depends on a line that's still to come.
 - A step forward or back shows or hides exactly one ball, `innings` line or `end` line.
-- A correction is accepted just when it's a removal, or what was typed reads as a ball or a bowler. It puts in that one line, or makes the old one a comment. It leaves every other line as it was, and shows no more of the notes.
+- A correction is accepted just when it's a removal, or the new line reads as a ball or a bowler. It puts in that one line, or makes the old one a comment. It leaves every other line as it was, and shows no more of the notes. A line that had a comment still ends with it.
 
 **Saving**
 - Notes that were read are written back byte for byte. If saved notes are accepted when they're next opened, they have the same lines with the same meanings.
@@ -94,5 +105,7 @@ These proofs stop at the board and at the text that's passed to be saved. They c
 - The limit that an `overs` line sets, and on which innings. Also balls faced, boundaries, kinds of extra, bowling figures, rates, who wins by an innings, and the number of wickets in a win. A plain scorer checks these figures, apart from the rates, after each line of generated matches. Those have every kind of line, several bowlers, and one or two innings a side.
 - Finding the facts, giving them topics and wording them, and that a minor point waits three balls. Each point in generated matches is checked against a plain count, and against the words of the earlier ones. That a fact is never missed is only tested by examples.
 - The keys, the figures beside each ball in the list, and drawing the screen from the board. The tests compare the screens of matches that differ only in their future, add up the scorecard as it's drawn, and press keys at random.
+- That no comment is ever on the screen, and that a corrected line keeps the spaces before its comment. The tests press the same keys in matches with and without comments.
+- That the scorecard has each name in full, for names of up to 16 letters.
 - That a save which is due happens, and survives a failing disk or a power cut, and that unsaved corrections are printed.
 - A 6,000-ball match, which is played through the built program.
