@@ -14,6 +14,11 @@ None.
 8. Correcting a ball never loses a comment.
 9. A side wins by wickets only by reaching its target on a ball.
 10. A file that nobody has permission to write is never changed, whoever runs the program.
+11. A side's wickets equal its batters who are out, and neither retiring hurt nor resuming changes
+    anyone's runs or balls.
+12. Nobody bats while out, absent or retired hurt.
+13. Nothing on the screen gives away an injury, an absence or a change of order before its line is
+    shown.
 
 ## Other rules
 - No figure on a ball's line is above 99, and overs and targets go from 1 to 1,000,000.
@@ -25,21 +30,36 @@ None.
   before the next ball or `end` line decides who won.
 - A side that's still behind when an `innings` line closes its second innings loses by an innings.
   An `end` line there makes it a draw.
-- A dismissal on the ball that wins the match doesn't count.
+- A dismissal or an injury on the ball that wins the match doesn't count.
+- A `batter` line may name the player who would have come in anyway. Neither that line nor one that
+  a later line overrules is marked "not counted".
+- Any ball comes between a batter's leaving and a later `batter` line, even a dead ball or one that
+  isn't counted. So a result that has been shown is never undone by playing on.
+- A `batter` line can't change the openers, as nobody has left. Whoever replaces an absent opener is
+  below the other opener on the scorecard.
+- If the player whom a `batter` line brought in is then absent, the next in the list comes in,
+  whatever an earlier `batter` line said.
+- An `absent` line for someone who has retired hurt is "not counted", as they have batted.
+- A `batter` or `absent` line has the name as the `innings` line has it, capitals included.
 - A ball after its innings is over, as a correction can leave, is marked "not counted". It stays in
   the notes, and counts again if the innings is reopened.
-- Only balls and bowlers that have been shown can be corrected. Play waits while that's typed.
+- Only balls and `bowler`, `batter` and `absent` lines that have been shown can be corrected. Play
+  waits while that's typed.
 - A removed line stays in the file as a comment.
 - A file that something else has changed is never overwritten. If corrections still can't be saved
   at the end, the corrected notes are printed, and the exit code is 1.
-- A `bowler`, `overs` or `target` line is shown along with the ball before it, and the batting order
-  from the start of the innings.
+- A `bowler`, `overs` or `target` line is shown along with the ball before it, and the side's list
+  from the start of the innings. A `batter` or `absent` line after `end` is shown with the `end`.
 - Stepping back pauses, and takes back that ball's talking point, so replaying it makes it again.
-- A ball brings at most one talking point, which allows for any `overs` or `target` line that's shown
-  with it. A minor one waits until three balls after the last, and no other line counts as a ball.
+- A ball brings at most one talking point, which allows for any other line that's shown with it. A
+  minor one waits until three balls after the last, and no other line counts as a ball.
   The point at the front keeps its figures up to date, and is dated and dimmed once it has passed.
 - A streak of dots, of boundaries or without a boundary is mentioned again in an innings only if
   it's longer.
+- Each injury is a new point, and a batter's second says so. A weightier point, such as a hat-trick,
+  takes the place of a wicket or an injury, and doesn't say who resumes.
+- A milestone that a batter reached before retiring hurt isn't raised after they resume, even if it
+  wasn't raised at the time.
 - A batter is out "first ball" only on the first ball that they face.
 - A hat-trick can span overs and innings. A wide or a no-ball breaks one, unless the bowler takes a
   wicket with it, and a dead ball doesn't. In a later innings, it isn't mentioned until the bowler
