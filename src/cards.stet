@@ -15,9 +15,9 @@ fn batting(side: Innings, width: Int) -> List<List<Run>> {
   var rows: List<List<Run>> = [
     [run(cell("  Batter", room + 2) + figures(["R", "B", "4s", "6s"]), look.muted)],
   ]
-  for at, batter in side.batters {
-    if not side.has_come_in(at) { continue }
-    is_in = batter.wicket is none
+  for at in side.batting_order() {
+    batter = side.batters[at]
+    is_in = batter.status is :batting
     has_strike = is_in and at == side.striker and not side.is_all_out()
     style = if is_in { look.strong } else { look.plain }
     how = run(standing(batter), if is_in { look.accent } else { look.plain })
@@ -38,9 +38,9 @@ fn batting(side: Innings, width: Int) -> List<List<Run>> {
   total = "  Total ({side.wickets} wkt, {words.overs(side.valid_balls)} overs)"
   rows.push([run(cell("  Extras {extras_detail(side)}", room + 2) + counts([side.extras.total()]))])
   rows.push([run(cell(total, room + 2) + counts([side.total]), look.strong)])
-  if side.wickets_left() > 1 {
-    waiting = side.batters[side.wickets + 2..].map(batter => batter.name[..])
-    rows.push([run("  To bat: {waiting.join(", ")}", look.muted)])
+  waiting = side.batters.filter(batter => batter.status is :waiting)
+  if not waiting.is_empty() {
+    rows.push([run("  To bat: {waiting.map(batter => batter.name[..]).join(", ")}", look.muted)])
   }
 
   rows
@@ -53,7 +53,11 @@ fn indented(text: Run, width: Int) -> List<List<Run>> {
 }
 
 fn standing(batter: Batter) -> Text {
-  if batter.wicket is some(wicket) { words.how_out(wicket) } else { "not out" }
+  match batter.status {
+    :waiting => "to bat"
+    :batting => "not out"
+    :out(wicket) => words.how_out(wicket)
+  }
 }
 
 fn extras_detail(side: Innings) -> Text {
@@ -90,16 +94,20 @@ pub fn partnerships(side: Innings, width: Int) -> List<List<Run>> {
   best = side.partnerships.map(stand => stand.runs).max() else 0
   heading = "{cell("Wkt Batters", pair_width + 4)}{figures(["R", "B"])}  Fell at"
   var rows: List<List<Run>> = [[run(heading, look.muted)]], total = 0
-  for at, stand in side.partnerships {
+  for stand in side.partnerships {
     total += stand.runs
-    is_broken = at < side.wickets
+    number = "{stand.number}".pad_start(3)
     pair = cell("{side.batters[stand.first].name} & {side.batters[stand.second].name}", pair_width)
-    fall: Text = if is_broken { "{total}/{at + 1}" } else { "unbroken" }
+    fall: Text = match stand.ending {
+      :unbroken => "unbroken"
+      :wicket => "{total}/{stand.number}"
+    }
+
     bar = if best > 0 and bar_width > 0 { (stand.runs * bar_width).ceil_div(best) } else { 0 }
     rows.push([
       run(
-        "{"{at + 1}".pad_start(3)} {pair}{counts([stand.runs, stand.balls])}{fall.pad_start(9)} ",
-        if is_broken { look.plain } else { look.strong },
+        "{number} {pair}{counts([stand.runs, stand.balls])}{fall.pad_start(9)} ",
+        if stand.ending is :unbroken { look.strong } else { look.plain },
       ),
       run("■".repeat(bar), look.accent),
     ])

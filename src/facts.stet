@@ -93,8 +93,8 @@ fn Findings.add_bowler(edit self, side: Innings, is_in_play: Bool) {
 fn Findings.add_wicket(edit self, side: Innings) {
   latest = side.over.last()?.delivery else return
   dismissal = latest.dismissal else return
-  broken = side.partnerships[side.wickets - 1]
-  at = if side.batters[broken.first].wicket is none { broken.second } else { broken.first }
+  at = side.just_left else panic("a dismissal sends a batter off")
+  broken = side.partnerships[side.partnerships.size - 2]
   batter = side.batters[at]
   score: Text = if batter.runs == 0 {
     has_faced_it = latest.is_faced() and not dismissal.is_non_striker
@@ -110,17 +110,18 @@ fn Findings.add_wicket(edit self, side: Innings) {
 }
 
 fn Findings.add_stand(edit self, side: Innings) {
-  stand = side.partnership()
+  at = side.partnerships.size - 1
+  stand = side.partnerships[at]
   first = side.batters[stand.first].name[..]
   second = side.batters[stand.second].name[..]
   if milestone_just_reached(stand.runs) is some(mark) {
     text = "{first} and {second} have put on {stand.runs} in {words.balls(stand.balls)}."
-    @add(:stand_milestone, side.wickets, mark, text)
+    @add(:stand_milestone, at, mark, text)
   }
 
   if milestone_approaching(stand.runs) is some(mark) {
     text = "{first} and {second} are {mark - stand.runs} away from a stand of {mark}."
-    @add(:near_stand_milestone, side.wickets, mark, text)
+    @add(:near_stand_milestone, at, mark, text)
   }
 }
 

@@ -179,11 +179,11 @@ spec fn Game.is_same_match_as(self, other: Game) -> Bool {
   identical(self, Game { ..other, has_new_overs: @has_new_overs })
 }
 
-// There are wickets in hand, balls to come and runs to get.
+// There are two batters in, balls to come and runs to get.
 pub spec fn Game.has_open_innings(self) -> Bool {
   turn = @turns.last() else return false
   not @has_ended
-    and turn.innings.wickets + 1 < turn.innings.batters.size
+    and not turn.innings.is_all_out()
     and (if turn.overs is some(overs) { turn.innings.valid_balls < 6 * overs } else { true })
     and (if turn.target is some(target) { turn.innings.total < target } else { true })
 }

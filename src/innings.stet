@@ -3,10 +3,12 @@ import ./delivery { Delivery, Dismissal, Extras }
 
 pub const balls_per_over = 6
 
-// A team, with all its players in the order that they bat.
+// A team, with all its players in the order that they're due to bat.
 pub data Side { team: Text, order: List<Text> } where order.size >= 2
 
 pub data Wicket { dismissal: Dismissal, bowler: Text? }
+
+pub type Status = waiting | batting | out(Wicket)
 
 pub data Batter {
   name: Text,
@@ -14,14 +16,24 @@ pub data Batter {
   balls: Int = 0,
   fours: Int = 0,
   sixes: Int = 0,
-  wicket: Wicket? = none,
+  status: Status = :waiting,
 }
 
 // A bowler has no name if the notes don't give one.
 pub data Bowler { name: Text?, balls: Int = 0, maidens: Int = 0, runs: Int = 0, wickets: Int = 0 }
 
-// `first` and `second` are places in the batting order.
-pub data Partnership { first: Size, second: Size, runs: Int = 0, balls: Int = 0 }
+pub type Ending = unbroken | wicket
+
+// `first` and `second` are places in the side's list, and `second` is the one who joined.
+pub data Partnership {
+  // The wicket that it's for, from 1.
+  number: Int = 1,
+  first: Size,
+  second: Size,
+  runs: Int = 0,
+  balls: Int = 0,
+  ending: Ending = :unbroken,
+}
 
 pub data Bowled { bowler: Text?, delivery: Delivery }
 
@@ -29,9 +41,11 @@ pub type Innings {
   pub readonly team: Text,
   // The whole side, including those who haven't come in yet.
   pub readonly batters: List<Batter>,
-  // Once the side is all out, one of these two is the batter who was last out.
+  // Once the side is all out, one of these two is the batter who left last.
   pub readonly striker: Size = 0,
   pub readonly non_striker: Size = 1,
+  // Whoever left on the latest ball.
+  pub readonly just_left: Size? = none,
   pub readonly total: Int = 0,
   pub readonly wickets: Size = 0,
   pub readonly extras: Extras = Extras {},
@@ -53,20 +67,16 @@ pub type Innings {
   // Every run and every valid ball belongs to one partnership.
   claim @total == @partnerships.sum(partnership => partnership.runs)
   claim @valid_balls == @partnerships.sum(partnership => partnership.balls)
-  claim @partnerships.size > 0 and @wickets < @batters.size
-  // Two different players are at the crease, and both have come in.
+  // The wickets are the batters who are out.
+  claim @wickets == @batters.count(batter => batter.status is :out(_))
+  // The two ends have different players, and nobody else is batting.
   claim @striker != @non_striker and @striker < @batters.size and @non_striker < @batters.size
-  claim @striker <= @wickets + 1 and @non_striker <= @wickets + 1
-  // Nobody bats on after being out, or is out before coming in.
   claim every at, batter in @batters {
-    if at > @wickets + 1 { batter.wicket is none and batter.runs == 0 }
+    if batter.status is :batting { at == @striker or at == @non_striker }
   }
-  claim if @wickets + 1 < @batters.size {
-    @batters[@striker].wicket is none and @batters[@non_striker].wicket is none
-  }
-  // Nobody leaves the crease without being out.
-  claim every at, batter in @batters {
-    if at <= @wickets + 1 and batter.wicket is none { at == @striker or at == @non_striker }
+  // Nobody scores or faces a ball before coming in.
+  claim every batter in @batters {
+    if batter.status is :waiting { batter.runs == 0 and batter.balls == 0 }
   }
   // Six valid balls make an over, and it's kept until the next one has a delivery.
   claim valid_in(@over) == @valid_balls % 6 or (valid_in(@over) == 6 and @valid_balls % 6 == 0)
@@ -76,14 +86,24 @@ spec fn valid_in(over: [Bowled]) -> Int { over.count(ball => ball.delivery.call 
 pub fn Innings.new(side: Side) -> Innings {
   claim result.total == 0 and result.valid_balls == 0 and result.wickets == 0
 
-  Innings { team: side.team, batters: side.order.map(name => Batter { name }) }
+  var batters = side.order.map(name => Batter { name })
+  batters[0].status = :batting
+  batters[1].status = :batting
+  Innings { team: side.team, batters }
 }
 
 pub fn Innings.wickets_left(self) -> Int { @batters.size - 1 - @wickets }
 
-pub fn Innings.is_all_out(self) -> Bool { @wickets_left() == 0 }
+pub fn Innings.is_all_out(self) -> Bool {
+  @batters[@striker].status is not :batting or @batters[@non_striker].status is not :batting
+}
 
-pub fn Innings.has_come_in(self, batter: Size) -> Bool { batter <= @wickets + 1 }
+// Those who have come in, in the order that they first did.
+pub fn Innings.batting_order(self) -> List<Size> {
+  var order = Set<Size>()
+  for stand in @partnerships { order.extend([stand.first, stand.second]) }
+  order.into_list()
+}
 
 pub fn Innings.partnership(self) -> Partnership { @partnerships[@partnerships.size - 1] }
 
@@ -113,22 +133,27 @@ pub fn Innings.bowl(edit self, bowler: Text?, delivery: Delivery) {
     batter.runs == (old @batters)[at].runs + if at == old @striker { delivery.runs } else { 0 }
   }
 
-  // The batter whom the dismissal names is out, and nobody else is.
+  // The batter whom the dismissal names is out, and nobody else is. The next comes in.
   claim every at, batter in @batters {
     if delivery.dismissal is some(dismissal)
         and at == (if dismissal.is_non_striker { old @non_striker } else { old @striker }) {
-      batter.wicket == Wicket { dismissal, bowler }
+      batter.status == :out(Wicket { dismissal, bowler })
+    } else if delivery.dismissal is not none and at == (old self).next_in() {
+      batter.status is :batting
     } else {
-      batter.wicket == (old @batters)[at].wicket
+      batter.status == (old @batters)[at].status
     }
   }
 
   // The batters swap ends each time that they cross, and between overs. The next in the order
   // stands wherever the one who's out would have.
+  spec next = (old self).next_in()
   claim if (crossings(delivery) % 2 == 1) != (delivery.call is :fair and @valid_balls % 6 == 0) {
-    @striker == @in_place_of(old @non_striker) and @non_striker == @in_place_of(old @striker)
+    @striker == @in_place_of(old @non_striker, next)
+      and @non_striker == @in_place_of(old @striker, next)
   } else {
-    @striker == @in_place_of(old @striker) and @non_striker == @in_place_of(old @non_striker)
+    @striker == @in_place_of(old @striker, next)
+      and @non_striker == @in_place_of(old @non_striker, next)
   }
 
   counted = if delivery.is_valid() { 1 } else { 0 }
@@ -143,24 +168,28 @@ pub fn Innings.bowl(edit self, bowler: Text?, delivery: Delivery) {
   @partnerships[latest].runs += delivery.total()
   @partnerships[latest].balls += counted
 
-  // The next batter takes the place of the one who's out, at whichever end that one reached.
+  @just_left = none
   if delivery.dismissal is some(dismissal) {
-    (leaving, staying) = if dismissal.is_non_striker {
-      (@non_striker, @striker)
-    } else {
-      (@striker, @non_striker)
-    }
-
-    @batters[leaving].wicket = Wicket { dismissal, bowler }
+    leaving = if dismissal.is_non_striker { @non_striker } else { @striker }
+    @just_left = leaving
+    @batters[leaving].status = :out(Wicket { dismissal, bowler })
+    @partnerships[latest].ending = :wicket
     @wickets += 1
-    arriving = @wickets + 1
-    if arriving < @batters.size {
-      if dismissal.is_non_striker { @non_striker = arriving } else { @striker = arriving }
-      @partnerships.push(Partnership { first: staying, second: arriving })
-    }
   }
 
   if delivery.swaps_ends() != ends_over { (@striker, @non_striker) = (@non_striker, @striker) }
+  if @just_left is not none and @next_in() is some(arriving) { @send_in(arriving) }
+}
+
+fn Innings.next_in(self) -> Size? { @batters.find_where(batter => batter.status is :waiting) }
+
+// The batter takes whichever end is empty, and a partnership begins.
+fn Innings.send_in(edit self, arriving: Size) {
+  takes_strike = @batters[@striker].status is not :batting
+  staying = if takes_strike { @non_striker } else { @striker }
+  if takes_strike { @striker = arriving } else { @non_striker = arriving }
+  @batters[arriving].status = :batting
+  @partnerships.push(Partnership { number: @wickets + 1, first: staying, second: arriving })
 }
 
 // How many times the batters passed each other.
@@ -170,10 +199,10 @@ spec fn crossings(delivery: Delivery) -> Int {
   delivery.runs + delivery.byes + delivery.leg_byes + from_wide + unfinished
 }
 
-// The same batter, unless that one is out and there's another to come in.
-spec fn Innings.in_place_of(self, batter: Int) -> Int {
-  is_out = @batters.get(batter)?.wicket is not none
-  if is_out and @wickets + 1 < @batters.size { @wickets + 1 } else { batter }
+// The same batter, unless that one has left and there's another to come in.
+spec fn Innings.in_place_of(self, batter: Int, next: Size?) -> Int {
+  has_left = @batters.get(batter)?.status is not some(:batting)
+  if has_left and next is some(arriving) { arriving } else { batter }
 }
 
 fn Batter.face(edit self, delivery: Delivery) {

@@ -24,8 +24,8 @@ fn ends_after(balls: Str) -> Text {
 test "runs go to the batter, the extras and the bowler" {
   innings = after("4, 1, 3wd, 6 nb, 2b, lb, pen, dead")
   expect innings.total == 23 and innings.valid_balls == 5
-  expect innings.batters[0] == Batter { name: "A", runs: 5, balls: 3, fours: 1 }
-  expect innings.batters[1] == Batter { name: "B", runs: 6, balls: 3, sixes: 1 }
+  expect innings.batters[0] == Batter { name: "A", runs: 5, balls: 3, fours: 1, status: :batting }
+  expect innings.batters[1] == Batter { name: "B", runs: 6, balls: 3, sixes: 1, status: :batting }
   expect innings.extras == Extras { wides: 3, no_balls: 1, byes: 2, leg_byes: 1, penalties: 5 }
   expect innings.bowlers == [Bowler { name: "Khan", balls: 5, runs: 15 }]
 }
@@ -49,9 +49,9 @@ test "a wicket ends a partnership, and the last one ends the innings" {
   innings = after("4, wd, bowled, 1, 2 run out, stumped")
   expect innings.is_all_out() and innings.bowlers[0].wickets == 2
   expect innings.partnerships == [
-    Partnership { first: 0, second: 1, runs: 5, balls: 2 },
-    Partnership { first: 1, second: 2, runs: 3, balls: 2 },
-    Partnership { first: 2, second: 3, runs: 0, balls: 1 },
+    Partnership { number: 1, first: 0, second: 1, runs: 5, balls: 2, ending: :wicket },
+    Partnership { number: 2, first: 1, second: 2, runs: 3, balls: 2, ending: :wicket },
+    Partnership { number: 3, first: 2, second: 3, runs: 0, balls: 1, ending: :wicket },
   ]
 }
 

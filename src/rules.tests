@@ -36,7 +36,7 @@ fn expect_same_innings(side: Innings, card: Card) {
     expect batter.runs == card.score_of(at) and batter.balls == faced.size
     expect batter.fours == faced.count(ball => ball.off_bat == 4)
     expect batter.sixes == faced.count(ball => ball.off_bat == 6)
-    expect (batter.wicket is not none) == balls.any(ball => ball.out == at)
+    expect (batter.status is :out(_)) == balls.any(ball => ball.out == at)
   }
 
   expect side.bowlers.map(bowler => bowler.name) == Set.of(balls.map(ball => ball.bowler)).keys()

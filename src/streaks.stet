@@ -1,6 +1,6 @@
 // Follows runs of similar balls, and finds the ones that are unusual.
 import ./facts { Findings }
-import ./innings { Bowled, Innings, balls_per_over }
+import ./innings { Bowled, Innings, Partnership, balls_per_over }
 import ./words
 
 // Each count is of the balls in a row up to the latest.
@@ -113,14 +113,23 @@ fn report_over(side: Innings, edit findings: Findings) {
 
 // This is about the last three wickets, and it's news for an over after the third.
 fn report_collapse(side: Innings, edit findings: Findings) {
-  if side.wickets < 3 or side.partnership().balls > balls_per_over { return }
-  runs = side.partnerships[side.wickets - 2..side.wickets].sum(stand => stand.runs)
+  if side.wickets < 3 { return }
+  since = stands_for(side, side.wickets + 1, side.wickets + 1).sum(stand => stand.balls)
+  if since > balls_per_over { return }
+  runs = stands_for(side, side.wickets - 1, side.wickets).sum(stand => stand.runs)
   if runs > collapse_runs { return }
 
-  from = side.partnerships[..side.wickets - 2].sum(stand => stand.runs)
+  from = stands_for(side, 1, side.wickets - 2).sum(stand => stand.runs)
   slide = "from {from}/{side.wickets - 3} to {from + runs}/{side.wickets}"
   text = "{side.team} have lost three wickets for {words.runs(runs)}, {slide}."
 
   // A fourth or a fifth wicket is part of the same collapse.
   findings.add(:collapse, 0, side.wickets / 3, text)
+}
+
+// The partnerships for these wickets, and for any between them.
+fn stands_for(side: Innings, first: Int, last: Int) -> [Partnership] {
+  stands = side.partnerships[..]
+  from = stands.partition_point(stand => stand.number < first)
+  stands[from..stands.partition_point(stand => stand.number <= last)]
 }

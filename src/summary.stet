@@ -71,7 +71,7 @@ fn crease_line(side: Innings) -> List<Run> {
   var line = List<Run>()
   for at in [side.striker, side.non_striker] {
     batter = side.batters[at]
-    if batter.wicket is not none { continue }
+    if batter.status is not :batting { continue }
     (mark, style) = if at == side.striker { ("▸ ", look.strong) } else { ("", look.plain) }
     line.push(run("{mark}{batter.name} {words.batting_figures(batter)}   ", style))
   }
