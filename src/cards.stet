@@ -56,6 +56,7 @@ fn standing(batter: Batter) -> Text {
   match batter.status {
     :waiting => "to bat"
     :batting => "not out"
+    :hurt => "retired hurt"
     :out(wicket) => words.how_out(wicket)
   }
 }
@@ -101,6 +102,7 @@ pub fn partnerships(side: Innings, width: Int) -> List<List<Run>> {
     fall: Text = match stand.ending {
       :unbroken => "unbroken"
       :wicket => "{total}/{stand.number}"
+      :hurt => "hurt"
     }
 
     bar = if best > 0 and bar_width > 0 { (stand.runs * bar_width).ceil_div(best) } else { 0 }

@@ -6,16 +6,18 @@ pub type Runs = Int where 0 <= it <= 99
 // The umpire's call. Only a fair ball is valid.
 pub type Call = fair | wide | no_ball | dead
 
-pub table Way | words: Str    | is_bowlers: Bool {
-  bowled      | "bowled"      | true
-  caught      | "caught"      | true
-  lbw         | "lbw"         | true
-  stumped     | "stumped"     | true
-  hit_wicket  | "hit wicket"  | true
-  run_out     | "run out"     | false
-  obstructing | "obstructing" | false
-  handled     | "handled"     | false
-  retired     | "retired"     | false
+// The ways to leave the crease. The first that fits a line is read, so "retired" comes last.
+pub table Way | words: Str     | is_bowlers: Bool {
+  bowled      | "bowled"       | true
+  caught      | "caught"       | true
+  lbw         | "lbw"          | true
+  stumped     | "stumped"      | true
+  hit_wicket  | "hit wicket"   | true
+  run_out     | "run out"      | false
+  obstructing | "obstructing"  | false
+  handled     | "handled"      | false
+  hurt        | "retired hurt" | false
+  retired     | "retired"      | false
 }
 
 pub data Dismissal {
@@ -59,6 +61,9 @@ pub fn Delivery.is_boundary(self) -> Bool { @runs is 4 | 6 }
 pub fn Delivery.total(self) -> Int { @runs + @call_runs + @byes + @leg_byes + @penalties }
 
 pub fn Delivery.bowlers_runs(self) -> Int { @runs + @call_runs }
+
+// Retiring hurt is written as a dismissal, and follows the same rules, but is no wicket.
+pub fn Delivery.is_wicket(self) -> Bool { @dismissal is some(out) and out.way is not :hurt }
 
 pub fn Delivery.is_bowlers_wicket(self) -> Bool { @dismissal is some(out) and out.way.is_bowlers }
 

@@ -33,3 +33,20 @@ pub fn Desk.wait(edit self, time: Duration) -> Text {
   @session.advance(time)
   @press("")
 }
+
+// Shows all of the notes.
+pub fn Desk.at_end(lines: Str, size: (Int, Int) = (80, 24)) -> Desk {
+  var desk = Desk(lines, size)
+  while desk.state.next_ball() {}
+  desk
+}
+
+// Whether some row has these words in order, whatever the spacing.
+pub fn has_row(screen: Str, row: Str) -> Bool {
+  screen.lines().any(line => line.words().list().join(" ").contains(row))
+}
+
+pub fn screen_after(lines: Str) -> Text {
+  var desk = Desk.at_end(lines)
+  desk.press("")
+}

@@ -1,4 +1,5 @@
 // Finds the milestones and the turning points that are true of a match as it stands.
+import ./delivery { Delivery }
 import ./game { Game, Turn }
 import ./innings { Batter, Innings, balls_per_over }
 import ./talk { Fact, Kind, Topic }
@@ -21,7 +22,7 @@ pub fn Findings.add_milestones(edit self, game: Game) {
   @add_batter(side, side.non_striker, is_in_play)
   @add_bowler(side, is_in_play)
   if is_in_play {
-    @add_wicket(side)
+    @add_departure(side)
     @add_stand(side)
     @add_total(side)
     @add_chase(turn)
@@ -90,14 +91,23 @@ fn Findings.add_bowler(edit self, side: Innings, is_in_play: Bool) {
   }
 }
 
-fn Findings.add_wicket(edit self, side: Innings) {
-  latest = side.over.last()?.delivery else return
-  dismissal = latest.dismissal else return
-  at = side.just_left else panic("a dismissal sends a batter off")
-  broken = side.partnerships[side.partnerships.size - 2]
+fn Findings.add_departure(edit self, side: Innings) {
+  at = side.just_left else return
   batter = side.batters[at]
+  broken = side.partnerships[side.partnerships.size - 2]
+  stand: Text = if broken.runs >= 30 { " That ends a stand of {broken.runs}." } else { "" }
+  if batter.status is :hurt {
+    @add(:injury, at, batter.hurt_on.size, injury_words(batter) + stand)
+  } else {
+    @add(:wicket, at, 0, wicket_words(batter, side.over[side.over.size - 1].delivery) + stand)
+  }
+}
+
+fn injury_words(batter: Batter) -> Text { "{batter.name} has retired hurt on {batter.runs}." }
+
+fn wicket_words(batter: Batter, ball: Delivery) -> Text {
   score: Text = if batter.runs == 0 {
-    has_faced_it = latest.is_faced() and not dismissal.is_non_striker
+    has_faced_it = ball.is_faced() and ball.dismissal?.is_non_striker == false
     if batter.balls == 1 and has_faced_it { "first ball" } else { "for a duck" }
   } else if milestone_approaching(batter.runs) is some(mark) {
     "for {batter.runs}, just {mark - batter.runs} short of {milestone_name(mark)}"
@@ -105,8 +115,7 @@ fn Findings.add_wicket(edit self, side: Innings) {
     "for {tally(batter)}"
   }
 
-  stand: Text = if broken.runs >= 30 { " That ends a stand of {broken.runs}." } else { "" }
-  @add(:wicket, at, 0, "{batter.name} is out {score}.{stand}")
+  "{batter.name} is out {score}."
 }
 
 fn Findings.add_stand(edit self, side: Innings) {

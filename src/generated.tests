@@ -22,6 +22,7 @@ pub type Ball =
   | stumped(is_wide: Bool)
   | run_out(play: Play, is_non_striker: Bool, has_crossed: Bool)
   | retired(after: Play?, is_non_striker: Bool)
+  | hurt(after: Play?, is_non_striker: Bool)
 
 pub type Team = town | city
 pub type Bowler = khan | reid | shaw
@@ -67,6 +68,8 @@ pub fn Ball.written(self) -> Text {
     }
     :retired(after, is_non_striker) =>
       "{after?.written() else ""} retired{word_if(is_non_striker, "non-striker")}".trim()
+    :hurt(after, is_non_striker) =>
+      Ball.retired(after, is_non_striker).written().replace("retired", "retired hurt")
   }
 }
 
@@ -160,7 +163,7 @@ fn draw_break(edit rng: random.Rng) -> List<Note> {
 
 fn draw_ball(edit rng: random.Rng) -> Ball {
   is_either = rng.below(2) == 0
-  match rng.below(50) {
+  match rng.below(52) {
     0..=1 => :bowled
     2 => :caught(is_either)
     3 => :stumped(is_either)
@@ -173,6 +176,8 @@ fn draw_ball(edit rng: random.Rng) -> Ball {
     }
     7..=18 => :played(:hit(0))
     19..=30 => :played(:hit(if is_either { 4 } else { 6 }))
+    50 => :hurt(none, is_either)
+    51 => :hurt(draw_play(edit rng), is_either)
     else => :played(draw_play(edit rng))
   }
 }

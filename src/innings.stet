@@ -8,7 +8,7 @@ pub data Side { team: Text, order: List<Text> } where order.size >= 2
 
 pub data Wicket { dismissal: Dismissal, bowler: Text? }
 
-pub type Status = waiting | batting | out(Wicket)
+pub type Status = waiting | batting | hurt | out(Wicket)
 
 pub data Batter {
   name: Text,
@@ -17,16 +17,18 @@ pub data Batter {
   fours: Int = 0,
   sixes: Int = 0,
   status: Status = :waiting,
+  // The score at each time that the batter retired hurt.
+  hurt_on: List<Int> = [],
 }
 
 // A bowler has no name if the notes don't give one.
 pub data Bowler { name: Text?, balls: Int = 0, maidens: Int = 0, runs: Int = 0, wickets: Int = 0 }
 
-pub type Ending = unbroken | wicket
+pub type Ending = unbroken | wicket | hurt
 
 // `first` and `second` are places in the side's list, and `second` is the one who joined.
 pub data Partnership {
-  // The wicket that it's for, from 1.
+  // The wicket that it's for, from 1. An injury leaves that the same for the next.
   number: Int = 1,
   first: Size,
   second: Size,
@@ -92,6 +94,7 @@ pub fn Innings.new(side: Side) -> Innings {
   Innings { team: side.team, batters }
 }
 
+// It counts the injured, so a side can be all out with wickets left.
 pub fn Innings.wickets_left(self) -> Int { @batters.size - 1 - @wickets }
 
 pub fn Innings.is_all_out(self) -> Bool {
@@ -123,7 +126,7 @@ pub fn Innings.bowl(edit self, bowler: Text?, delivery: Delivery) {
       + delivery.byes
       + delivery.leg_byes
       + delivery.penalties
-  claim @wickets == old @wickets + if delivery.dismissal is none { 0 } else { 1 }
+  claim @wickets == old @wickets + if delivery.dismissal?.way is none | some(:hurt) { 0 } else { 1 }
   claim @over
     == (if valid_in(old @over) == 6 { [] } else { old @over }) + [Bowled { bowler, delivery }]
 
@@ -133,11 +136,12 @@ pub fn Innings.bowl(edit self, bowler: Text?, delivery: Delivery) {
     batter.runs == (old @batters)[at].runs + if at == old @striker { delivery.runs } else { 0 }
   }
 
-  // The batter whom the dismissal names is out, and nobody else is. The next comes in.
+  // The batter whom the dismissal names is out or hurt, and nobody else is. The next comes in.
   claim every at, batter in @batters {
     if delivery.dismissal is some(dismissal)
         and at == (if dismissal.is_non_striker { old @non_striker } else { old @striker }) {
-      batter.status == :out(Wicket { dismissal, bowler })
+      batter.status
+        == if dismissal.way is :hurt { :hurt } else { :out(Wicket { dismissal, bowler }) }
     } else if delivery.dismissal is not none and at == (old self).next_in() {
       batter.status is :batting
     } else {
@@ -146,7 +150,7 @@ pub fn Innings.bowl(edit self, bowler: Text?, delivery: Delivery) {
   }
 
   // The batters swap ends each time that they cross, and between overs. The next in the order
-  // stands wherever the one who's out would have.
+  // stands wherever the one who left would have.
   spec next = (old self).next_in()
   claim if (crossings(delivery) % 2 == 1) != (delivery.call is :fair and @valid_balls % 6 == 0) {
     @striker == @in_place_of(old @non_striker, next)
@@ -172,9 +176,16 @@ pub fn Innings.bowl(edit self, bowler: Text?, delivery: Delivery) {
   if delivery.dismissal is some(dismissal) {
     leaving = if dismissal.is_non_striker { @non_striker } else { @striker }
     @just_left = leaving
-    @batters[leaving].status = :out(Wicket { dismissal, bowler })
-    @partnerships[latest].ending = :wicket
-    @wickets += 1
+    edit batter = @batters[leaving]
+    if delivery.is_wicket() {
+      batter.status = :out(Wicket { dismissal, bowler })
+      @partnerships[latest].ending = :wicket
+      @wickets += 1
+    } else {
+      batter.status = :hurt
+      batter.hurt_on.push(batter.runs)
+      @partnerships[latest].ending = :hurt
+    }
   }
 
   if delivery.swaps_ends() != ends_over { (@striker, @non_striker) = (@non_striker, @striker) }

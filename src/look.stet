@@ -10,7 +10,7 @@ pub const notable = Style { color: :yellow, bold: true }
 pub const alarm = Style { color: :red, bold: true }
 
 pub fn of_ball(ball: Delivery) -> Style {
-  if ball.dismissal is not none { return alarm }
+  if ball.is_wicket() { return alarm }
   if ball.is_boundary() { return Style { color: :green, bold: true } }
   if ball.is_valid() { plain } else { Style { color: :yellow } }
 }

@@ -81,15 +81,25 @@ fn of_wicket(card: Card) -> Text? {
     "{runs} {faced}"
   }
 
+  "{batters[out]} {score}{after_departure(card, ball)}"
+}
+
+fn of_injury(card: Card) -> Text? {
+  ball = try card.balls.last()
+  hurt = try ball.hurt
+  "{batters[hurt]} {card.score_of(hurt)}{after_departure(card, ball)}"
+}
+
+fn after_departure(card: Card, ball: Counted) -> Text {
   stand = runs_in(card.in_stand(ball.stand))
-  "{batters[out]} {score}{if stand >= 30 { " {stand}" } else { "" }}"
+  if stand >= 30 { " {stand}" } else { "" }
 }
 
 fn of_collapse(card: Card) -> Text? {
   wickets = card.wickets()
   if wickets < 3 { return none }
-  from = runs_in(card.balls.filter(ball => ball.stand <= wickets - 3))
-  to = runs_in(card.balls.filter(ball => ball.stand < wickets))
+  from = runs_in(card.balls.filter(ball => ball.wickets_before <= wickets - 3))
+  to = runs_in(card.balls.filter(ball => ball.wickets_before < wickets))
   only_if(to - from <= 15, "{card.team} {to - from} {from} {wickets - 3} {to} {wickets}")
 }
 
@@ -114,7 +124,7 @@ fn figures_for(topic: Topic, plain: Scorer) -> Text? {
   match topic.kind {
     :result => of_result(plain, card)
     :innings_end => {
-      wickets: Text = if card.in_hand() > 0 { " {card.wickets()}" } else { "" }
+      wickets: Text = if card.is_all_out() { "" } else { " {card.wickets()}" }
       only_if(card.is_over(), "{team} {total}{wickets}{top_score(card)}")
     }
     :batter_milestone => {
@@ -125,6 +135,7 @@ fn figures_for(topic: Topic, plain: Scorer) -> Text? {
     _ if not is_in_play => none
     :on_hat_trick | :near_five_wickets => of_bowler(topic, plain, card)
     :wicket => of_wicket(card)
+    :injury => of_injury(card)
     :collapse => of_collapse(card)
     :near_batter_milestone | :slow_start => of_batter(topic, card)
     :stand_milestone | :near_stand_milestone => of_stand(topic, card)
@@ -165,8 +176,8 @@ fn of_batter(topic: Topic, card: Card) -> Text? {
 }
 
 fn of_stand(topic: Topic, card: Card) -> Text? {
-  pair = card.ends.sorted().map(batter => batters[batter][..]).join(" ")
-  balls = card.in_stand(card.wickets())
+  pair = card.pair.map(batter => batters[batter][..]).join(" ")
+  balls = card.in_stand(card.departures())
   runs = runs_in(balls)
   if topic.kind is :stand_milestone {
     return only_if(runs >= 50, "{pair} {runs} {valid_in(balls)}")

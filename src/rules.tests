@@ -26,7 +26,8 @@ fn expect_same_innings(side: Innings, card: Card) {
   }
 
   expect side.extras.total() == balls.sum(ball => ball.runs() - ball.off_bat)
-  if card.in_hand() > 0 {
+  expect side.is_all_out() == card.is_all_out() and side.batting_order() == card.order()
+  if not card.is_all_out() {
     expect side.striker == card.striker() and side.non_striker == card.partner()
   }
 
@@ -36,7 +37,12 @@ fn expect_same_innings(side: Innings, card: Card) {
     expect batter.runs == card.score_of(at) and batter.balls == faced.size
     expect batter.fours == faced.count(ball => ball.off_bat == 4)
     expect batter.sixes == faced.count(ball => ball.off_bat == 6)
-    expect (batter.status is :out(_)) == balls.any(ball => ball.out == at)
+    expect match batter.status {
+      :waiting => card.to_bat().has(at)
+      :batting => card.ends.has(at)
+      :hurt => card.is_hurt(at)
+      :out(_) => card.is_out(at)
+    }
   }
 
   expect side.bowlers.map(bowler => bowler.name) == Set.of(balls.map(ball => ball.bowler)).keys()
@@ -47,10 +53,14 @@ fn expect_same_innings(side: Innings, card: Card) {
     expect bowler.maidens == card.maidens_of(bowler.name)
   }
 
-  expect side.partnerships.size == min(card.wickets() + 1, card.players - 1)
+  expect side.partnerships.size == card.departures() + if card.is_all_out() { 0 } else { 1 }
   for at, stand in side.partnerships {
     expect stand.runs == runs_in(card.in_stand(at)) and stand.balls == valid_in(card.in_stand(at))
-    expect stand.second == at + 1 and stand.first < stand.second
+    last = card.in_stand(at).last()
+    expect [stand.first, stand.second] == (last?.pair else card.pair)
+    expect stand.number == (last?.wickets_before else card.wickets()) + 1
+    expect (stand.ending is :wicket) == (last?.out is not none)
+    expect (stand.ending is :hurt) == (last?.hurt is not none)
     expect not balls.any(ball => ball.stand < at and ball.out == stand.first)
   }
 }
@@ -339,7 +349,7 @@ test "the scorecard on the screen has the plain scorer's runs, which add up" (se
     expect scores == List.filled_by(batters.size, batter => card.score_of(batter))
     expect figures_on(screen, "Total", 1) == [card.total()]
     expect figures_on(screen, "Extras", 1) == [card.total() - scores.sum()]
-    if card.in_hand() > 0 { expect screen.contains("│▸ {batters[card.striker()]}") }
+    if not card.is_all_out() { expect screen.contains("│▸ {batters[card.striker()]}") }
     _ = desk.press("v")
   }
 }

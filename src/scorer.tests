@@ -3,12 +3,15 @@
 import ./game { Outcome }
 import ./generated { Ball, Match, Note, Play }
 
-// Batters are places in the batting order, and `over` and `stand` count from 0.
+// Batters are places in the side's list, and `over` and `stand` count from 0.
 pub data Counted {
   striker: Int,
+  // Both batters, in the order that they came to the crease.
+  pair: List<Int>,
   bowler: Text?,
   over: Int,
   stand: Int,
+  wickets_before: Int,
   off_bat: Int = 0,
   wides: Int = 0,
   no_balls: Int = 0,
@@ -17,10 +20,13 @@ pub data Counted {
   penalties: Int = 0,
   is_dead: Bool = false,
   out: Int? = none,
+  hurt: Int? = none,
   is_bowlers_wicket: Bool = false,
 }
 
 pub fn Counted.is_valid(self) -> Bool { @wides == 0 and @no_balls == 0 and not @is_dead }
+
+pub fn Counted.leaver(self) -> Int? { @out else @hurt }
 
 pub fn Counted.is_faced(self) -> Bool { @wides == 0 and not @is_dead }
 
@@ -32,6 +38,8 @@ pub fn runs_in(balls: [Counted]) -> Int { balls.sum(ball => ball.runs()) }
 
 pub fn valid_in(balls: [Counted]) -> Int { balls.count(ball => ball.is_valid()) }
 
+const nobody = -1
+
 // One innings. The batters stand at the ground's two `ends`, and it's the bowling that changes ends
 // between overs.
 pub data Card {
@@ -42,6 +50,8 @@ pub data Card {
   // How many of the balls came before the target was set.
   before_target: Size = 0,
   ends: List<Int> = [0, 1],
+  // Those at the ends, in the order that they came there.
+  pair: List<Int> = [0, 1],
   balls: List<Counted> = [],
 }
 
@@ -52,6 +62,32 @@ pub fn Card.valid(self) -> Int { valid_in(@balls) }
 pub fn Card.wickets(self) -> Int { @balls.count(ball => ball.out is not none) }
 
 pub fn Card.in_hand(self) -> Int { @players - 1 - @wickets() }
+
+pub fn Card.is_all_out(self) -> Bool { @ends.has(nobody) }
+
+pub fn Card.departures(self) -> Int { @balls.count(ball => ball.leaver() is not none) }
+
+fn Card.has_batted(self, batter: Int) -> Bool { @balls.any(ball => ball.pair.has(batter)) }
+
+pub fn Card.is_out(self, batter: Int) -> Bool { @balls.any(ball => ball.out == batter) }
+
+pub fn Card.is_hurt(self, batter: Int) -> Bool {
+  @has_batted(batter) and not @is_out(batter) and not @ends.has(batter)
+}
+
+pub fn Card.to_bat(self) -> List<Int> {
+  List
+    .filled_by(@players, batter => batter)
+    .filter(batter => not @has_batted(batter) and not @ends.has(batter))
+}
+
+pub fn Card.order(self) -> List<Int> { Set.of(@balls.flat_map(ball => ball.pair) + @pair).keys() }
+
+// Either may be nobody.
+fn Card.replace(edit self, leaving: Int, arriving: Int) {
+  @ends[@ends.find(leaving) else panic("that batter is at one end")] = arriving
+  @pair = (@pair + [arriving]).filter(batter => batter != leaving and batter != nobody)
+}
 
 pub fn Card.striker(self) -> Int { @ends[@valid() / 6 % 2] }
 
@@ -81,7 +117,7 @@ pub fn Card.maidens_of(self, name: Text?) -> Int {
 }
 
 pub fn Card.is_over(self) -> Bool {
-  @in_hand() == 0
+  @is_all_out()
     or (@overs is some(overs) and @valid() >= 6 * overs)
     or (@target is some(target) and @total() >= target)
 }
@@ -102,30 +138,35 @@ fn Counted.score(edit self, play: Play) -> Int {
 }
 
 fn Card.play(edit self, bowler: Text?, ball: Ball) {
-  var counted = Counted { striker: @striker(), bowler, over: @valid() / 6, stand: @wickets() }
+  var counted = Counted {
+    striker: @striker(),
+    pair: @pair,
+    bowler,
+    over: @valid() / 6,
+    stand: @departures(),
+    wickets_before: @wickets(),
+  }
+
   ran = counted.score(match ball {
     :played(play) | :with_penalty(play) | :run_out(play, _, _) => play
     :stumped(true) => :wide(0)
-    :retired(after, _) => after else :dead
+    :retired(after, _) | :hurt(after, _) => after else :dead
     :bowled | :caught(_) | :stumped(false) => :hit(0)
   })
 
   if ball is :with_penalty(_) { counted.penalties = 5 }
   wins = @target is some(target) and @total() + counted.runs() >= target
   if not wins and ball is not :played(_) | :with_penalty(_) {
-    counted.out = if ball is :run_out(_, true, _) | :retired(_, true) {
-      @partner()
-    } else {
-      @striker()
-    }
-
+    is_partner = ball is :run_out(_, true, _) | :retired(_, true) | :hurt(_, true)
+    named = if is_partner { @partner() } else { @striker() }
+    if ball is :hurt(_, _) { counted.hurt = named } else { counted.out = named }
     counted.is_bowlers_wicket = ball is :bowled | :caught(_) | :stumped(_)
   }
 
   for _ in 0..ran { @ends.reverse() }
   if not wins and ball is :caught(true) | :run_out(_, _, true) { @ends.reverse() }
   @balls.push(counted)
-  @ends = @ends.map(batter => if batter == counted.out { @wickets() + 1 } else { batter })
+  if counted.leaver() is some(batter) { @replace(batter, @to_bat().first() else nobody) }
 }
 
 pub data Scorer {

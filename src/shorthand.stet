@@ -26,7 +26,10 @@ pub fn parse(line: Str) -> Delivery {
   if dismissal_at < words.size { delivery.dismissal = parse_dismissal(words[dismissal_at..]) }
 
   // A batter retires between balls, unless the line has runs or extras first.
-  if dismissal_at == 0 and delivery.dismissal?.way == :retired { delivery.call = :dead }
+  if dismissal_at == 0 and delivery.dismissal?.way is some(:retired | :hurt) {
+    delivery.call = :dead
+  }
+
   if impossibility(delivery) is some(message) { fail Mistake { message } }
   delivery
 }
@@ -147,7 +150,8 @@ fn impossibility(delivery: Delivery) -> Text? {
 
 table can_be_out(way: Way, call: Call) -> Bool {
   _                        | :fair             => true
-  :run_out or :retired     | _                 => true
+  :run_out                 | _                 => true
+  :retired or :hurt        | _                 => true
   :obstructing or :handled | :wide or :no_ball => true
   :stumped or :hit_wicket  | :wide             => true
   _                        | _                 => false

@@ -35,9 +35,17 @@ test "a line that begins with retired reads as it would after dead" (other: Text
   expect mistake_in(line) == mistake_in("dead {line}")
 }
 
+test "retired hurt can be written wherever retired can" (other: Text) {
+  before = each("", "0", "1", "3wd", "4 nb", "dead", "dead pen", "1 dead")
+  after = each("", "non-striker", "crossed Non-Striker", "Reid", "1", "x{other}")
+  var expected = reading_of("{before} retired {after}")
+  if edit expected is some(ball) and edit ball.dismissal is some(out) { out.way = :hurt }
+  expect reading_of("{before} {each("retired hurt", "Retired  HURT")} {after}") == expected
+}
+
 test "any other dismissal alone is a ball, and so is a penalty" {
   way = each(Way.all)
-  expect parse(way.words).is_valid() == (way is not :retired) and parse("pen").is_valid()
+  expect parse(way.words).is_valid() == (way is not :retired | :hurt) and parse("pen").is_valid()
 }
 
 test "a line that can't be read says why" {

@@ -9,6 +9,7 @@ pub table Kind          | weight: Int {
   result                | 78
   innings_end           | 75
   wicket                | 70
+  injury                | 70
   last_over             | 68
   near_batter_milestone | 65
   collapse              | 62

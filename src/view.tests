@@ -1,4 +1,4 @@
-import ./desk { Desk, clear, escape, left, right, up }
+import ./desk { Desk, clear, escape, has_row, left, right, screen_after, up }
 
 const short_match = """
   match: Cup final; overs: 2
@@ -93,11 +93,6 @@ test "a screen of any size can be drawn" (columns: u8, rows: u8) {
   _ = desk.press("nnnnn") + desk.press("2v") + desk.press("3e")
 }
 
-// Whether some row has these words in order, whatever the spacing.
-fn has_row(screen: Str, row: Str) -> Bool {
-  screen.lines().any(line => line.words().list().join(" ").contains(row))
-}
-
 test "the scorecard has each batter, the extras, the total and each bowler" {
   var desk = Desk(short_match)
   expect has_row(desk.press("nn"), "To bat: Cole")
@@ -113,12 +108,6 @@ test "the scorecard has each batter, the extras, the total and each bowler" {
   ] {
     expect has_row(screen, row)
   }
-}
-
-fn screen_after(lines: Str) -> Text {
-  var desk = Desk(lines)
-  while desk.state.next_ball() {}
-  desk.press("")
 }
 
 test "a retirement is no ball of the over, unless runs or extras come before it" {

@@ -72,7 +72,10 @@ pub fn symbol(ball: Delivery) -> Text {
   if ball.byes > 0 { parts.push("{ball.byes}b") }
   if ball.leg_byes > 0 { parts.push("{ball.leg_byes}lb") }
   if ball.penalties > 0 { parts.push("{ball.penalties}pen") }
-  if ball.dismissal is not none { parts.push("W") }
+  if ball.dismissal is not none {
+    parts.push(if ball.is_wicket() { "W" } else { "hurt" })
+  }
+
   if parts.is_empty() { "·" } else { parts.join("+") }
 }
 
@@ -101,7 +104,8 @@ pub fn description(ball: Delivery) -> Text {
   if ball.leg_byes > 0 { parts.push(ball.leg_byes.with_noun("leg bye", "leg byes")) }
   if ball.penalties > 0 { parts.push("penalty of {ball.penalties}") }
   if ball.dismissal is some(out) {
-    parts.push("{if out.is_non_striker { "non-striker " } else { "" }}OUT, {out.way.words}")
+    who = if out.is_non_striker { "non-striker " } else { "" }
+    parts.push("{who}{if ball.is_wicket() { "OUT, " } else { "" }}{out.way.words}")
   }
 
   if parts.is_empty() { "no run" } else { parts.join(", ") }
