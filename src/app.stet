@@ -136,7 +136,7 @@ pub fn App.finish_correction(edit self) {
     @selected_line = correction.line + 1
   }
 
-  uncounted = @replay.board.log.count(row => row.entry is :ball(_) and row.effect is :too_late)
+  uncounted = @replay.board.log.count(row => row.entry is :ball(_) and row.effect is :uncounted)
   @notice = if uncounted == 0 {
     "Corrected."
   } else {

@@ -2,7 +2,7 @@
 import extra/term_ui as ui
 import extra/tui { Run }
 import ./app { App }
-import ./board { Board, Row }
+import ./board { Board, Effect, Row }
 import ./look { run }
 import ./words
 
@@ -30,9 +30,15 @@ fn row_text(board: Board, row: Row) -> List<Run> {
       run(words.description(ball), look.muted),
     ]
     (:bowler(name), _) => [run("{name} bowling", look.accent)]
-    (:innings(next), :too_late) => [run(" not counted  ", look.alarm), run("{next.team} batting")]
+    (:batter(name), effect) => change_text("{name} comes in", effect)
+    (:innings(next), :uncounted) => [run(" not counted  ", look.alarm), run("{next.team} batting")]
     else => [run("{side.team} batting", look.accent)]
   }
+}
+
+fn change_text(text: Str, effect: Effect) -> List<Run> {
+  if effect is :noted { return [run(text, look.accent)] }
+  [run(" not counted  ", look.alarm), run(text, look.muted)]
 }
 
 pub fn dialog(edit state: App) {

@@ -1,5 +1,5 @@
 // Injuries, absences and changes in the batting order, as the commentator sees them.
-import ./desk { Desk, has_row, screen_after }
+import ./desk { Desk, has_row, left, right, screen_after }
 import ./look
 import ./shorthand
 
@@ -90,4 +90,91 @@ test "two stands for the same wicket each have their milestones" {
   said = points("{side};25;26;retired hurt;26;25b")
   expect said.filter(point => point.contains("put on"))
     == ["Ames and Bell have put on 51 in 2 balls.", "Ames and Cole have put on 51 in 2 balls."]
+}
+
+test "a batter who resumes carries on with the same figures, on the same row" {
+  lines = "{side};4;retired hurt;2;bowled;batter: Ames;6"
+  expect_rows(screen_after(lines), [
+    "Town 12/1 0.4 overs",
+    "Khan 0.4-0-12-1",
+    "▸ Ames not out 10 2 1 1",
+    "Bell not out 0 0",
+    "Cole b Khan 2 2",
+    "To bat: Dean",
+  ])
+
+  expect screen_after(lines).lines().count(row => has_row(row, "Ames not out")) == 1
+  expect_rows(page_after(lines, "2"), [
+    "1 Ames & Bell 4 1 hurt",
+    "1 Bell & Cole 2 2 6/1",
+    "2 Bell & Ames 6 1 unbroken",
+  ])
+}
+
+test "a promotion is shown with the wicket, and whoever is passed over is next" {
+  var desk = Desk("{side};bowled;batter: Dean;1;bowled")
+  before = desk.press(right)
+  expect has_row(before, "To bat: Cole, Dean")
+  expect_rows(desk.press(right), [
+    "Ames b Khan", "Bell not out", "▸ Dean not out", "To bat: Cole │",
+  ])
+  expect desk.press(left) == before
+  expect_rows(desk.press(right + right), ["Town 1/1", "▸ Bell not out", "Dean not out 1 1"])
+  expect_rows(desk.press(right), ["Bell b Khan", "Dean not out", "▸ Cole not out"])
+  expect_rows(desk.press("3"), ["Ames: OUT", "│Dean comes in", "Dean: 1 run"])
+}
+
+test "a batter who's out or already batting doesn't come in" {
+  name = each("Ames", "Bell")
+  lines = "{side};bowled;batter: {name};1"
+  expect has_row(screen_after(lines), "Cole not out 1 1")
+  expect has_row(page_after(lines, "3"), "not counted {name} comes in")
+}
+
+test "of several batter lines, the last that can apply decides" {
+  hurt = "{side};4;retired hurt;bowled"
+  expect screen_after("{hurt};batter: Ames;batter: Dean;batter: Cole") == screen_after(hurt)
+  expect screen_after("{hurt};batter: Dean;batter: Ames") == screen_after("{hurt};batter: Ames")
+  expect not page_after("{hurt};batter: Dean;batter: Ames;batter: Ames", "3")
+    .contains("not counted")
+}
+
+// The last line is marked, and the scorecard is as it would be without it.
+fn expect_uncounted(before: Str, line: Str) {
+  expect screen_after("{before};{line}") == screen_after(before)
+  expect Desk.at_end("{before};{line}").state.replay.board.log.last()?.effect == :uncounted
+}
+
+test "a batter line needs someone to have just left, and an injury on an earlier ball" {
+  expect_uncounted(side + each("", ";0", ";bowled;dead"), "batter: Dean")
+  expect_uncounted("{side};retired hurt", "batter: Ames")
+  expect_uncounted("{city};{side};retired hurt;bowled;bowled;{each("0", "lbw")}", "batter: Ames")
+}
+
+test "nobody comes in to an innings that its overs, its target or an end line has closed" {
+  expect_uncounted("overs: 1;{side};0;0;0;0;0;bowled", "batter: Dean")
+  expect_uncounted("{city};{side};6;1 run out", "batter: Dean")
+  expect_uncounted("{side};bowled;end", "batter: Dean")
+  expect_uncounted("{city};{side};retired hurt;bowled;bowled;end", "batter: Ames")
+}
+
+test "an injured batter who comes back keeps the match alive, for the bowler named before" {
+  var desk = Desk("{city};{side};4;retired hurt;bowled;bowled;bowler: Reid;batter: Ames;4")
+  screen = desk.press(right.repeat(8))
+  expect_rows(screen, ["Town 4/2", "Need 3 runs", "▸ Ames 4 (1)"])
+  expect not screen.contains("won")
+  expect_rows(desk.press(right), ["Town won by 1 wicket", "Reid 0.1-0-4-0", "Ames not out 8 2"])
+}
+
+test "a batter line acts before the overs and target lines above it" {
+  last_wicket = "overs: 9;{city};{side};4;retired hurt;0;0;0;bowled;bowled"
+  (terms, top) = each(
+    ("overs: 1", "City won by 2 runs"),
+    ("overs: 2", "Need 3 from 6 balls"),
+    ("target: 4", "Town won by 1 run"),
+    ("overs: 1;# rain;target: 5", "Match tied"),
+  )
+  screen = screen_after("{last_wicket};{terms};batter: Ames")
+  expect screen == screen_after("{last_wicket};batter: Ames;{terms}")
+  expect_rows(screen, ["Town 4/2", top, "Ames not out 4 1"])
 }

@@ -15,8 +15,8 @@ pub data Row { line: Size, turn: Size, entry: Entry, effect: Effect }
 pub type Effect =
   | noted
   | scored(Score)
-  // The innings or the match was already over.
-  | too_late
+  // The innings or the match was already over, or that change of batters couldn't be made.
+  | uncounted
 
 // `number` counts valid balls from 1, so a wide has the same number as the ball after it.
 // `delivery` is what counted, which has no dismissal if the ball won the match.
@@ -49,7 +49,7 @@ pub fn Board.of(lines: [Line]) -> Board uses nothing {
 }
 
 // Adds the lines from `from` on, which are shown together. The talking point comes last, so that
-// there's only one, and it allows for any new overs or target.
+// there's only one, and it allows for all of them.
 fn Board.add_step(edit self, lines: [Line], from: Size) {
   require from < lines.size
 
@@ -58,33 +58,38 @@ fn Board.add_step(edit self, lines: [Line], from: Size) {
 
   counts = @add_last(lines[..from + 1])
   for at in from + 1..lines.size {
-    invariant if is_scored_from(old @game, old @log, lines[..from]) {
-      is_scored_from(@game, @log, lines[..at])
+    invariant if is_logged_from(old @game, old @log, lines[..from]) {
+      is_logged_from(@game, @log, lines[..at])
     }
 
     _ = @add_last(lines[..at + 1])
   }
 
+  for line in lines[from..] {
+    if line.acts_last() { _ = @game.apply(line.entry) }
+  }
+
   if counts { @find_talking_point(lines[from].entry) }
 }
 
-// Adds the last of these lines. Returns false if it came too late to count.
+// Logs the last of these lines, and applies it unless it acts last. Returns false if it's
+// uncounted.
 fn Board.add_last(edit self, lines: [Line]) -> Bool {
   require lines.size > 0
 
-  claim if is_scored_from(old @game, old @log, lines[..lines.size - 1]) {
-    is_scored_from(@game, @log, lines)
+  claim if is_logged_from(old @game, old @log, lines[..lines.size - 1]) {
+    is_logged_from(@game, @log, lines)
   }
 
   line = lines.size - 1
   next = lines[line].entry
   before = next_ball(@game)
-  counts = @game.apply(next)
-  if next is not :ball(_) | :bowler(_) | :innings(_) { return counts }
+  counts = lines[line].acts_last() or @game.apply(next)
+  if next is not :ball(_) | :bowler(_) | :batter(_) | :innings(_) { return counts }
 
   turn = @game.turns.last() else return counts
   effect: Effect = if not counts {
-    :too_late
+    :uncounted
   } else if next is :ball(_) and before is some((number, striker)) {
     side = turn.innings
     delivery = side.over[side.over.size - 1].delivery

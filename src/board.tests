@@ -19,7 +19,7 @@ test "the log has each ball's number, its striker and the score after it" {
     :scored(Score { number: 1, striker: 0, delivery: single, total: 1, wickets: 0 }),
     :scored(Score { number: 2, striker: 1, delivery: wide, total: 2, wickets: 0 }),
     :scored(Score { number: 2, striker: 1, delivery: lbw, total: 2, wickets: 1 }),
-    :too_late,
+    :uncounted,
   ]
 }
 

@@ -3,21 +3,37 @@ part of board
 
 // The match and its log are what these lines say.
 pub spec fn is_scored_from(game: Game, log: [Row], lines: [Line]) -> Bool {
-  identical(played(lines), some(game))
-    and has_each_innings(game, lines)
+  identical(played(lines), some(game)) and is_logged_from(game, log, lines)
+}
+
+spec fn is_logged_from(game: Game, log: [Row], lines: [Line]) -> Bool {
+  has_each_innings(game, lines)
     and is_copied_from(log, lines)
     and (game.turns.size == 0 or has_each_ball(log, lines))
     and is_in_right_innings(log, lines)
     and adds_up(game, log)
 }
 
-// The match after each of these lines has been applied, once and in order. To a proof, it's none if
-// that would panic.
+// The match after each of these lines has been applied once. They go in order, except that each
+// step's bowler, overs and target lines go after its others. To a proof, it's none if that would
+// panic.
 spec fn played(lines: [Line]) -> Game? {
   decreases lines.size
 
-  last = lines.last() else return Game.new()
-  after_line(try played(lines[..lines.size - 1]), last.entry)
+  if lines.size == 0 { return Game.new() }
+  from = lines.find_last_where(line => line.is_event()) else 0
+  before = try played(lines[..from])
+  after_lines(try after_lines(before, lines[from..], false), lines[from..], true)
+}
+
+// Applies just the bowler, overs and target lines, or just the others.
+spec fn after_lines(game: Game, lines: [Line], are_terms: Bool) -> Game? {
+  decreases lines.size
+
+  last = lines.last() else return game
+  before = try after_lines(game, lines[..lines.size - 1], are_terms)
+  is_term = last.entry is :bowler(_) | :overs(_) | :target(_)
+  if is_term == are_terms { after_line(before, last.entry) } else { before }
 }
 
 spec fn innings_in(lines: [Line]) -> Int { lines.count(line => line.entry is :innings(_)) }

@@ -16,6 +16,7 @@ pub type Entry =
   | innings(Side)
   | target(Target)
   | bowler(Text)
+  | batter(Text)
   | ball(Delivery)
   | end
 
@@ -34,7 +35,10 @@ pub fn parse(line: Str) -> Entry {
     "innings" => :innings(side(rest))
     "target" => :target(count(rest))
     "bowler" => :bowler(name(rest))
-    else => fail Mistake { message: "\"{label}\" isn't match, overs, innings, target or bowler" }
+    "batter" => :batter(name(rest))
+    else => fail Mistake {
+      message: "\"{label}\" isn't match, overs, innings, target, bowler or batter",
+    }
   }
 }
 
@@ -73,12 +77,15 @@ test "each kind of line" {
   expect parse("overs: 20") == :overs(20) and parse("target: 99") == :target(99)
   expect parse("two innings") == :two_innings and parse("end") == :end
   expect parse("bowler:  de\tSilva ") == :bowler("de Silva")
+  expect parse("Batter:  de  Silva") == :batter("de Silva")
   expect parse("4 # through point: lovely") == :ball(Delivery { runs: 4 })
   expect parse("innings: Town = A, B") == :innings(Side { team: "Town", order: ["A", "B"] })
   expect parse("innings: Town") is :innings(town) and town.order[10] == "No. 11"
 }
 
 test "a line that makes no sense is refused" {
-  expect parse(each("overs: 0", "target: lots", "bowler:", "umpire: Bird")) fails Mistake { .. }
+  expect parse(
+    each("overs: 0", "target: lots", "bowler:", "batter:", "umpire: Bird")
+  ) fails Mistake { .. }
   expect parse("innings: {each("= A, B", "T = A", "T = A,, B", "T = A, A")}") fails Mistake { .. }
 }

@@ -18,8 +18,11 @@ pub fn Turn.balls_left(self) -> Int? {
 
 pub fn Turn.runs_needed(self) -> Int? { @target.map(target => target - @innings.total) }
 
-pub fn Turn.is_complete(self) -> Bool {
-  @innings.is_all_out() or @balls_left() == 0 or (@runs_needed() is some(runs) and runs <= 0)
+pub fn Turn.is_complete(self) -> Bool { @innings.is_all_out() or @is_closed() }
+
+// Its overs or its target have ended it, whoever is left to bat.
+fn Turn.is_closed(self) -> Bool {
+  @balls_left() == 0 or (@runs_needed() is some(runs) and runs <= 0)
 }
 
 pub type Outcome =
@@ -38,12 +41,14 @@ pub type Game {
   has_ended: Bool = false,
   // Whether an overs line has counted since the last ball, innings line or end line.
   has_new_overs: Bool = false,
+  // Whether the last ball or innings line counted, and there has been no end line since.
+  has_just_played: Bool = false,
 }
 
 pub fn Game.new() -> Game { Game {} }
 
-// Returns false, and leaves the match as it was, if the entry comes too late to count. A correction
-// can end an innings early, so notes may well have balls like that.
+// Returns false, and leaves the match as it was, if the entry can't count. A correction can end an
+// innings early, or take a wicket away, so notes may well have lines like that.
 pub fn Game.apply(edit self, entry: Entry) -> Bool {
   claim result or @is_same_match_as(old self)
 
@@ -53,13 +58,15 @@ pub fn Game.apply(edit self, entry: Entry) -> Bool {
   claim match entry {
     :ball(_) => result == (old self).has_open_innings()
     :remark | :end => result
+    :batter(_) => if result { (old self).can_change_batters() }
     :target(_) => result
       == ((was_cut_short or not (old self).is_over()) and (old @turns).last()?.target is not none)
     else => result == not (old self).is_over()
   }
 
-  // A match that's over stays over, and only such a target can change it.
-  claim if (old self).is_over() {
+  // A match that's over stays over, and only such a target can change it. The exception is a change
+  // of batters that goes with the ball which ended it.
+  claim if (old self).is_over() and not (entry is :batter(_) and (old self).can_change_batters()) {
     @is_over() and (@is_same_match_as(old self) or (was_cut_short and entry is :target(_)))
   }
 
@@ -77,6 +84,8 @@ pub fn Game.apply(edit self, entry: Entry) -> Bool {
     @turns[@turns.size - 1].innings
       == if result and entry is :ball(delivery) {
         after_ball(turn.innings, old @bowler, as_counted(turn, delivery))
+      } else if result and entry is :batter(name) {
+        after_bringing_in(turn.innings, name)
       } else {
         turn.innings
       }
@@ -125,13 +134,14 @@ pub fn Game.apply(edit self, entry: Entry) -> Bool {
     else => old @bowler
   }
 
-  if entry is :ball(_) | :innings(_) | :end { @has_new_overs = false }
+  if entry is :ball(_) | :innings(_) | :end { (@has_new_overs, @has_just_played) = (false, false) }
 
   // When rain ends a chase, the target that's announced with the new overs decides it.
   is_cut_short = @has_new_overs and @turns.last()?.balls_left() == 0
-  if @outcome() is not none and not (is_cut_short and entry is :target(_)) {
-    return entry is :remark | :end
-  }
+
+  // A side that has just run out of batters hasn't lost if an injured one comes back.
+  can_undo_result = (is_cut_short and entry is :target(_)) or entry is :batter(_)
+  if @outcome() is not none and not can_undo_result { return entry is :remark | :end }
 
   match entry {
     :remark => {}
@@ -139,6 +149,7 @@ pub fn Game.apply(edit self, entry: Entry) -> Bool {
     :two_innings => @innings_each = 2
     :innings(side) => @begin(side)
     :bowler(name) => @bowler = name
+    :batter(name) => return @can_change_batters() and @turns[@turns.size - 1].innings.bring_in(name)
     :ball(delivery) => return @bowl(delivery)
     :end => @has_ended = true
     :overs(overs) => {
@@ -176,7 +187,11 @@ fn outcome_after(before: Game, first: Entry, second: Entry) -> Outcome? {
 
 // Nothing that the screen could show is different.
 spec fn Game.is_same_match_as(self, other: Game) -> Bool {
-  identical(self, Game { ..other, has_new_overs: @has_new_overs })
+  identical(self, Game {
+    ..other,
+    has_new_overs: @has_new_overs,
+    has_just_played: @has_just_played,
+  })
 }
 
 // There are two batters in, balls to come and runs to get.
@@ -216,11 +231,21 @@ spec fn as_counted(turn: Turn, ball: Delivery) -> Delivery {
   if wins { Delivery { ..ball, dismissal: none } } else { ball }
 }
 
-// This is for claims, which can't call a method that edits.
+// These are for claims, which can't call a method that edits.
 fn after_ball(before: Innings, bowler: Text?, delivery: Delivery) -> Innings {
   var innings = copy before
   innings.bowl(bowler, delivery)
   innings
+}
+
+fn after_bringing_in(before: Innings, name: Str) -> Innings {
+  var innings = copy before
+  _ = innings.bring_in(name)
+  innings
+}
+
+fn Game.can_change_batters(self) -> Bool {
+  @has_just_played and @turns.last() is some(turn) and not turn.is_closed()
 }
 
 // `notes.parse` has refused any innings that a side has no right to.
@@ -229,6 +254,7 @@ fn Game.begin(edit self, side: Side) {
   target: Int? = if is_last { 1 - @lead_of(side.team) } else { none }
   @turns.push(Turn { innings: Innings.new(side), overs: @overs, target })
   @bowler = none
+  @has_just_played = true
 }
 
 fn Game.bowl(edit self, delivery: Delivery) -> Bool {
@@ -239,6 +265,7 @@ fn Game.bowl(edit self, delivery: Delivery) -> Bool {
   wins = turn.runs_needed() is some(runs) and delivery.total() >= runs
   turn.innings.bowl(@bowler, if wins { Delivery { ..delivery, dismissal: none } } else { delivery })
   turn.has_new_target = false
+  @has_just_played = true
   true
 }
 

@@ -29,7 +29,8 @@ test "nobody is out after the winning run" {
 test "a ball after the end of the innings doesn't count" {
   before = played(each("", first_innings, "{chase}; bowled; lbw", "{chase}; 6; 6", "{chase}; end"))
   var game = copy before
-  expect not game.apply(:ball(Delivery { runs: 4 })) and game == before
+  expect not game.apply(:ball(Delivery { runs: 4 }))
+  expect game == Game { ..before, has_just_played: false }
 }
 
 test "rain can shorten a chase and change its target" {

@@ -192,6 +192,24 @@ pub fn Innings.bowl(edit self, bowler: Text?, delivery: Delivery) {
   if @just_left is not none and @next_in() is some(arriving) { @send_in(arriving) }
 }
 
+// The named batter comes in for the one who has just left, in place of whoever else was going to.
+// Returns false, and changes nothing, if that can't be.
+pub fn Innings.bring_in(edit self, name: Str) -> Bool {
+  left = @just_left else return false
+  at = @position_of(name) else return false
+  newcomer: Size? = if @is_all_out() { none } else { @partnership().second }
+  if at == newcomer { return true }
+  if at == left or @batters[at].status is not :waiting | :hurt { return false }
+
+  if newcomer is some(passed_over) { @call_back(passed_over) }
+  @send_in(at)
+  true
+}
+
+fn Innings.position_of(self, name: Str) -> Size? {
+  @batters.find_where(batter => batter.name == name)
+}
+
 fn Innings.next_in(self) -> Size? { @batters.find_where(batter => batter.status is :waiting) }
 
 // The batter takes whichever end is empty, and a partnership begins.
@@ -201,6 +219,16 @@ fn Innings.send_in(edit self, arriving: Size) {
   if takes_strike { @striker = arriving } else { @non_striker = arriving }
   @batters[arriving].status = :batting
   @partnerships.push(Partnership { number: @wickets + 1, first: staying, second: arriving })
+}
+
+// Undoes `send_in`, before another ball has been bowled.
+fn Innings.call_back(edit self, newcomer: Size) {
+  edit batter = @batters[newcomer]
+  batter.status = if batter.hurt_on.is_empty() { :waiting } else { :hurt }
+  _ = @partnerships.pop()
+  if @just_left is some(left) {
+    if @striker == newcomer { @striker = left } else { @non_striker = left }
+  }
 }
 
 // How many times the batters passed each other.

@@ -24,6 +24,10 @@ pub fn Line.parse(text: Str) -> Line {
 // with the event before them.
 pub fn Line.is_event(self) -> Bool { @entry is :ball(_) | :innings(_) | :end }
 
+// These are about the balls to come. They act after the other lines that they're shown with, which
+// settle who's batting, and so whether the innings goes on.
+pub fn Line.acts_last(self) -> Bool { @entry is :bowler(_) | :overs(_) | :target(_) }
+
 // Where the step that begins with the line at `from` ends, which is at the next event.
 pub fn end_of_step(lines: [Line], from: Size) -> Size {
   require from < lines.size
@@ -72,7 +76,8 @@ pub fn parse(text: Str) -> List<Line> {
   for written in text.split('\n') {
     number = lines.size + 1
     line = Line.parse(written) catch mistake { fail BadLine { number, message: mistake.message } }
-    if misplacement(line.entry, teams, innings_each) is some(message) {
+    if (misplacement(line.entry, teams, innings_each) else unknown_name(line.entry, lines))
+        is some(message) {
       fail BadLine { number, message }
     }
 
@@ -106,11 +111,19 @@ pub proof fn reads_back(lines: [Line]) {
 
 pub spec fn texts_of(lines: [Line]) -> [[u8]] { lines.map(line => line.text.bytes) }
 
+// Says why, if the entry names a batter who isn't in the list of the last innings line above it.
+fn unknown_name(next: Entry, above: [Line]) -> Text? {
+  :batter(name) = next else return none
+  some(:innings(side)) = above.last_where(line => line.entry is :innings(_))?.entry else return none
+  if side.order.has(name) { none } else { "\"{name}\" isn't in the list for {side.team}" }
+}
+
 // Says why the entry can't come here, if it can't. `teams` has the team of each innings so far.
 // This never depends on the score, so no correction to a ball can make the notes unreadable.
 fn misplacement(next: Entry, teams: [Text], innings_each: Int) -> Text? {
   match next {
-    :ball(_) | :bowler(_) | :end if teams.is_empty() => "an innings line has to come first"
+    :ball(_) | :bowler(_) | :batter(_) | :end if teams.is_empty() =>
+      "an innings line has to come first"
     :two_innings | :title(_) if not teams.is_empty() => "put this before the first innings"
     :target(_) if teams.size != 2 * innings_each => "only the last innings has a target"
     :innings(side) if teams.count(team => team == side.team) == innings_each =>

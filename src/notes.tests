@@ -19,4 +19,13 @@ test "a mistake is reported with its line" {
   expect refusal("two innings\ninnings: T\ninnings: U\ninnings: U\ninnings: T\ntarget: 9") == "none"
 }
 
+test "a batter has to be in the list of that innings" {
+  label = "batter"
+  two = "innings: T = A, B\n{label}: B\ninnings: U = X, Y\n{label}:"
+  expect refusal("{two} Y") == "none" and refusal("innings: T\n{label}: No. 11") == "none"
+  expect refusal("{two} A") == `4: "A" isn't in the list for U`
+  expect refusal("{two} y") == `4: "y" isn't in the list for U`
+  expect refusal("{label}: A\ninnings: T = A, B") == "1: an innings line has to come first"
+}
+
 test "any text is either read or refused" (text: Text) { _ = refusal("innings: T\n{text}") }

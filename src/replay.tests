@@ -27,7 +27,7 @@ test "a correction to the first innings changes the result" {
   var replay = replay_of("overs: 1; innings: T; 4;0;0;0;0;0; innings: U; 6; 1")
   replay.play_to_end()
   expect replay.board.game.outcome() == :by_wickets("U", 10)
-  expect replay.board.log.last()?.effect == :too_late
+  expect replay.board.log.last()?.effect == :uncounted
 
   replay.insert_after(2, Line.parse("5wd"))
   expect replay.board.game.outcome() is none and replay.board.game.turns[1].runs_needed() == 3
