@@ -31,6 +31,7 @@ fn row_text(board: Board, row: Row) -> List<Run> {
     ]
     (:bowler(name), _) => [run("{name} bowling", look.accent)]
     (:batter(name), effect) => change_text("{name} comes in", effect)
+    (:absent(name), effect) => change_text("{name} is absent", effect)
     (:innings(next), :uncounted) => [run(" not counted  ", look.alarm), run("{next.team} batting")]
     else => [run("{side.team} batting", look.accent)]
   }

@@ -178,3 +178,83 @@ test "a batter line acts before the overs and target lines above it" {
   expect screen == screen_after("{last_wicket};batter: Ames;{terms}")
   expect_rows(screen, ["Town 4/2", top, "Ames not out 4 1"])
 }
+
+test "an absent player is passed over, and is last on the scorecard" {
+  lines = side + each(";absent: Cole;bowled", ";bowled;absent: Cole") + ";2;lbw"
+  expect_rows(screen_after(lines), [
+    "Town 2 all out 0.3 overs",
+    "Ames b Khan",
+    "Bell not out",
+    "Dean lbw b Khan 2 2",
+    "│ Cole absent │",
+    "Total (2 wkt, 0.3 overs) 2",
+  ])
+
+  expect not screen_after(lines).contains("To bat") and not page_after(lines, "2").contains("Cole")
+  expect has_row(page_after(lines, "3"), "│Cole is absent")
+}
+
+test "the next takes the end of an absent opener" {
+  expect_rows(screen_after("{side};absent: Ames"), [
+    "▸ Cole 0 (0) Bell 0 (0)",
+    "Bell not out",
+    "▸ Cole not out",
+    "│ Ames absent │",
+    "To bat: Dean",
+  ])
+
+  expect has_row(screen_after("{side};absent: Bell"), "▸ Ames 0 (0) Cole 0 (0)")
+  expect has_row(screen_after("{side};absent: Bell;absent: Ames"), "▸ Dean 0 (0) Cole 0 (0)")
+  expect has_row(screen_after("{side};absent: Ames;absent: Cole"), "▸ Dean 0 (0) Bell 0 (0)")
+}
+
+test "an absence isn't given away before its ball" {
+  var desk = Desk("{side};4;absent: Cole")
+  before = desk.press(right)
+  expect has_row(before, "To bat: Cole, Dean") and not before.contains("absent")
+  expect has_row(desk.press(right), "To bat: Dean") and desk.press(left) == before
+}
+
+test "the last to come in may be absent, and then an injured batter may come back" {
+  lines = "{city};{side};4;retired hurt;bowled;absent: Dean"
+  expect_rows(screen_after(lines), ["Town 4 all out", "City won by 2 runs", "Total (1 wkt"])
+  expect screen_after(lines) == screen_after("{city};{side};absent: Dean;4;retired hurt;bowled")
+  expect screen_after("{lines};batter: Ames;4").contains("Town won by 2 wickets")
+}
+
+test "the next in the list replaces a promoted batter who's absent" {
+  lines = "{side};bowled;batter: Dean;absent: Dean"
+  expect screen_after(lines) == screen_after("{side};absent: Dean;bowled")
+}
+
+test "a side without two batters is all out before it has a partnership" {
+  one = "{city};innings: Town = Ames, Bell;absent: Ames"
+  expect_rows(screen_after(one), ["Town 0 all out", "City won by 6", "Bell not out", "Ames absent"])
+  expect_rows(screen_after("{one};absent: Bell;4"), [
+    "Town 0 all out", "Ames absent", "Bell absent",
+  ])
+  expect not page_after(one, "2").contains("unbroken")
+}
+
+test "nobody is absent after batting, or twice, and nobody absent comes in" {
+  expect_uncounted(
+    side + each(";dead", ";bowled", ";retired hurt"),
+    "absent: {each("Ames", "Bell")}",
+  )
+  expect_uncounted("{side};bowled;dead", "absent: Cole")
+  expect_uncounted("{side};retired hurt;bowled;batter: Ames", "absent: Ames")
+  expect_uncounted("{side};absent: Dean;bowled", "{each("absent", "batter")}: Dean")
+  expect_uncounted("{side};absent: Ames", "batter: Dean")
+}
+
+test "nobody is absent from an innings that has closed, or one that never began" {
+  expect_uncounted("overs: 1;{side};0;0;0;0;0;bowled", "absent: {each("Cole", "Dean")}")
+  expect_uncounted("{city};{side};6;1", "absent: Dean")
+  expect_uncounted("{side};end", "absent: {each("Ames", "Dean")}")
+  expect_uncounted("{side};end;innings: City = Lowe, Dean", "absent: {each("Lowe", "Dean")}")
+}
+
+test "each innings starts afresh" {
+  screen = screen_after("two innings;{side};absent: Dean;4;retired hurt;{city};{side}")
+  expect_rows(screen, ["▸ Ames not out 0 0", "Bell not out", "To bat: Cole, Dean"])
+}

@@ -85,7 +85,7 @@ fn Board.add_last(edit self, lines: [Line]) -> Bool {
   next = lines[line].entry
   before = next_ball(@game)
   counts = lines[line].acts_last() or @game.apply(next)
-  if next is not :ball(_) | :bowler(_) | :batter(_) | :innings(_) { return counts }
+  if next is not :ball(_) | :bowler(_) | :batter(_) | :absent(_) | :innings(_) { return counts }
 
   turn = @game.turns.last() else return counts
   effect: Effect = if not counts {

@@ -15,7 +15,13 @@ fn batting(side: Innings, width: Int) -> List<List<Run>> {
   var rows: List<List<Run>> = [
     [run(cell("  Batter", room + 2) + figures(["R", "B", "4s", "6s"]), look.muted)],
   ]
-  for at in side.batting_order() {
+
+  var listed = side.batting_order()
+  for at, batter in side.batters {
+    if batter.status is :absent { listed.push(at) }
+  }
+
+  for at in listed {
     batter = side.batters[at]
     is_in = batter.status is :batting
     has_strike = is_in and at == side.striker and not side.is_all_out()
@@ -25,11 +31,12 @@ fn batting(side: Innings, width: Int) -> List<List<Run>> {
     // The dismissals line up after the longest name, but one starts further left if it needs to.
     name_width = min(longest + 1, room - unicode.display_width(how.text))
     fits = unicode.display_width(batter.name) < name_width
+    scored = counts([batter.runs, batter.balls, batter.fours, batter.sixes])
     rows.push([
       run(if has_strike { "▸ " } else { "  " }, look.accent),
       run(cell(batter.name, if fits { name_width } else { room }), style),
       run(if fits { unicode.pad_end(how.text, room - name_width) } else { "" }, how.style),
-      run(counts([batter.runs, batter.balls, batter.fours, batter.sixes]), style),
+      run(if batter.status is :absent { "" } else { scored }, style),
     ])
 
     if not fits { rows.append(indented(how, width)) }
@@ -58,6 +65,7 @@ fn standing(batter: Batter) -> Text {
     :batting => "not out"
     :hurt => "retired hurt"
     :out(wicket) => words.how_out(wicket)
+    :absent => "absent"
   }
 }
 

@@ -17,6 +17,7 @@ pub type Entry =
   | target(Target)
   | bowler(Text)
   | batter(Text)
+  | absent(Text)
   | ball(Delivery)
   | end
 
@@ -36,8 +37,9 @@ pub fn parse(line: Str) -> Entry {
     "target" => :target(count(rest))
     "bowler" => :bowler(name(rest))
     "batter" => :batter(name(rest))
+    "absent" => :absent(name(rest))
     else => fail Mistake {
-      message: "\"{label}\" isn't match, overs, innings, target, bowler or batter",
+      message: "\"{label}\" isn't match, overs, innings, target, bowler, batter or absent",
     }
   }
 }
@@ -78,6 +80,7 @@ test "each kind of line" {
   expect parse("two innings") == :two_innings and parse("end") == :end
   expect parse("bowler:  de\tSilva ") == :bowler("de Silva")
   expect parse("Batter:  de  Silva") == :batter("de Silva")
+  expect parse("absent: No. 4 # ill") == :absent("No. 4")
   expect parse("4 # through point: lovely") == :ball(Delivery { runs: 4 })
   expect parse("innings: Town = A, B") == :innings(Side { team: "Town", order: ["A", "B"] })
   expect parse("innings: Town") is :innings(town) and town.order[10] == "No. 11"
@@ -85,7 +88,7 @@ test "each kind of line" {
 
 test "a line that makes no sense is refused" {
   expect parse(
-    each("overs: 0", "target: lots", "bowler:", "batter:", "umpire: Bird")
+    each("overs: 0", "target: lots", "bowler:", "batter:", "absent:", "umpire: Bird")
   ) fails Mistake { .. }
   expect parse("innings: {each("= A, B", "T = A", "T = A,, B", "T = A, A")}") fails Mistake { .. }
 }

@@ -58,7 +58,7 @@ pub fn Game.apply(edit self, entry: Entry) -> Bool {
   claim match entry {
     :ball(_) => result == (old self).has_open_innings()
     :remark | :end => result
-    :batter(_) => if result { (old self).can_change_batters() }
+    :batter(_) | :absent(_) => if result { (old self).can_change_batters() }
     :target(_) => result
       == ((was_cut_short or not (old self).is_over()) and (old @turns).last()?.target is not none)
     else => result == not (old self).is_over()
@@ -66,7 +66,8 @@ pub fn Game.apply(edit self, entry: Entry) -> Bool {
 
   // A match that's over stays over, and only such a target can change it. The exception is a change
   // of batters that goes with the ball which ended it.
-  claim if (old self).is_over() and not (entry is :batter(_) and (old self).can_change_batters()) {
+  spec is_in_time = entry is :batter(_) | :absent(_) and (old self).can_change_batters()
+  claim if (old self).is_over() and not is_in_time {
     @is_over() and (@is_same_match_as(old self) or (was_cut_short and entry is :target(_)))
   }
 
@@ -86,6 +87,8 @@ pub fn Game.apply(edit self, entry: Entry) -> Bool {
         after_ball(turn.innings, old @bowler, as_counted(turn, delivery))
       } else if result and entry is :batter(name) {
         after_bringing_in(turn.innings, name)
+      } else if result and entry is :absent(name) {
+        after_absence(turn.innings, name)
       } else {
         turn.innings
       }
@@ -140,8 +143,8 @@ pub fn Game.apply(edit self, entry: Entry) -> Bool {
   is_cut_short = @has_new_overs and @turns.last()?.balls_left() == 0
 
   // A side that has just run out of batters hasn't lost if an injured one comes back.
-  can_undo_result = (is_cut_short and entry is :target(_)) or entry is :batter(_)
-  if @outcome() is not none and not can_undo_result { return entry is :remark | :end }
+  ignores_result = (is_cut_short and entry is :target(_)) or entry is :batter(_) | :absent(_)
+  if @outcome() is not none and not ignores_result { return entry is :remark | :end }
 
   match entry {
     :remark => {}
@@ -150,6 +153,8 @@ pub fn Game.apply(edit self, entry: Entry) -> Bool {
     :innings(side) => @begin(side)
     :bowler(name) => @bowler = name
     :batter(name) => return @can_change_batters() and @turns[@turns.size - 1].innings.bring_in(name)
+    :absent(name) =>
+      return @can_change_batters() and @turns[@turns.size - 1].innings.mark_absent(name)
     :ball(delivery) => return @bowl(delivery)
     :end => @has_ended = true
     :overs(overs) => {
@@ -241,6 +246,12 @@ fn after_ball(before: Innings, bowler: Text?, delivery: Delivery) -> Innings {
 fn after_bringing_in(before: Innings, name: Str) -> Innings {
   var innings = copy before
   _ = innings.bring_in(name)
+  innings
+}
+
+fn after_absence(before: Innings, name: Str) -> Innings {
+  var innings = copy before
+  _ = innings.mark_absent(name)
   innings
 }
 

@@ -8,7 +8,7 @@ pub data Side { team: Text, order: List<Text> } where order.size >= 2
 
 pub data Wicket { dismissal: Dismissal, bowler: Text? }
 
-pub type Status = waiting | batting | hurt | out(Wicket)
+pub type Status = waiting | batting | hurt | out(Wicket) | absent
 
 pub data Batter {
   name: Text,
@@ -43,7 +43,7 @@ pub type Innings {
   pub readonly team: Text,
   // The whole side, including those who haven't come in yet.
   pub readonly batters: List<Batter>,
-  // Once the side is all out, one of these two is the batter who left last.
+  // Once the side is all out, one of these two is the batter who left last, or an absent opener.
   pub readonly striker: Size = 0,
   pub readonly non_striker: Size = 1,
   // Whoever left on the latest ball.
@@ -53,7 +53,8 @@ pub type Innings {
   pub readonly extras: Extras = Extras {},
   pub readonly valid_balls: Size = 0,
   pub readonly bowlers: List<Bowler> = [],
-  // The last is the one in progress, or the one that ended the innings.
+  // The last is the one in progress, or the one that ended the innings. There's none if so many
+  // were absent that the innings never had two batters.
   pub readonly partnerships: List<Partnership> = [Partnership { first: 0, second: 1 }],
   // The deliveries of the latest over that has any.
   pub readonly over: List<Bowled> = [],
@@ -78,7 +79,7 @@ pub type Innings {
   }
   // Nobody scores or faces a ball before coming in.
   claim every batter in @batters {
-    if batter.status is :waiting { batter.runs == 0 and batter.balls == 0 }
+    if batter.status is :waiting | :absent { batter.runs == 0 and batter.balls == 0 }
   }
   // Six valid balls make an over, and it's kept until the next one has a delivery.
   claim valid_in(@over) == @valid_balls % 6 or (valid_in(@over) == 6 and @valid_balls % 6 == 0)
@@ -94,7 +95,7 @@ pub fn Innings.new(side: Side) -> Innings {
   Innings { team: side.team, batters }
 }
 
-// It counts the injured, so a side can be all out with wickets left.
+// It counts the injured and the absent, so a side can be all out with wickets left.
 pub fn Innings.wickets_left(self) -> Int { @batters.size - 1 - @wickets }
 
 pub fn Innings.is_all_out(self) -> Bool {
@@ -105,6 +106,9 @@ pub fn Innings.is_all_out(self) -> Bool {
 pub fn Innings.batting_order(self) -> List<Size> {
   var order = Set<Size>()
   for stand in @partnerships { order.extend([stand.first, stand.second]) }
+
+  // An opener may never have had a partner.
+  order.extend([@striker, @non_striker].filter(at => @batters[at].status is :batting))
   order.into_list()
 }
 
@@ -206,6 +210,28 @@ pub fn Innings.bring_in(edit self, name: Str) -> Bool {
   true
 }
 
+// Returns false, and changes nothing, if the player has batted or is already absent.
+pub fn Innings.mark_absent(edit self, name: Str) -> Bool {
+  at = @position_of(name) else return false
+  is_replaced = @is_new_to_crease(at)
+  if is_replaced { @call_back(at) }
+  if @batters[at].status is not :waiting { return false }
+
+  @batters[at].status = :absent
+  if is_replaced and @next_in() is some(arriving) { @send_in(arriving) }
+  true
+}
+
+// Whether the batter has come in for the first time, with no ball since.
+fn Innings.is_new_to_crease(self, at: Size) -> Bool {
+  if @batters[at].status is not :batting { return false }
+  if @over.is_empty() { return true }
+  @just_left is not none
+    and not @is_all_out()
+    and at == @partnership().second
+    and @batters[at].hurt_on.is_empty()
+}
+
 fn Innings.position_of(self, name: Str) -> Size? {
   @batters.find_where(batter => batter.name == name)
 }
@@ -221,7 +247,7 @@ fn Innings.send_in(edit self, arriving: Size) {
   @partnerships.push(Partnership { number: @wickets + 1, first: staying, second: arriving })
 }
 
-// Undoes `send_in`, before another ball has been bowled.
+// Leaves things as if the batter, who has been in for no ball, hadn't come in.
 fn Innings.call_back(edit self, newcomer: Size) {
   edit batter = @batters[newcomer]
   batter.status = if batter.hurt_on.is_empty() { :waiting } else { :hurt }

@@ -113,7 +113,7 @@ pub spec fn texts_of(lines: [Line]) -> [[u8]] { lines.map(line => line.text.byte
 
 // Says why, if the entry names a batter who isn't in the list of the last innings line above it.
 fn unknown_name(next: Entry, above: [Line]) -> Text? {
-  :batter(name) = next else return none
+  (:batter(name) | :absent(name)) = next else return none
   some(:innings(side)) = above.last_where(line => line.entry is :innings(_))?.entry else return none
   if side.order.has(name) { none } else { "\"{name}\" isn't in the list for {side.team}" }
 }
@@ -122,7 +122,7 @@ fn unknown_name(next: Entry, above: [Line]) -> Text? {
 // This never depends on the score, so no correction to a ball can make the notes unreadable.
 fn misplacement(next: Entry, teams: [Text], innings_each: Int) -> Text? {
   match next {
-    :ball(_) | :bowler(_) | :batter(_) | :end if teams.is_empty() =>
+    :ball(_) | :bowler(_) | :batter(_) | :absent(_) | :end if teams.is_empty() =>
       "an innings line has to come first"
     :two_innings | :title(_) if not teams.is_empty() => "put this before the first innings"
     :target(_) if teams.size != 2 * innings_each => "only the last innings has a target"

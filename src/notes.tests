@@ -20,7 +20,7 @@ test "a mistake is reported with its line" {
 }
 
 test "a batter has to be in the list of that innings" {
-  label = "batter"
+  label = each("batter", "absent")
   two = "innings: T = A, B\n{label}: B\ninnings: U = X, Y\n{label}:"
   expect refusal("{two} Y") == "none" and refusal("innings: T\n{label}: No. 11") == "none"
   expect refusal("{two} A") == `4: "A" isn't in the list for U`

@@ -42,6 +42,7 @@ fn expect_same_innings(side: Innings, card: Card) {
       :batting => card.ends.has(at)
       :hurt => card.is_hurt(at)
       :out(_) => card.is_out(at)
+      :absent => card.absent.has(at)
     }
   }
 

@@ -52,6 +52,7 @@ pub data Card {
   ends: List<Int> = [0, 1],
   // Those at the ends, in the order that they came there.
   pair: List<Int> = [0, 1],
+  absent: List<Int> = [],
   balls: List<Counted> = [],
 }
 
@@ -78,7 +79,7 @@ pub fn Card.is_hurt(self, batter: Int) -> Bool {
 pub fn Card.to_bat(self) -> List<Int> {
   List
     .filled_by(@players, batter => batter)
-    .filter(batter => not @has_batted(batter) and not @ends.has(batter))
+    .filter(batter => not (@has_batted(batter) or @ends.has(batter) or @absent.has(batter)))
 }
 
 pub fn Card.order(self) -> List<Int> { Set.of(@balls.flat_map(ball => ball.pair) + @pair).keys() }

@@ -76,7 +76,10 @@ fn crease_line(side: Innings) -> List<Run> {
     line.push(run("{mark}{batter.name} {words.batting_figures(batter)}   ", style))
   }
 
-  line.push(run("Stand {side.partnership().runs} ({side.partnership().balls})   "))
+  if side.partnerships.last() is some(stand) {
+    line.push(run("Stand {stand.runs} ({stand.balls})   "))
+  }
+
   if side.over.last()?.bowler is some(name)
       and side.bowlers.first_where(known => known.name == name) is some(bowler) {
     line.push(run("{name} {words.bowling_figures(bowler)}"))
