@@ -258,3 +258,13 @@ test "each innings starts afresh" {
   screen = screen_after("two innings;{side};absent: Dean;4;retired hurt;{city};{side}")
   expect_rows(screen, ["▸ Ames not out 0 0", "Bell not out", "To bat: Cole, Dean"])
 }
+
+test "a batter's later injuries aren't put in the same words" {
+  again = ";run out;batter: Ames;retired hurt"
+  said = points("innings: Town = Ames, Bell, Cole, Dean, Eden;6;retired hurt{again}{again}")
+  expect said.filter(point => point.contains("hurt")) == [
+    "Ames has retired hurt on 6.",
+    "Ames has retired hurt on 6. That's twice in this innings.",
+    "Ames has retired hurt on 6. That's 3 times in this innings.",
+  ]
+}

@@ -103,7 +103,15 @@ fn Findings.add_departure(edit self, side: Innings) {
   }
 }
 
-fn injury_words(batter: Batter) -> Text { "{batter.name} has retired hurt on {batter.runs}." }
+fn injury_words(batter: Batter) -> Text {
+  again: Text = match batter.hurt_on.size {
+    1 => ""
+    2 => " That's twice in this innings."
+    times => " That's {times} times in this innings."
+  }
+
+  "{batter.name} has retired hurt on {batter.runs}.{again}"
+}
 
 fn wicket_words(batter: Batter, ball: Delivery) -> Text {
   score: Text = if batter.runs == 0 {

@@ -27,7 +27,19 @@ pub type Ball =
 pub type Team = town | city
 pub type Bowler = khan | reid | shaw
 
-pub type Note = ball(Ball) | bowler(Bowler) | overs(u8) | target(u8) | innings(Team) | remark | end
+// A place in the side's list.
+pub type Place = Int where 0 <= it <= 10
+
+pub type Note =
+  | ball(Ball)
+  | bowler(Bowler)
+  | batter(Place)
+  | absent(Place)
+  | overs(u8)
+  | target(u8)
+  | innings(Team)
+  | remark
+  | end
 
 pub type Players = Int where 2 <= it <= 11
 
@@ -77,6 +89,8 @@ pub fn Match.write(self, note: Note) -> Text {
   match note {
     :ball(ball) => ball.written()
     :bowler(bowler) => "bowler: {bowler.name}"
+    :batter(place) => "batter: {batters[place]}"
+    :absent(place) => "absent: {batters[place]}"
     :overs(overs) => "overs: {Int(overs) + 1}"
     :target(runs) => "target: {Int(runs) + 1}"
     :innings(team) => "innings: {team.name} = {batters[..@players].join(", ")}"
@@ -99,6 +113,7 @@ pub fn Match.allowed(self) -> List<Note> {
     }
 
     if note is :target(_) and teams.size < 2 * @innings_each() { continue }
+    if note is :batter(place) | :absent(place) and place >= @players { continue }
     if note is :innings(team) {
       if teams.count(other => other == team) == @innings_each() { continue }
       teams.push(team)
@@ -132,22 +147,48 @@ pub fn Match.drawn(seed: u64) -> Match {
     [:town, :city, :city, :town]
   }
 
+  players = if rng.below(3) == 0 { 2 + rng.below(5) } else { 11 }
   if rng.below(3) > 0 { drawn.push(:overs(u8(rng.below(12)))) }
   for team in teams {
     drawn.push(:innings(team))
+    if rng.below(4) == 0 { drawn.extend(draw_changes(edit rng, players)) }
     for _ in 0..rng.below(48 / teams.size) {
       likely = draw_ball(edit rng)
       for _ in 0..rng.below(12) {
         drawn.extend(draw_break(edit rng))
-        drawn.push(:ball(if rng.below(4) > 0 { likely } else { draw_ball(edit rng) }))
+        ball = if rng.below(4) > 0 { likely } else { draw_ball(edit rng) }
+        drawn.push(:ball(ball))
+        if rng.below(if ball is :played(_) { 100 } else { 3 }) == 0 {
+          drawn.extend(draw_changes(edit rng, players))
+        }
       }
     }
   }
 
   drawn.extend(draw_break(edit rng))
   if rng.below(2) == 0 { drawn.push(:end) }
-  players = if rng.below(3) == 0 { 2 + rng.below(5) } else { 11 }
   Match { has_two_innings, players, notes: drawn }
+}
+
+// A short match between small sides, in which most balls send a batter off.
+pub fn Match.eventful(seed: u64) -> Match {
+  var rng = random.new(seed), drawn: List<Note> = [:overs(u8(rng.below(3)))]
+  players = 2 + rng.below(6)
+  for team in Team.all {
+    drawn.push(:innings(team))
+    for _ in 0..rng.below(16) {
+      if rng.below(3) > 0 { drawn.extend(draw_changes(edit rng, players)) }
+      drawn.push(:ball(match rng.below(4) {
+        0 => :hurt(none, rng.below(2) == 0)
+        1 => :hurt(draw_play(edit rng), rng.below(2) == 0)
+        2 => :bowled
+        else => draw_ball(edit rng)
+      }))
+    }
+  }
+
+  if rng.below(4) == 0 { drawn.push(:end) }
+  Match { has_two_innings: false, players, notes: drawn + draw_changes(edit rng, players) }
 }
 
 // The lines between one ball and the next.
@@ -159,6 +200,18 @@ fn draw_break(edit rng: random.Rng) -> List<Note> {
     12 => [:overs(u8(rng.below(20))), :remark, :target(u8(rng.below(150)))]
     else => []
   }
+}
+
+// Batter and absent lines, among others.
+fn draw_changes(edit rng: random.Rng, players: Int) -> List<Note> {
+  var lines = List<Note>()
+  for _ in 0..=rng.below(4) {
+    lines.extend(draw_break(edit rng))
+    place = rng.below(players)
+    lines.push(if rng.below(4) == 0 { :absent(place) } else { :batter(place) })
+  }
+
+  lines
 }
 
 fn draw_ball(edit rng: random.Rng) -> Ball {

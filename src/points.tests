@@ -14,6 +14,7 @@ fn figures_in(words: Str) -> Text {
     ("a triple century", "300"),
     ("first ball", "0 1"),
     ("a duck", "0"),
+    ("twice", "2"),
     ("at - an over", "at 0/0"),
     (",", ""),
   ] {
@@ -87,7 +88,9 @@ fn of_wicket(card: Card) -> Text? {
 fn of_injury(card: Card) -> Text? {
   ball = try card.balls.last()
   hurt = try ball.hurt
-  "{batters[hurt]} {card.score_of(hurt)}{after_departure(card, ball)}"
+  times = card.balls.count(earlier => earlier.hurt == hurt)
+  again: Text = if times > 1 { " {times}" } else { "" }
+  "{batters[hurt]} {card.score_of(hurt)}{again}{after_departure(card, ball)}"
 }
 
 fn after_departure(card: Card, ball: Counted) -> Text {
@@ -235,7 +238,7 @@ fn expect_true_points(played: Match) -> List<Point> {
   var made = 0, last_made_at = -3
   while replay.forward() {
     // The first line of the notes isn't among those in `allowed`.
-    for note in allowed[taken_down..replay.shown - 1] { plain.take_down(note) }
+    plain.take_down_all(allowed[taken_down..replay.shown - 1])
     taken_down = replay.shown - 1
 
     panel = replay.board.panel
@@ -265,6 +268,10 @@ test "each point is true and new, and a minor one waits three balls" (played: Ma
 test "so is every point of a whole match" (seed: u64) {
   set_time_limit(120s)
   _ = expect_true_points(Match.drawn(seed))
+}
+
+test "so is every point when batters keep coming and going" (seed: u64) {
+  _ = expect_true_points(Match.eventful(seed))
 }
 
 test "whole matches bring every kind of point" {

@@ -7,7 +7,8 @@ import ./game { Game }
 import ./generated { Ball, Bowler, Few, Match, Note, batters }
 import ./innings { Innings }
 import ./notes { Line }
-import ./scorer { Card, Scorer, runs_in, valid_in }
+import ./replay { Replay }
+import ./scorer { Card, Scorer, acting_order, runs_in, valid_in }
 
 fn written(balls: [Ball]) -> Text { balls.map(ball => ";{ball.written()}").join("") }
 
@@ -71,8 +72,9 @@ fn expect_same_scores(played: Match) {
   lines = played.lines()
   var plain = Scorer(played), game = Game.new()
   _ = game.apply(lines[0].entry)
-  for at, note in played.allowed() {
-    plain.take_down(note)
+  allowed = played.allowed()
+  for at in acting_order(allowed) {
+    plain.take_down(allowed[at])
     _ = game.apply(lines[at + 1].entry)
     expect game.outcome() == plain.outcome() and game.turns.size == plain.cards.size
     turn = game.turns.last() else continue
@@ -82,7 +84,9 @@ fn expect_same_scores(played: Match) {
     expect turn.balls_left() == card.overs.map(overs => max(6 * overs - card.valid(), 0))
   }
 
-  expect Board.of(lines).game == game
+  board = Board.of(lines)
+  changes = board.log.filter(row => row.entry is :batter(_) | :absent(_))
+  expect board.game == game and changes.map(row => row.effect is :noted) == plain.changes
   for at, card in plain.cards { expect_same_innings(game.turns[at].innings, card) }
 }
 
@@ -99,6 +103,10 @@ test "the scores and the result agree with a plain scorer, for lines in any orde
 test "the scores and the result of a whole match agree with a plain scorer" (seed: u64) {
   set_time_limit(120s)
   expect_same_scores(Match.drawn(seed))
+}
+
+test "so they do when batters keep coming and going" (seed: u64) {
+  expect_same_scores(Match.eventful(seed))
 }
 
 test "so they do when rain revises a chase" (balls: List<Ball>, target: Few) {
@@ -126,6 +134,32 @@ test "dead balls within overs and between them change no figure" (overs: List<(B
   expect one.batters == other.batters and one.extras == other.extras
   expect one.partnerships == other.partnerships and one.striker == other.striker
   expect one.bowlers == other.bowlers.filter(bowler => bowler.name is not none)
+}
+
+// This needs no scorer either.
+test "nobody bats while out, absent or hurt, and a result that's shown stands" (seed: u64) {
+  lines = Match.eventful(seed).lines()
+  var replay = Replay.new(lines)
+  loop {
+    (before, from) = (copy replay.board.game, replay.shown)
+    if not replay.forward() { break }
+    game = replay.board.game
+    expect before.outcome() is none or game.outcome() == before.outcome()
+    was = before.turns.last()?.innings else continue
+    side = game.turns[before.turns.size - 1].innings
+    expect side.wickets == side.batters.count(batter => batter.status is :out(_))
+    for at, batter in was.batters {
+      now = side.batters[at]
+      if batter.status is :out(_) | :absent { expect now == batter }
+      if batter.status is not :batting {
+        expect (now.runs, now.balls) == (batter.runs, batter.balls)
+      }
+
+      if batter.status is :hurt and now.status is not :hurt {
+        expect lines[from..replay.shown].any(line => line.entry == :batter(batter.name))
+      }
+    }
+  }
 }
 
 test "whole matches end in every way" {
@@ -182,7 +216,7 @@ fn Desk.show_events(edit self, count: Int) {
 
 test "the screen of a whole match is the same as if the notes ended there" (seed: u64, cut: u8) {
   set_time_limit(120s)
-  played = Match.drawn(seed)
+  played = each(Match.drawn(seed), Match.eventful(seed))
   lines = played.lines()
   first = lines.find_where(line => line.is_event()) else panic("a match has an innings")
   so_far = lines[..notes.end_of_step(lines, first + Int(cut) % (lines.size - first))]
@@ -341,7 +375,7 @@ test "the scorecard on the screen has the plain scorer's runs, which add up" (se
   set_time_limit(120s)
   played = Match.drawn(seed)
   var desk = Desk(played.written(), (120, 40)), plain = Scorer(played)
-  for note in played.allowed() { plain.take_down(note) }
+  plain.take_down_all(played.allowed())
   while desk.state.next_ball() {}
 
   for card in reverse plain.cards {

@@ -87,7 +87,8 @@ pub fn Card.order(self) -> List<Int> { Set.of(@balls.flat_map(ball => ball.pair)
 // Either may be nobody.
 fn Card.replace(edit self, leaving: Int, arriving: Int) {
   @ends[@ends.find(leaving) else panic("that batter is at one end")] = arriving
-  @pair = (@pair + [arriving]).filter(batter => batter != leaving and batter != nobody)
+  @pair =
+    (@pair.filter(batter => batter != leaving) + [arriving]).filter(batter => batter != nobody)
 }
 
 pub fn Card.striker(self) -> Int { @ends[@valid() / 6 % 2] }
@@ -117,9 +118,10 @@ pub fn Card.maidens_of(self, name: Text?) -> Int {
     .count(balls => balls.all(ball => ball.bowler == name and ball.conceded() == 0))
 }
 
-pub fn Card.is_over(self) -> Bool {
-  @is_all_out()
-    or (@overs is some(overs) and @valid() >= 6 * overs)
+pub fn Card.is_over(self) -> Bool { @is_all_out() or @is_closed() }
+
+fn Card.is_closed(self) -> Bool {
+  (@overs is some(overs) and @valid() >= 6 * overs)
     or (@target is some(target) and @total() >= target)
 }
 
@@ -170,6 +172,22 @@ fn Card.play(edit self, bowler: Text?, ball: Ball) {
   if counted.leaver() is some(batter) { @replace(batter, @to_bat().first() else nobody) }
 }
 
+// Returns whether the line could apply.
+fn Card.bring_in(edit self, batter: Int) -> Bool {
+  ball = @balls.last() else return false
+  if ball.leaver() is none or ball.pair.has(batter) { return false }
+  if @is_out(batter) or @absent.has(batter) { return false }
+  @replace(@ends.first_where(other => not ball.pair.has(other)) else nobody, batter)
+  true
+}
+
+fn Card.mark_absent(edit self, batter: Int) -> Bool {
+  if @has_batted(batter) or @absent.has(batter) { return false }
+  @absent.push(batter)
+  if @ends.has(batter) { @replace(batter, @to_bat().first() else nobody) }
+  true
+}
+
 pub data Scorer {
   innings_each: Int,
   players: Int,
@@ -179,6 +197,10 @@ pub data Scorer {
   has_ended: Bool = false,
   // Whether the overs were cut to those already bowled, since the last ball, innings or end line.
   was_stopped: Bool = false,
+  // Whether the last ball, innings or end line was a ball that counted, or began an innings.
+  is_live: Bool = false,
+  // Whether each batter or absent line could apply.
+  changes: List<Bool> = [],
 }
 
 pub fn Scorer.new(played: Match) -> Scorer {
@@ -214,11 +236,36 @@ pub fn Scorer.outcome(self) -> Outcome? {
   if @has_ended { :unfinished } else { none }
 }
 
+// The positions of the notes, with each batter or absent line moved up to the play before it.
+pub fn acting_order(notes: [Note]) -> List<Int> {
+  var order = List<Int>(), next_change = 0
+  for at, note in notes {
+    is_change = note is :batter(_) | :absent(_)
+    order.insert(if is_change { next_change } else { at }, at)
+    if is_change { next_change += 1 }
+    if note is :ball(_) | :innings(_) | :end { next_change = at + 1 }
+  }
+
+  order
+}
+
+pub fn Scorer.take_down_all(edit self, notes: [Note]) {
+  for at in acting_order(notes) { @take_down(notes[at]) }
+}
+
 pub fn Scorer.take_down(edit self, note: Note) {
-  if note is :ball(_) | :innings(_) | :end { @was_stopped = false }
+  if note is :ball(_) | :innings(_) | :end { (@was_stopped, @is_live) = (false, false) }
+  if note is :batter(batter) | :absent(batter) {
+    edit card = @cards[@cards.size - 1]
+    applies = @is_live
+      and not card.is_closed()
+      and if note is :batter(_) { card.bring_in(batter) } else { card.mark_absent(batter) }
+    @changes.push(applies)
+  }
+
   if @outcome() is not none and not (@was_stopped and note is :target(_)) { return }
   match note {
-    :remark => {}
+    :remark | :batter(_) | :absent(_) => {}
     :end => @has_ended = true
     :bowler(bowler) => @bowler = bowler.name
     :innings(team) => {
@@ -226,6 +273,7 @@ pub fn Scorer.take_down(edit self, note: Note) {
       target: Int? = if @cards.size == 2 * @innings_each - 1 { to_win } else { none }
       @cards.push(Card { team: team.name, players: @players, overs: @overs, target })
       @bowler = none
+      @is_live = true
     }
     :overs(overs) => {
       @overs = Int(overs) + 1
@@ -241,7 +289,8 @@ pub fn Scorer.take_down(edit self, note: Note) {
     }
     :ball(ball) => {
       edit card = @cards[@cards.size - 1]
-      if not card.is_over() { card.play(@bowler, ball) }
+      @is_live = not card.is_over()
+      if @is_live { card.play(@bowler, ball) }
     }
   }
 }
