@@ -112,7 +112,7 @@ pub fn App.begin_correction(edit self, action: Action) {
   row = rows.get(@selected_row(rows)) else return
   line = @replay.shown_line(row.line)
   if action is not :insert and not can_change(line) {
-    @notice = "Only a ball or a bowler can be changed."
+    @notice = "Only a ball or a bowler, batter or absent line can be changed."
     return
   }
 

@@ -68,4 +68,5 @@ pub fn dialog(edit state: App) {
 const examples = """
   0 | 4 | wd | 3wd | 2 nb | 1lb | 4b | dead | bowled
   caught Reid | 1 run out non-striker | bowler: Khan
+  retired hurt | batter: NAME | absent: NAME
   """

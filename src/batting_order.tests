@@ -1,5 +1,5 @@
 // Injuries, absences and changes in the batting order, as the commentator sees them.
-import ./desk { Desk, has_row, left, right, screen_after }
+import ./desk { Desk, clear, down, escape, has_row, left, right, screen_after, up }
 import ./look
 import ./shorthand
 
@@ -267,4 +267,45 @@ test "a batter's later injuries aren't put in the same words" {
     "Ames has retired hurt on 6. That's twice in this innings.",
     "Ames has retired hurt on 6. That's 3 times in this innings.",
   ]
+}
+
+const promotion = "{side};bowled;batter: Dean;1"
+
+test "a batter line stops counting if its wicket is corrected away, and can count again" {
+  var desk = Desk.at_end(promotion)
+  expect_rows(desk.press("3{up}{up}e{clear}0\r"), [
+    "Town 1/0",
+    "Ames 1 (2)",
+    "not counted Dean comes in",
+  ])
+
+  expect not desk.press("e{clear}bowled\r").contains("not counted")
+  expect desk.press("1").lines()[..23] == screen_after(promotion).lines()[..23]
+}
+
+test "a batter line can be corrected, but not to a name that isn't in the list" {
+  var desk = Desk.at_end(promotion)
+  expect desk.press("3{up}e{clear}batter: Deen\r").contains(`"Deen" isn't in the list for Town`)
+  expect desk.state.replay.whole_text() == promotion.replace(";", "\n")
+  expect_rows(desk.press("{clear}batter: Cole\r1"), ["Cole not out 1 1", "To bat: Dean"])
+  expect desk.state.replay.whole_text().lines()[3] == "batter: Cole"
+}
+
+test "batter and absent lines can be inserted and removed" {
+  var desk = Desk.at_end("{side};bowled")
+  expect has_row(desk.press("3i{each("batter: Dean", "absent: Cole")}\r"), "▸ Dean 0 (0)")
+  expect has_row(desk.press("{down}x\r"), "▸ Cole 0 (0)")
+}
+
+test "the dialog goes by the list of the innings that the line is in" {
+  label = each("batter", "absent")
+  var desk = Desk.at_end("{city};{side};4")
+  expect desk.press("3i{label}: Lowe\r").contains("isn't in the list for Town")
+  _ = desk.press(escape)
+  expect desk.press("vi{label}: Dean\r").contains("isn't in the list for City")
+  expect desk.press("{clear}{label}: Lowe\r").contains("Corrected.")
+
+  // An innings that comes after the end is listed under the one before.
+  var late = Desk.at_end("{side};end;{city}")
+  expect late.press("3i{label}: Dean\r").contains("isn't in the list for City")
 }

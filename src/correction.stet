@@ -12,10 +12,12 @@ pub table Action | title: Str {
 // `line` is a position in the notes, and `mistake` says why `typed` was last refused.
 pub data Correction { action: Action, line: Size, typed: Text = "", mistake: Text = "" }
 
-// Only balls and bowlers can be changed, so the notes always keep their innings.
-pub fn can_change(line: Line) -> Bool { line.entry is :ball(_) | :bowler(_) }
+// Only balls and the lines about players can be changed, so the notes always keep their innings.
+pub fn can_change(line: Line) -> Bool {
+  line.entry is :ball(_) | :bowler(_) | :batter(_) | :absent(_)
+}
 
-// Fails, and changes nothing, if what was typed isn't a ball or a bowler.
+// Fails, and changes nothing, if what was typed isn't such a line, or names an unknown batter.
 pub fn Correction.apply(self, edit replay: Replay) {
   require @line < replay.shown
   require @action is :insert or can_change(replay.shown_line(@line))
@@ -29,7 +31,7 @@ pub fn Correction.apply(self, edit replay: Replay) {
       ending
     }
 
-  claim succeeds == (@action is :remove or is_ball_or_bowler(text))
+  claim succeeds == (@action is :remove or is_acceptable(text, before[..@line + 1]))
   claim if fails { identical(replay, old replay) }
 
   // One line is changed or added, and every other stays as it was.
@@ -64,12 +66,22 @@ pub fn Correction.apply(self, edit replay: Replay) {
   comment = if @action is :correct { original.comment() } else { none }
   line = Line.parse(@typed.trim() + (comment else original.ending()))
   if not can_change(line) {
-    fail Mistake { message: "give a ball, or a bowler as in \"bowler: Khan\"" }
+    fail Mistake { message: "give a ball, or a bowler, batter or absent line" }
   }
+
+  above = replay.shown_lines()[..@line + 1]
+  if notes.unknown_name(line.entry, above) is some(message) { fail Mistake { message } }
 
   if @action is :insert { replay.insert_after(@line, line) } else { replay.correct(@line, line) }
 }
 
-spec fn is_ball_or_bowler(text: Str) -> Bool {
-  not text.has('\n') and notes.meaning_of(text) is some(:ball(_) | :bowler(_))
+spec fn is_acceptable(text: Str, above: [Line]) -> Bool {
+  not text.has('\n') and match notes.meaning_of(text) {
+    some(:ball(_) | :bowler(_)) => true
+    some(:batter(name) | :absent(name)) => {
+      innings = above.last_where(line => line.entry is :innings(_))
+      if innings?.entry is some(:innings(side)) { side.order.has(name) }
+    }
+    else => false
+  }
 }

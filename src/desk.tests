@@ -6,6 +6,7 @@ import ./replay { Replay }
 import ./view
 
 pub const up = "\x1b[A"
+pub const down = "\x1b[B"
 pub const escape = "\x1b"
 
 // Ctrl-U empties the dialog's input.

@@ -54,6 +54,14 @@ test "a mistake in the notes is reported before the screen opens" {
   expect Log.lines == [`scoreboard: line 2: "four" isn't runs, an extra or a dismissal`]
 }
 
+test "so is a batter who isn't in the list" {
+  run_as_written()
+  town = "innings: Town = Ames, Bell, Cole, Dean\nbowler: Khan\nbowled\nbatter: Deen\n1\n"
+  Fs.files["match.txt"] = copy town.bytes
+  expect main() == 1
+  expect Log.lines == [`scoreboard: line 4: "Deen" isn't in the list for Town`]
+}
+
 test "a missing file is reported" {
   run_as_written()
   Env.arguments = ["other.txt"]

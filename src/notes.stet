@@ -112,7 +112,7 @@ pub proof fn reads_back(lines: [Line]) {
 pub spec fn texts_of(lines: [Line]) -> [[u8]] { lines.map(line => line.text.bytes) }
 
 // Says why, if the entry names a batter who isn't in the list of the last innings line above it.
-fn unknown_name(next: Entry, above: [Line]) -> Text? {
+pub fn unknown_name(next: Entry, above: [Line]) -> Text? {
   (:batter(name) | :absent(name)) = next else return none
   some(:innings(side)) = above.last_where(line => line.entry is :innings(_))?.entry else return none
   if side.order.has(name) { none } else { "\"{name}\" isn't in the list for {side.team}" }

@@ -74,6 +74,8 @@ pub fn Replay.shown_line(self, at: Size) -> Line {
   @lines[at]
 }
 
+pub fn Replay.shown_lines(self) -> [Line] { @lines[..@shown] }
+
 pub fn Replay.correct(edit self, at: Size, take line: Line) {
   require at < @shown
 

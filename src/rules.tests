@@ -4,7 +4,7 @@ import ./board { Board }
 import ./delivery { Extras }
 import ./desk { Desk, clear, escape, left, right, up }
 import ./game { Game }
-import ./generated { Ball, Bowler, Few, Match, Note, batters }
+import ./generated { Ball, Bowler, Few, Match, Note, Place, batters }
 import ./innings { Innings }
 import ./notes { Line }
 import ./replay { Replay }
@@ -240,6 +240,8 @@ type Step =
   | correct(Ball)
   | insert(Ball)
   | name_bowler(Bowler)
+  | name_batter(Place)
+  | add_absence(Place)
   | remove
 
 fn Step.keys(self) -> Text {
@@ -252,6 +254,8 @@ fn Step.keys(self) -> Text {
     :correct(ball) => "e{clear}{ball.written()}\r"
     :insert(ball) => "i{ball.written()}\r"
     :name_bowler(bowler) => "e{clear}bowler: {bowler.name}\r"
+    :name_batter(place) => "e{clear}batter: {batters[place]}\r"
+    :add_absence(place) => "iabsent: {batters[place]}\r"
     :remove => "x\r"
   }
 }
@@ -260,7 +264,8 @@ fn Step.keys(self) -> Text {
 fn fixed_lines(desk: Desk) -> List<Text> {
   lines = notes.parse(desk.state.replay.whole_text())
   lines
-    .filter(line => line.entry is not :ball(_) | :bowler(_) and not line.text.contains("removed"))
+    .filter(line => line.entry is not :ball(_) | :bowler(_) | :batter(_) | :absent(_))
+    .filter(line => not line.text.contains("removed"))
     .map(line => line.text)
 }
 
@@ -318,11 +323,16 @@ test "comments never show, and corrections keep each on its line" (seed: u64, st
     keys = step.keys()
     opening = if keys[0] is 'e' | 'i' | 'x' { 1 } else { 0 }
     expect bare.press("3{keys[..opening]}") == commented.press("3{keys[..opening]}")
-    if bare.state.correction is some(correction) and correction.action is :insert {
+    opened = copy bare.state.correction
+    expect bare.press(keys[opening..]) == commented.press(keys[opening..])
+
+    // The dialog stays open if it refuses a name.
+    if opened is some(correction)
+        and correction.action is :insert
+        and bare.state.correction is none {
       added.insert(correction.line + 1, "")
     }
 
-    expect bare.press(keys[opening..]) == commented.press(keys[opening..])
     expect bare.press(escape) == commented.press(escape)
     corrected = notes.parse(bare.state.replay.whole_text()).map(line => line.text)
     expect commented.state.replay.whole_text() == with_comments(corrected, added, ending).join("\n")
