@@ -309,3 +309,34 @@ test "the dialog goes by the list of the innings that the line is in" {
   var late = Desk.at_end("{side};end;{city}")
   expect late.press("3i{label}: Dean\r").contains("isn't in the list for City")
 }
+
+test "a wicket or an injury says who is resuming" {
+  hurt = "{side};4;retired hurt;2"
+  expect points("{hurt};bowled;batter: Ames;6").last()
+    == "Cole is out for 2 from 2 balls. Ames resumes on 4."
+  expect points("{hurt};retired hurt;batter: Ames").last()
+    == "Cole has retired hurt on 2. Ames resumes on 4."
+  expect points("{hurt};bowled;batter: Ames;batter: Dean").last()
+    == "Cole is out for 2 from 2 balls."
+}
+
+test "a fifty isn't news again because its batter has resumed" {
+  lines = "{side};50;retired hurt;bowled;batter: Ames;0;0;2"
+  expect points(lines).count(point => point.contains("fifty")) == 1
+  expect_rows(screen_after(lines), ["Town 52/1 0.5 overs", "Ames not out 52 4"])
+}
+
+test "nor is one that came on the ball of the injury, but a later milestone is" {
+  expect points("{side};50 retired hurt;bowled;batter: Ames;2;48")
+      .filter(point => point.contains("Ames") and not point.contains("Bell"))
+    == [
+      "Ames has retired hurt on 50. That ends a stand of 50.",
+      "Cole is out first ball. Ames resumes on 50.",
+      "That's a century for Ames, who has 100 from 3 balls.",
+    ]
+}
+
+test "a fifty on the last ball of an innings is news, even if its batter is hurt" {
+  expect points("innings: Town = Ames, Bell;50 retired hurt")
+    == ["That's fifty for Ames, who has 50 from 1 ball."]
+}

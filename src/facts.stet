@@ -68,7 +68,7 @@ fn closing_words(turn: Turn) -> Text {
 
 fn Findings.add_batter(edit self, side: Innings, at: Size, is_in_play: Bool) {
   batter = side.batters[at]
-  if milestone_just_reached(batter.runs) is some(mark) {
+  if milestone_just_reached(batter.runs) is some(mark) and mark > (batter.resumed_on() else 0) {
     text = "That's {milestone_name(mark)} for {batter.name}, who has {tally(batter)}."
     @add(:batter_milestone, at, mark, text)
   }
@@ -95,11 +95,14 @@ fn Findings.add_departure(edit self, side: Innings) {
   at = side.just_left else return
   batter = side.batters[at]
   broken = side.partnerships[side.partnerships.size - 2]
-  stand: Text = if broken.runs >= 30 { " That ends a stand of {broken.runs}." } else { "" }
+  var rest: Text = if broken.runs >= 30 { " That ends a stand of {broken.runs}." } else { "" }
+  newcomer = side.batters[side.partnership().second]
+  if newcomer.resumed_on() is some(runs) { rest.add(" {newcomer.name} resumes on {runs}.") }
+
   if batter.status is :hurt {
-    @add(:injury, at, batter.hurt_on.size, injury_words(batter) + stand)
+    @add(:injury, at, batter.hurt_on.size, injury_words(batter) + rest)
   } else {
-    @add(:wicket, at, 0, wicket_words(batter, side.over[side.over.size - 1].delivery) + stand)
+    @add(:wicket, at, 0, wicket_words(batter, side.over[side.over.size - 1].delivery) + rest)
   }
 }
 

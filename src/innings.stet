@@ -21,6 +21,11 @@ pub data Batter {
   hurt_on: List<Int> = [],
 }
 
+// The score that the batter last came back on. One who's hurt hasn't come back from that injury.
+pub fn Batter.resumed_on(self) -> Int? {
+  @hurt_on.get(@hurt_on.size - if @status is :hurt { 2 } else { 1 })
+}
+
 // A bowler has no name if the notes don't give one.
 pub data Bowler { name: Text?, balls: Int = 0, maidens: Int = 0, runs: Int = 0, wickets: Int = 0 }
 

@@ -95,7 +95,16 @@ fn of_injury(card: Card) -> Text? {
 
 fn after_departure(card: Card, ball: Counted) -> Text {
   stand = runs_in(card.in_stand(ball.stand))
-  if stand >= 30 { " {stand}" } else { "" }
+  next = card.pair[1]
+  has_resumed = card.balls.any(earlier => earlier.hurt == next)
+  resuming: Text = if has_resumed { " {batters[next]} {card.score_of(next)}" } else { "" }
+  "{if stand >= 30 { " {stand}" } else { "" }}{resuming}"
+}
+
+// The runs that the batter made before last coming back from an injury.
+fn before_resuming(card: Card, batter: Int) -> Int {
+  at = card.balls[..card.balls.size - 1].find_last_where(ball => ball.hurt == batter) else return 0
+  card.balls[..at + 1].filter(ball => ball.striker == batter).sum(ball => ball.off_bat)
 }
 
 fn of_collapse(card: Card) -> Text? {
@@ -132,7 +141,8 @@ fn figures_for(topic: Topic, plain: Scorer) -> Text? {
     }
     :batter_milestone => {
       (runs, faced) = (card.score_of(topic.subject), card.faced_by(topic.subject).size)
-      only_if(runs >= 50, "{runs / 50 * 50} {batters[topic.subject]} {runs} {faced}")
+      is_news = runs / 50 > before_resuming(card, topic.subject) / 50
+      only_if(is_news, "{runs / 50 * 50} {batters[topic.subject]} {runs} {faced}")
     }
     :hat_trick | :five_wickets => of_bowler(topic, plain, card)
     _ if not is_in_play => none
