@@ -40,7 +40,9 @@ test "retiring hurt costs no wicket, and ends the partnership" {
 }
 
 test "the non-striker can retire hurt after a ball" {
-  expect_rows(screen_after("{side};4;1 retired hurt non-striker;2"), [
+  lines = "{side};4;1 retired hurt non-striker;2"
+  expect has_row(page_after(lines, "3"), "Ames: 1 run, non-striker hurt │")
+  expect_rows(screen_after(lines), [
     "Town 7/0 0.3 overs",
     "Ames not out 5 2",
     "Bell retired hurt 0 0",

@@ -28,7 +28,7 @@ test "a ball as a mark and in words" {
     ("2lb pen", "2lb+5pen", "2 leg byes, penalty of 5"),
     ("1 run out non-striker", "1+W", "1 run, non-striker OUT, run out"),
     ("retired hurt", "dead+hurt", "dead ball, retired hurt"),
-    ("1 retired hurt non-striker", "1+hurt", "1 run, non-striker retired hurt"),
+    ("1 retired hurt non-striker", "1+hurt", "1 run, non-striker hurt"),
   )
   expect symbol(shorthand.parse(line)) == mark and description(shorthand.parse(line)) == said
 }
