@@ -53,11 +53,18 @@ pub fn Board.of(lines: [Line]) -> Board uses nothing {
 fn Board.add_step(edit self, lines: [Line], from: Size) {
   require from < lines.size
 
-  claim if is_scored_from(old @game, old @log, lines[..from]) { is_scored_from(@game, @log, lines) }
+  claim if is_logged_from(old @game, old @log, lines[..from]) { is_logged_from(@game, @log, lines) }
+  claim identical(after_all(old @game, lines[from..]), some(@game))
   claim old @panel.points.size <= @panel.points.size <= old @panel.points.size + 1
+
+  // Once there has been a result on the screen, no later step brings the match back to life.
+  spec was_over = (old @game).is_over() and lines[from].entry is :ball(_) | :innings(_) | :end
+  claim if was_over { @game.is_over_for_good() }
 
   counts = @add_last(lines[..from + 1])
   for at in from + 1..lines.size {
+    invariant identical(after_lines(old @game, lines[from..at], false), some(@game))
+    invariant if was_over { @game.is_over_for_good() }
     invariant if is_logged_from(old @game, old @log, lines[..from]) {
       is_logged_from(@game, @log, lines[..at])
     }
@@ -65,11 +72,21 @@ fn Board.add_step(edit self, lines: [Line], from: Size) {
     _ = @add_last(lines[..at + 1])
   }
 
-  for line in lines[from..] {
-    if line.acts_last() { _ = @game.apply(line.entry) }
-  }
-
+  apply_terms(edit @game, lines[from..])
   if counts { @find_talking_point(lines[from].entry) }
+}
+
+// Applies the lines that act last.
+fn apply_terms(edit game: Game, step: [Line]) {
+  claim identical(after_lines(old game, step, true), some(game))
+  claim has_same_innings(game, old game)
+
+  for at, line in step {
+    invariant identical(after_lines(old game, step[..at], true), some(game))
+    invariant has_same_innings(game, old game)
+
+    if line.acts_last() { _ = game.apply(line.entry) }
+  }
 }
 
 // Logs the last of these lines, and applies it unless it acts last. Returns false if it's
@@ -77,6 +94,7 @@ fn Board.add_step(edit self, lines: [Line], from: Size) {
 fn Board.add_last(edit self, lines: [Line]) -> Bool {
   require lines.size > 0
 
+  claim identical(after_lines(old @game, lines[lines.size - 1..], false), some(@game))
   claim if is_logged_from(old @game, old @log, lines[..lines.size - 1]) {
     is_logged_from(@game, @log, lines)
   }

@@ -14,16 +14,19 @@ spec fn is_logged_from(game: Game, log: [Row], lines: [Line]) -> Bool {
     and adds_up(game, log)
 }
 
-// The match after each of these lines has been applied once. They go in order, except that each
-// step's bowler, overs and target lines go after its others. To a proof, it's none if that would
-// panic.
+// The match after each of these lines has been applied once, a step at a time. To a proof, it's
+// none if that would panic.
 spec fn played(lines: [Line]) -> Game? {
   decreases lines.size
 
   if lines.size == 0 { return Game.new() }
   from = lines.find_last_where(line => line.is_event()) else 0
-  before = try played(lines[..from])
-  after_lines(try after_lines(before, lines[from..], false), lines[from..], true)
+  after_all(try played(lines[..from]), lines[from..])
+}
+
+// A step's lines go in order, except that its bowler, overs and target lines go after the others.
+spec fn after_all(game: Game, step: [Line]) -> Game? {
+  after_lines(try after_lines(game, step, false), step, true)
 }
 
 // Applies just the bowler, overs and target lines, or just the others.
@@ -36,11 +39,18 @@ spec fn after_lines(game: Game, lines: [Line], are_terms: Bool) -> Game? {
   if is_term == are_terms { after_line(before, last.entry) } else { before }
 }
 
+// No innings has changed, and a match that was over for good still is.
+spec fn has_same_innings(game: Game, before: Game) -> Bool {
+  game.turns.size == before.turns.size
+    and (every at, turn in game.turns { turn.innings == before.turns[at].innings })
+    and if before.is_over_for_good() { game.is_over_for_good() }
+}
+
 spec fn innings_in(lines: [Line]) -> Int { lines.count(line => line.entry is :innings(_)) }
 
 // Each innings line begins an innings, unless the match is over.
 spec fn has_each_innings(game: Game, lines: [Line]) -> Bool {
-  game.turns.size == innings_in(lines) or game.is_over()
+  game.turns.size == innings_in(lines) or game.is_over_for_good()
 }
 
 // The log has lines as they were written, in order and once each.

@@ -53,12 +53,17 @@ pub fn Game.apply(edit self, entry: Entry) -> Bool {
   claim result or @is_same_match_as(old self)
 
   // A ball counts just when the latest innings is open, and other lines do until the match is over.
-  // A target needs a chase, which may be one that new overs have just ended.
+  // A target needs a chase, which may be one that new overs have just ended. A change of batters
+  // has to go with a ball or an innings line, and be one that the innings allows.
   spec was_cut_short = old @has_new_overs and (old @turns).last()?.balls_left() == 0
+  spec is_in_time = entry is :batter(_) | :absent(_) and (old self).is_open_to_changes()
   claim match entry {
     :ball(_) => result == (old self).has_open_innings()
     :remark | :end => result
-    :batter(_) | :absent(_) => if result { (old self).can_change_batters() }
+    :batter(_) | :absent(_) => result
+      == (is_in_time
+        and (old @turns).last() is some(turn)
+        and after_change(turn.innings, entry) is not none)
     :target(_) => result
       == ((was_cut_short or not (old self).is_over()) and (old @turns).last()?.target is not none)
     else => result == not (old self).is_over()
@@ -66,7 +71,6 @@ pub fn Game.apply(edit self, entry: Entry) -> Bool {
 
   // A match that's over stays over, and only such a target can change it. The exception is a change
   // of batters that goes with the ball which ended it.
-  spec is_in_time = entry is :batter(_) | :absent(_) and (old self).can_change_batters()
   claim if (old self).is_over() and not is_in_time {
     @is_over() and (@is_same_match_as(old self) or (was_cut_short and entry is :target(_)))
   }
@@ -85,10 +89,8 @@ pub fn Game.apply(edit self, entry: Entry) -> Bool {
     @turns[@turns.size - 1].innings
       == if result and entry is :ball(delivery) {
         after_ball(turn.innings, old @bowler, as_counted(turn, delivery))
-      } else if result and entry is :batter(name) {
-        after_bringing_in(turn.innings, name)
-      } else if result and entry is :absent(name) {
-        after_absence(turn.innings, name)
+      } else if is_in_time {
+        after_change(turn.innings, entry) else turn.innings
       } else {
         turn.innings
       }
@@ -129,6 +131,12 @@ pub fn Game.apply(edit self, entry: Entry) -> Bool {
     :ball(_) | :innings(_) | :end => false
     :overs(_) if result => true
     else => old @has_new_overs
+  }
+
+  claim @has_just_played == match entry {
+    :ball(_) | :innings(_) => result
+    :end => false
+    else => old @has_just_played
   }
 
   claim @bowler == match entry {
@@ -202,11 +210,24 @@ spec fn Game.is_same_match_as(self, other: Game) -> Bool {
 // There are two batters in, balls to come and runs to get.
 pub spec fn Game.has_open_innings(self) -> Bool {
   turn = @turns.last() else return false
+  side = turn.innings
   not @has_ended
-    and not turn.innings.is_all_out()
-    and (if turn.overs is some(overs) { turn.innings.valid_balls < 6 * overs } else { true })
+    and side.batters.get(side.striker)?.status is some(:batting)
+    and side.batters.get(side.non_striker)?.status is some(:batting)
+    and has_balls_and_target_left(turn)
+}
+
+spec fn has_balls_and_target_left(turn: Turn) -> Bool {
+  (if turn.overs is some(overs) { turn.innings.valid_balls < 6 * overs } else { true })
     and (if turn.target is some(target) { turn.innings.total < target } else { true })
 }
+
+spec fn Game.is_open_to_changes(self) -> Bool {
+  @has_just_played and @turns.last() is some(turn) and has_balls_and_target_left(turn)
+}
+
+// No batter line can bring the match back to life.
+pub spec fn Game.is_over_for_good(self) -> Bool { @is_over() and not @has_just_played }
 
 // Play has ended, or the chase has, or a side is still behind after its second innings.
 pub spec fn Game.is_over(self) -> Bool {
@@ -243,16 +264,16 @@ fn after_ball(before: Innings, bowler: Text?, delivery: Delivery) -> Innings {
   innings
 }
 
-fn after_bringing_in(before: Innings, name: Str) -> Innings {
+// It's none if the change can't be made.
+fn after_change(before: Innings, change: Entry) -> Innings? {
   var innings = copy before
-  _ = innings.bring_in(name)
-  innings
-}
+  is_made = match change {
+    :batter(name) => innings.bring_in(name)
+    :absent(name) => innings.mark_absent(name)
+    else => false
+  }
 
-fn after_absence(before: Innings, name: Str) -> Innings {
-  var innings = copy before
-  _ = innings.mark_absent(name)
-  innings
+  if is_made { innings } else { none }
 }
 
 fn Game.can_change_batters(self) -> Bool {

@@ -82,12 +82,47 @@ pub type Innings {
   claim every at, batter in @batters {
     if batter.status is :batting { at == @striker or at == @non_striker }
   }
-  // Nobody scores or faces a ball before coming in.
+  // Nobody scores, faces a ball or is hurt before coming in.
   claim every batter in @batters {
-    if batter.status is :waiting | :absent { batter.runs == 0 and batter.balls == 0 }
+    if batter.status is :waiting | :absent { is_unused(batter) }
+  }
+  claim every batter in @batters {
+    if batter.status is :hurt { not batter.hurt_on.is_empty() }
+  }
+  // The last partnership is between the two who are in.
+  claim if @batters[@striker].status is :batting and @batters[@non_striker].status is :batting {
+    @partnerships.last() is some(stand)
+      and ((stand.first, stand.second) == (@striker, @non_striker)
+        or (stand.first, stand.second) == (@non_striker, @striker))
+  }
+  // Whoever has just left is off the field. Either a new partnership has yet to have a ball, or
+  // nobody has taken that end.
+  claim if @just_left is some(left) {
+    left < @batters.size
+      and @batters[left].status is :hurt | :out(_)
+      and if left == @striker or left == @non_striker {
+        @batters[@striker].status is :batting or @batters[@non_striker].status is :batting
+      } else {
+        @batters[@striker].status is :batting
+          and @batters[@non_striker].status is :batting
+          and @partnerships.last() is some(stand)
+          and (stand.runs, stand.balls) == (0, 0)
+          and @batters.get(stand.second) is some(newcomer)
+          and (is_unused(newcomer) or not newcomer.hurt_on.is_empty())
+      }
+  }
+  // Nothing has happened before the first ball.
+  claim if @over.is_empty() {
+    @just_left is none
+      and (every batter in @batters { is_unused(batter) })
+      and every stand in @partnerships { stand.runs == 0 and stand.balls == 0 }
   }
   // Six valid balls make an over, and it's kept until the next one has a delivery.
   claim valid_in(@over) == @valid_balls % 6 or (valid_in(@over) == 6 and @valid_balls % 6 == 0)
+
+spec fn is_unused(batter: Batter) -> Bool {
+  batter.runs == 0 and batter.balls == 0 and batter.hurt_on.is_empty()
+}
 
 spec fn valid_in(over: [Bowled]) -> Int { over.count(ball => ball.delivery.call is :fair) }
 
@@ -145,13 +180,31 @@ pub fn Innings.bowl(edit self, bowler: Text?, delivery: Delivery) {
     batter.runs == (old @batters)[at].runs + if at == old @striker { delivery.runs } else { 0 }
   }
 
+  // Only the striker faces it, whoever leaves or comes in.
+  claim every at, batter in @batters {
+    has_faced = at == old @striker and delivery.call is :fair | :no_ball
+    batter.balls == (old @batters)[at].balls + if has_faced { 1 } else { 0 }
+  }
+
+  // Nobody bats while out, absent or hurt, or returns from any of those by a ball.
+  claim every at, batter in old @batters {
+    if batter.status is :out(_) | :absent | :hurt { @batters[at] == batter }
+  }
+
+  claim @just_left == delivery.dismissal.map(out => if out.is_non_striker {
+    old @non_striker
+  } else {
+    old @striker
+  })
+
   // The batter whom the dismissal names is out or hurt, and nobody else is. The next comes in.
+  spec next = (old @batters).find_where(batter => batter.status is :waiting)
   claim every at, batter in @batters {
     if delivery.dismissal is some(dismissal)
         and at == (if dismissal.is_non_striker { old @non_striker } else { old @striker }) {
       batter.status
         == if dismissal.way is :hurt { :hurt } else { :out(Wicket { dismissal, bowler }) }
-    } else if delivery.dismissal is not none and at == (old self).next_in() {
+    } else if delivery.dismissal is not none and at == next {
       batter.status is :batting
     } else {
       batter.status == (old @batters)[at].status
@@ -160,7 +213,6 @@ pub fn Innings.bowl(edit self, bowler: Text?, delivery: Delivery) {
 
   // The batters swap ends each time that they cross, and between overs. The next in the order
   // stands wherever the one who left would have.
-  spec next = (old self).next_in()
   claim if (crossings(delivery) % 2 == 1) != (delivery.call is :fair and @valid_balls % 6 == 0) {
     @striker == @in_place_of(old @non_striker, next)
       and @non_striker == @in_place_of(old @striker, next)
@@ -204,19 +256,89 @@ pub fn Innings.bowl(edit self, bowler: Text?, delivery: Delivery) {
 // The named batter comes in for the one who has just left, in place of whoever else was going to.
 // Returns false, and changes nothing, if that can't be.
 pub fn Innings.bring_in(edit self, name: Str) -> Bool {
+  // It takes someone who has yet to bat, or was hurt on an earlier ball.
+  spec named = (old @batters).find_where(batter => batter.name == name)
+  spec passed_over = (old self).newcomer()
+  claim result
+    == (old @just_left is some(left)
+      and named is some(at)
+      and at != left
+      and (at == passed_over or (old @batters)[at].status is :waiting | :hurt))
+  claim result or identical(self, old self)
+  claim @has_same_figures_as(old self)
+
+  // That batter is in, at the end that was left, and only the one who's passed over goes back.
+  claim if result and named is some(arriving) {
+    spec is_at_strikers_end = old @striker == passed_over or old @striker == old @just_left
+    (@striker, @non_striker)
+      == if is_at_strikers_end { (arriving, old @non_striker) } else { (old @striker, arriving) }
+  }
+
+  claim every at, batter in @batters {
+    batter.status
+      == if result and at == named {
+        :batting
+      } else if result and at == passed_over {
+        if batter.hurt_on.is_empty() { :waiting } else { :hurt }
+      } else {
+        (old @batters)[at].status
+      }
+  }
+
+  // Nobody comes back from being out or absent.
+  claim every at, batter in old @batters {
+    if batter.status is :out(_) | :absent { @batters[at] == batter }
+  }
+
   left = @just_left else return false
   at = @position_of(name) else return false
   newcomer: Size? = if @is_all_out() { none } else { @partnership().second }
   if at == newcomer { return true }
   if at == left or @batters[at].status is not :waiting | :hurt { return false }
 
-  if newcomer is some(passed_over) { @call_back(passed_over) }
+  if newcomer is some(other) { @call_back(other) }
   @send_in(at)
   true
 }
 
 // Returns false, and changes nothing, if the player has batted or is already absent.
 pub fn Innings.mark_absent(edit self, name: Str) -> Bool {
+  spec named = (old @batters).find_where(batter => batter.name == name)
+  spec was_new = named is some(at) and (old self).has_just_started(at)
+  claim result == (named is some(at) and (was_new or (old @batters)[at].status is :waiting))
+  claim result or identical(self, old self)
+  claim @has_same_figures_as(old self)
+
+  // If the player had just come in, the next takes that end. Nobody else is affected.
+  spec next = if was_new {
+    (old @batters).find_where(batter => batter.status is :waiting)
+  } else {
+    none
+  }
+
+  claim every at, batter in @batters {
+    batter.status
+      == if result and at == named {
+        :absent
+      } else if at == next {
+        :batting
+      } else {
+        (old @batters)[at].status
+      }
+  }
+
+  claim if old @striker != named {
+    @striker == old @striker
+  } else if next is some(at) {
+    @striker == at
+  }
+
+  claim if old @non_striker != named {
+    @non_striker == old @non_striker
+  } else if next is some(at) {
+    @non_striker == at
+  }
+
   at = @position_of(name) else return false
   is_replaced = @is_new_to_crease(at)
   if is_replaced { @call_back(at) }
@@ -245,6 +367,10 @@ fn Innings.next_in(self) -> Size? { @batters.find_where(batter => batter.status 
 
 // The batter takes whichever end is empty, and a partnership begins.
 fn Innings.send_in(edit self, arriving: Size) {
+  require (@batters[@striker].status is :batting) != (@batters[@non_striker].status is :batting)
+  proved require arriving < @batters.size and arriving != @just_left
+  proved require @batters[arriving].status is :waiting | :hurt
+
   takes_strike = @batters[@striker].status is not :batting
   staying = if takes_strike { @non_striker } else { @striker }
   if takes_strike { @striker = arriving } else { @non_striker = arriving }
@@ -254,12 +380,38 @@ fn Innings.send_in(edit self, arriving: Size) {
 
 // Leaves things as if the batter, who has been in for no ball, hadn't come in.
 fn Innings.call_back(edit self, newcomer: Size) {
+  proved require newcomer == @newcomer() or @has_just_started(newcomer)
+
   edit batter = @batters[newcomer]
   batter.status = if batter.hurt_on.is_empty() { :waiting } else { :hurt }
   _ = @partnerships.pop()
   if @just_left is some(left) {
     if @striker == newcomer { @striker = left } else { @non_striker = left }
   }
+}
+
+// Whoever came in for the batter who has just left.
+spec fn Innings.newcomer(self) -> Size? {
+  left = try @just_left
+  if left == @striker or left == @non_striker { none } else { @partnerships.last()?.second }
+}
+
+// It's an opener before the first ball, or a newcomer who hasn't batted before.
+spec fn Innings.has_just_started(self, at: Int) -> Bool {
+  batter = @batters.get(at) else return false
+  batter.status is :batting and (@over.is_empty() or (@newcomer() == at and is_unused(batter)))
+}
+
+// Only who's batting, and with whom, may differ.
+spec fn Innings.has_same_figures_as(self, other: Innings) -> Bool {
+  (@team, @total, @wickets, @valid_balls)
+      == (other.team, other.total, other.wickets, other.valid_balls)
+    and (@extras, @bowlers, @over) == (other.extras, other.bowlers, other.over)
+    and @just_left == other.just_left
+    and @batters.size == other.batters.size
+    and every at, batter in @batters {
+      batter == Batter { ..other.batters[at], status: batter.status }
+    }
 }
 
 // How many times the batters passed each other.
