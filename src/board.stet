@@ -83,7 +83,6 @@ fn apply_terms(edit game: Game, step: [Line]) {
 
   for at, line in step {
     invariant identical(after_lines(old game, step[..at], true), some(game))
-    invariant has_same_innings(game, old game)
 
     if line.acts_last() { _ = game.apply(line.entry) }
   }
