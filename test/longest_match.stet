@@ -18,7 +18,11 @@ fn wait_for(terminal: net.Conn, edit screen: tui.Pane, text: Str) {
 // The longest Test had 5,447 balls, and four of these innings have 6,000.
 fn innings(team: Str, last_ball: Str) -> Text {
   over = "bowler: Khan\n0\n1\n0\n0\n2\n0\n"
-  "innings: {team}\n{over.repeat(249)}0\n0\n0\n0\n0\n{last_ball}\n"
+
+  // The striker is hurt in every third over, and whichever of three batters is off comes in.
+  injury = "retired hurt\nbatter: No. 1\nbatter: No. 2\nbatter: No. 3\n"
+  three_overs = over.replace("2\n", "2\n{injury}") + over + over
+  "innings: {team}\nabsent: No. 11\n{three_overs.repeat(83)}0\n0\n0\n0\n0\n{last_ball}\n"
 }
 
 fn match_notes(last_ball: Str) -> Text {
