@@ -77,6 +77,8 @@ pub type Innings {
   claim @valid_balls == @partnerships.sum(partnership => partnership.balls)
   // The wickets are the batters who are out.
   claim @wickets == @batters.count(batter => batter.status is :out(_))
+  // Someone is always left not out.
+  claim @wickets < @batters.size
   // The two ends have different players, and nobody else is batting.
   claim @striker != @non_striker and @striker < @batters.size and @non_striker < @batters.size
   claim every at, batter in @batters {
@@ -184,6 +186,12 @@ pub fn Innings.bowl(edit self, bowler: Text?, delivery: Delivery) {
   claim every at, batter in @batters {
     has_faced = at == old @striker and delivery.call is :fair | :no_ball
     batter.balls == (old @batters)[at].balls + if has_faced { 1 } else { 0 }
+  }
+
+  // An injury is recorded against its batter alone, with the score after the ball.
+  claim every at, batter in @batters {
+    is_hurt = at == @just_left and batter.status is :hurt
+    batter.hurt_on == (old @batters)[at].hurt_on + if is_hurt { [batter.runs] } else { [] }
   }
 
   // Nobody bats while out, absent or hurt, or returns from any of those by a ball.
