@@ -17,7 +17,7 @@ The screen is laid out for 80 columns and 24 rows, or more.
 | `1` `2` `3` | show the scorecard, the partnerships or the list of balls |
 | `↑` `↓` | scroll, or select a ball in the list |
 | `v` | shows an earlier innings |
-| `e` `i` `x` | correct the selected ball, insert one after it, or remove it. Unless you've selected another, that's the latest ball |
+| `e` `i` `x` | correct the selected ball, insert one after it, or remove it. Unless you've selected another, that's the latest ball. They work on `bowler`, `batter` and `absent` lines too |
 | `q` | quits |
 
 ## The notes
@@ -43,6 +43,7 @@ Each ball is a line, with the runs off the bat, then any extras, and then any di
 | `caught Reid`, `stumped Reid`, `1 run out Reid` | one that may name a fielder |
 | `retired`, `dead retired`, `dead pen` | a retirement or a penalty when no ball was bowled |
 | `0 retired`, `1 retired` | a ball, and then a retirement |
+| `retired hurt`, `1 retired hurt non-striker` | an injury, which is written as `retired` is, but is no wicket |
 | `run out non-striker` | the batter who wasn't facing that ball is out |
 | `caught Reid crossed` | the batters had crossed on a run that didn't count |
 
@@ -50,6 +51,8 @@ Each ball is a line, with the runs off the bat, then any extras, and then any di
 |-|-|
 | `innings: TEAM = NAME, NAME, …` | An innings begins, and closes the one before. List the whole side in batting order, or give just the team for eleven numbered batters. |
 | `bowler: NAME` | This bowler bowls until the next such line. |
+| `batter: NAME` | This batter comes in for the one who has just left. |
+| `absent: NAME` | This player won't bat in this innings. |
 | `match: TITLE`, `two innings` | The title, and that each side bats twice. They go before the first innings. |
 | `overs: N`, `target: N` | The overs allowed from here on, and a revised target for the last innings. |
 | `end` | Play ends, as a draw or with no result if nobody has won. |
@@ -60,10 +63,33 @@ A side that a `target` line puts at or past its target wins by runs. The margin 
 
 A comment is never shown, even while its line is being corrected. The saved line is what you typed, followed by the old comment as it was. An inserted line has only what you typed.
 
+## Injuries, absences and the batting order
+    innings: Town = Ames, Bell, Cole, Dean, Eden
+    absent: Eden
+    4
+    retired hurt      # Ames goes off on 4, and Cole comes in
+    bowled
+    batter: Ames      # Ames resumes on 4, ahead of Dean
+
+**Retiring hurt** follows the rules of `retired`, but it's no wicket. The scorecard says "retired hurt", with the batter's figures. The partnership ends with "hurt" in place of its fall, and the next has the same wicket number.
+
+**Who comes in.** When a batter leaves, the next is the first in the list who hasn't batted and isn't absent. A `batter` line after that ball brings in someone else at the same end, who either hasn't batted, or retired hurt on an earlier ball. Nobody resumes without such a line, and one who does keeps the same figures and the same row. If several lines can apply, the last decides, and whoever is passed over is left as before. The scorecard has batters in the order that they first came in, and "To bat" has the rest in the list's order.
+
+**Absence** is for someone who hasn't batted. If they've only just come in for the first time, on the ball or `innings` line before, the next takes their end. They leave "To bat", and are below those who batted, as "absent".
+
+**Running out of batters.** When nobody comes in, the side is all out, however few wickets have fallen. So a `batter` line that brings back an injured player keeps the innings and the match alive. Wickets in hand, and the margin of a win, still count the injured and the absent. Each innings starts afresh.
+
+**When they're shown.** A `batter` or `absent` line is shown with the ball or `innings` line before it, so nothing gives it away sooner. It acts as if it came directly after that, whatever `bowler`, `overs` or `target` lines are between.
+
+**Mistakes.** A name that isn't in that innings' list is refused, by line number at the start, or in the dialog. So is either line before the first innings. A line that can't apply changes nothing, and the list of balls marks it "not counted". That covers a batter who's out, absent or already batting, a `batter` line when nobody has just left, and an innings that its overs, its target or `end` has closed.
+
+**Talking points.** The side panel reports an injury when it would a wicket, and either point says who is resuming, and on what score. A collapse counts only real wickets, and all the runs between them. A milestone isn't news again because its batter has resumed.
+
 ## Limits
 - `pen` alone is a ball of the over. Write `dead pen` if none was bowled.
 - Any 4 or 6 off the bat is a boundary, even if it was run.
-- Retired hurt can't be written yet. `retired` costs a wicket, and that batter can't come back.
+- `retired` without `hurt` costs a wicket, and that batter can't come back.
+- A `batter` line can't change the openers. List them first in the `innings` line.
 - It takes an `overs` line to decide a chase against the batting side, so if that side is behind, just `target` and then `end` is no result. A `target` after the chase's last ball is ignored with no warning, unless it comes with the `overs` line which ended that chase.
 - Fielders aren't checked against a list. The slip `run out non-stirker` gives the striker out, and `run out WD Reid` isn't a wide.
 - A ball stays with the bowler that the notes name. If a correction moves the end of an over, a bowler can be left with five balls of it.
@@ -75,15 +101,18 @@ A comment is never shown, even while its line is being corrected. The saved line
 **The score**
 - An innings' total is its batters' runs plus its extras, and is also the sum of its partnerships. Runs off the bat go to the striker alone.
 - A wide, a no-ball or a dead ball never adds to the count of balls, any other ball that counts adds one, and six of those make an over.
-- The batters swap ends each time that they cross, and between overs. The batter whom a dismissal names is out, and nobody else. The next in the order takes the end that the one who's out reached.
+- The batters swap ends each time that they cross, and between overs. The batter whom a dismissal or an injury names leaves, and nobody else. The first in the list who's still to bat takes the end that they reached.
+- A side's wickets are its batters who are out, and an injury adds none. A ball adds the same to each batter's runs and balls whether or not anyone is hurt, and a `batter` or `absent` line changes nobody's figures.
+- Nobody scores or faces a ball while out, absent or retired hurt. Nobody comes back from being out or absent, and only a `batter` line with their name brings back someone who's hurt.
+- A `batter` or `absent` line counts just when the rules above allow it. A `batter` line puts its batter at the end that was left, and whoever is passed over is still to bat, or still hurt. The next in the list takes the end of a new batter who's absent. Both lines act before the `bowler`, `overs` and `target` lines that they're shown with.
 - Each shown ball is bowled once, in order, in the innings that it's listed under and by the bowler last named. It's bowled as it was read, except that nobody is out on the ball that wins the match. The list of balls has each one once, and an innings' runs and valid balls are the sum of those that count there.
-- A ball counts just when play hasn't ended, and its innings has wickets, balls and any target left. A chase is for one more than the side is behind, until a `target` line changes that. Once a match is over, no line changes it, except for a `target` that comes with the `overs` line which ended it. Side by side, those two lines give the same result in either order.
+- A ball counts just when play hasn't ended, and its innings has two batters in, and balls and any target left. A chase is for one more than the side is behind, until a `target` line changes that. Once a match is over, no line changes it, except for a `batter` or `absent` line that's shown with the play which ended it, or a `target` that comes with the `overs` line which did. Side by side, `overs` and `target` give the same result in either order. No later step brings a finished match back to life.
 - A side wins by wickets only by reaching a target of at least one run on a ball. One that a `target` line puts at or past its target wins by its total, less the score that would have tied. A tie is a chase that ends one run short of its target, and a chasing side that loses does so by the number of runs that it needed to tie. The margin of an innings victory is the difference between the sides.
 
 **Corrections and spoilers**
 - The board, which holds every figure and talking point, is always what the lines shown so far would give if played from the start. So a correction updates everything after it, and nothing on the board depends on a line that's still to come.
 - A step forward or back shows or hides exactly one ball, `innings` line or `end` line.
-- A correction is accepted just when it's a removal, or the new line reads as a ball or a bowler. It puts in that one line, or makes the old one a comment. It leaves every other line as it was, and shows no more of the notes. A line that had a comment still ends with it.
+- A correction is accepted just when it's a removal, or the new line reads as a ball, a bowler, or a `batter` or `absent` line with a name from that innings' list. It puts in that one line, or makes the old one a comment. It leaves every other line as it was, and shows no more of the notes. A line that had a comment still ends with it.
 
 **Saving**
 - Notes that were read are written back byte for byte. If saved notes are accepted when they're next opened, they have the same lines with the same meanings.
@@ -97,15 +126,16 @@ These proofs stop at the board and at the text that's passed to be saved. They c
 
 ## What's checked at run time
 - Before each save, that someone has permission to write the file, and that it still holds what the program read or tried to save. It's proved that a save makes these checks, but another program's change to the file or its mode in the instant after them would be lost.
-- That the line being replaced or removed has been shown, and is a ball or a bowler.
+- That the line being replaced or removed has been shown, and is a ball or a `bowler`, `batter` or `absent` line.
+- That a batter who comes in has an empty end to go to, and a partner at the other.
 - Arithmetic and indexes that aren't proved safe.
 
 ## What's only tested
 - What a line of the notes means, which notes are refused, and that corrected notes are still accepted.
-- The limit that an `overs` line sets, and on which innings. Also balls faced, boundaries, kinds of extra, bowling figures, rates, who wins by an innings, and the number of wickets in a win. A plain scorer checks these figures, apart from the rates, after each line of generated matches. Those have every kind of line, several bowlers, and one or two innings a side.
+- The limit that an `overs` line sets, and on which innings. Also the order of the scorecard, each partnership's number and how it ended, boundaries, kinds of extra, bowling figures, rates, who wins by an innings, and the number of wickets in a win. A plain scorer checks these figures, apart from the rates, after each line of generated matches. Those have every kind of line, several bowlers, and one or two innings a side.
 - Finding the facts, giving them topics and wording them, and that a minor point waits three balls. Each point in generated matches is checked against a plain count, and against the words of the earlier ones. That a fact is never missed is only tested by examples.
-- The keys, the figures beside each ball in the list, and drawing the screen from the board. The tests compare the screens of matches that differ only in their future, add up the scorecard as it's drawn, and press keys at random.
+- The keys, the figures beside each ball in the list, its marks on `batter` and `absent` lines, and drawing the screen from the board. The tests compare the screens of matches that differ only in their future, add up the scorecard as it's drawn, and press keys at random.
 - That no comment is ever on the screen, and that a corrected line keeps the spaces before its comment. The tests press the same keys in matches with and without comments.
 - That the scorecard has each name in full, for names of up to 16 letters.
 - That a save which is due happens, and survives a failing disk or a power cut, and that unsaved corrections are printed.
-- A 6,000-ball match, which is played through the built program.
+- A 6,000-ball match with injuries and absences, which is played through the built program.
