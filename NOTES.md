@@ -1,7 +1,9 @@
 # Notes
 
 ## Open questions about the spec
-None.
+- Should an undo quote a line that the replay has gone back past? The ticket has the bottom row say
+  what was undone, wherever the replay is, but that would break rules 5 and 13. So there it only
+  says "Undone: a correction further on in the notes."
 
 ## Rules that must always hold
 1. The team's total is the batters' runs plus the extras.
@@ -19,6 +21,8 @@ None.
 12. Nobody bats while out, absent or retired hurt.
 13. Nothing on the screen gives away an injury, an absence or a change of order before its line is
     shown.
+14. Undoing every correction leaves the notes as they were when I opened them, byte for byte.
+15. An undo changes only the line that its correction did.
 
 ## Other rules
 - No figure on a ball's line is above 99, and overs and targets go from 1 to 1,000,000.
@@ -46,6 +50,13 @@ None.
 - Only balls and `bowler`, `batter` and `absent` lines that have been shown can be corrected. Play
   waits while that's typed.
 - A removed line stays in the file as a comment.
+- An undo quotes its lines without their comments, and stepping back clears that message.
+- After an undo, the same ball is next, unless it's the one that was undone. So a removed ball comes
+  back as shown if the ball before it is. The selection stays on its line, or goes to the one before
+  if that's taken out.
+- A correction that leaves its line as it was still counts as one to undo.
+- A file counts as read-only from the start if nobody had permission to write it at any save so far.
+  With any other file, undoing the last correction is saved, or reported as not saved.
 - A file that something else has changed is never overwritten. If corrections still can't be saved
   at the end, the corrected notes are printed, and the exit code is 1.
 - A `bowler`, `overs` or `target` line is shown along with the ball before it, and the side's list
