@@ -3,9 +3,14 @@
 import ./board { Board }
 import ./notes { Line }
 
+// What a correction did to the line at `at`. It has no `original` if it inserted that line.
+type Change { at: Size, original: Line? }
+
 // The screen copies its state for every key, and Frozen makes that cheap.
 pub type Replay {
   lines: Frozen<List<Line>>,
+  // The corrections that can be undone, oldest first.
+  changes: Frozen<List<Change>>,
   // How many lines have been shown.
   pub readonly shown: Size,
   pub readonly board: Frozen<Board>,
@@ -28,15 +33,19 @@ pub fn Replay.new(take lines: List<Line>) -> Replay {
   claim result.lines[..result.shown].all(line => not is_play(line))
 
   first_event = lines.find_where(line => line.is_event()) else lines.size
-  showing(Frozen.of(lines), first_event)
+  showing(Frozen.of(lines), Frozen.of([]), first_event)
 }
 
-fn showing(take lines: Frozen<List<Line>>, shown: Size) -> Replay {
+fn showing(
+  take lines: Frozen<List<Line>>,
+  take changes: Frozen<List<Change>>,
+  shown: Size,
+) -> Replay {
   require shown <= lines.size
   proved require shown == lines.size or is_play(lines[shown])
 
   board = Frozen.of(Board.of(lines[..shown]))
-  Replay { lines, shown, board }
+  Replay { lines, changes, shown, board }
 }
 
 // Shows the next event. Returns false if the notes have run out.
@@ -52,7 +61,7 @@ pub fn Replay.forward(edit self) -> Bool {
   claim old @board.panel.points.size <= @board.panel.points.size <= old @board.panel.points.size + 1
 
   if @shown == @lines.size { return false }
-  self = showing(@lines, notes.end_of_step(@lines, @shown))
+  self = showing(@lines, @changes, notes.end_of_step(@lines, @shown))
   true
 }
 
@@ -64,7 +73,7 @@ pub fn Replay.back(edit self) -> Bool {
   claim if result { @lines[@shown..old @shown].count(is_play) == 1 }
 
   latest = @lines[..@shown].find_last_where(line => line.is_event()) else return false
-  self = showing(@lines, latest)
+  self = showing(@lines, @changes, latest)
   true
 }
 
@@ -84,8 +93,8 @@ pub fn Replay.correct(edit self, at: Size, take line: Line) {
   claim @shown == old @shown
 
   var lines = copy @lines[..]
-  lines[at] = line
-  self = showing(Frozen.of(lines), @shown)
+  change = Change { at, original: replace(edit lines[at], line) }
+  self = showing(Frozen.of(lines), Frozen.of(@changes[..] + [change]), @shown)
 }
 
 pub fn Replay.insert_after(edit self, at: Size, take line: Line) {
@@ -97,7 +106,30 @@ pub fn Replay.insert_after(edit self, at: Size, take line: Line) {
 
   var lines = copy @lines[..]
   lines.insert(at + 1, line)
-  self = showing(Frozen.of(lines), @shown + 1)
+  change = Change { at: at + 1, original: none }
+  self = showing(Frozen.of(lines), Frozen.of(@changes[..] + [change]), @shown + 1)
+}
+
+// It has no text, since the replay may have gone back past that line.
+pub data Undone { line: Size, was_inserted: Bool }
+
+// Takes back the latest correction, and returns none if there's none left.
+pub fn Replay.undo(edit self) -> Undone? {
+  change = try @changes.last()
+  var lines = copy @lines[..], shown = @shown
+  if change.original is some(original) {
+    lines[change.at] = original
+  } else {
+    _ = lines.remove(change.at)
+    if change.at < shown { shown -= 1 }
+  }
+
+  // If the next ball has gone, the lines that came with it now belong to the ball before.
+  if shown < lines.size and not lines[shown].is_event() { shown = notes.end_of_step(lines, shown) }
+
+  undone = Undone { line: change.at, was_inserted: change.original is none }
+  self = showing(Frozen.of(lines), Frozen.of(copy @changes[..@changes.size - 1]), shown)
+  undone
 }
 
 // This has the lines that are still to come, so it's only for saving.

@@ -32,3 +32,39 @@ test "a correction to the first innings changes the result" {
   replay.insert_after(2, Line.parse("5wd"))
   expect replay.board.game.outcome() is none and replay.board.game.turns[1].runs_needed() == 3
 }
+
+test "corrections are undone from the latest to the first" {
+  var replay = replay_of("innings: T; 4; 1; 2")
+  replay.play_to_end()
+  opened = copy replay
+  replay.insert_after(1, Line.parse("wd"))
+  with_wide = copy replay
+  replay.correct(4, Line.parse("6"))
+  expect replay.undo() == Undone { line: 4, was_inserted: false } and replay == with_wide
+  expect replay.undo() == Undone { line: 2, was_inserted: true } and replay == opened
+  expect replay.undo() is none and replay == opened
+}
+
+test "undoing a correction that's further on shows no more balls" {
+  var replay = replay_of("innings: T; 4; 1; 2"), plain = copy replay
+  replay.play_to_end()
+  replay.insert_after(2, Line.parse("wd"))
+  replay.correct(4, Line.parse("6"))
+  while replay.total() != 4 { _ = replay.back() }
+  expect replay.undo() is not none and replay.undo() is not none
+  expect plain.forward() and plain.forward() and replay == plain
+}
+
+test "if an undo takes away the next ball, the lines after it join the ball before" {
+  var replay = replay_of("innings: T; bowled; bowler: K; batter: No. 5; 2")
+  expect replay.forward() and replay.forward()
+  before = copy replay
+  if each(true, false) {
+    replay.insert_after(1, Line.parse("wd"))
+  } else {
+    replay.correct(2, Line.parse("wd"))
+  }
+
+  expect replay.back() and replay.shown == 2
+  expect replay.undo() is not none and replay == before
+}
