@@ -2,7 +2,8 @@
 import ./board { Row }
 import ./correction { Action, Correction, can_change }
 import ./innings { balls_per_over }
-import ./replay { Replay }
+import ./notes { Line }
+import ./replay { Replay, Undone }
 import ./words
 
 // The time between balls.
@@ -10,6 +11,8 @@ pub type Pace = Duration where it > 0s, "has to be more than 0s"
 
 // The steps that + and - go through.
 const paces: List<Pace> = [100ms, 250ms, 500ms, 1s, 2s, 3s, 5s, 10s, 20s, 40s]
+
+const undone_prefix = "Undone: "
 
 pub table Page | title: Str {
   scorecard    | "Scorecard"
@@ -61,6 +64,9 @@ pub fn App.next_ball(edit self) -> Bool {
 
 pub fn App.previous_ball(edit self) -> Bool {
   @is_playing = false
+
+  // An undo's message may quote the ball that's being taken back.
+  if @notice.starts_with(undone_prefix) { @notice.clear() }
   @replay.back()
 }
 
@@ -138,8 +144,35 @@ pub fn App.finish_correction(edit self) {
 
   uncounted = @replay.board.log.count(row => row.entry is :ball(_) and row.effect is :uncounted)
   @notice = if uncounted == 0 {
-    "Corrected."
+    "Corrected. Press u to undo."
   } else {
     "Corrected. Not counted, as the innings was over: {words.balls(uncounted)}."
   }
 }
+
+pub fn App.undo(edit self) {
+  before = copy @replay
+  undone = @replay.undo() else {
+    @notice = "Nothing to undo."
+    return
+  }
+
+  @saving = :due
+  if undone.was_inserted and @selected_line is some(selected) and selected >= undone.line {
+    @selected_line = selected - 1
+  }
+
+  @notice = undone_prefix + describe(undone, before.shown_lines(), @replay.shown_lines())
+}
+
+// It only has the lines that were shown before the undo and after it, so it gives nothing away.
+fn describe(undone: Undone, before: [Line], after: [Line]) -> Text {
+  corrected = before.get(undone.line) else return "a correction further on in the notes."
+  if undone.was_inserted { return "{quoted(corrected)} is taken out." }
+
+  original = quoted(after[undone.line])
+  if corrected.entry is :remark { return "{original} is back." }
+  "{quoted(corrected)} is {original} again."
+}
+
+fn quoted(line: Line) -> Text { "\"{line.without_comment()}\"" }

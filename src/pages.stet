@@ -33,6 +33,7 @@ pub fn show(edit state: App) {
   if ui.is_pressed(:char('e')) { state.begin_correction(:correct) }
   if ui.is_pressed(:char('i')) { state.begin_correction(:insert) }
   if ui.is_pressed(:char('x')) { state.begin_correction(:remove) }
+  if ui.is_pressed(:char('u')) { state.undo() }
   ball_log.dialog(edit state)
 }
 
