@@ -47,9 +47,16 @@ fn save_notes(edit state: State) {
 }
 
 // The commentary can't wait for a disk, so play goes on after a failure. The save is tried again at
-// the next correction, and at the end.
+// the next correction or undo, and at the end.
 fn save_if_due(edit state: State) {
   if state.app.saving is not :due { return }
+
+  // A read-only file never had the corrections, so once they're all undone there's nothing to save.
+  if state.file.is_untouched and not state.app.replay.has_corrections() {
+    state.app.saving = :saved
+    return
+  }
+
   save_notes(edit state) catch e { state.app.notice = "Not saved: {e}" }
 }
 

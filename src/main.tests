@@ -2,7 +2,10 @@
 import file_details
 import sockets { FakeSignals }
 import system { FakeDisk, FakeEnv, FakeLog, FakeStdin, FakeStdout }
+import tasks
 import unix { FakeTerminal }
+import extra/tui
+import ./desk { clear, down, up }
 
 const match_notes = "innings: Town = Ames, Bell\n2\n4\n6\n"
 
@@ -147,4 +150,119 @@ test "corrections that can't be saved are printed even if the terminal can't be 
   Stdin.after(1s, correction_keys)
   Stdin.after(2s, "q")
   expect main() == 1 and Stdout.out.contains(corrected_notes)
+}
+
+const three_balls = "innings: Town = Ames, Bell, Cole, Dean\nbowler: Khan\n4\n1\n2\n"
+
+// Shows the three balls, and corrects the 1 to a 6.
+const slip = "nn3{up}e{clear}6\r"
+
+// Runs main, and calls `watch` beside it half a second after the start.
+fn main_while(watch: fn()) -> u8 {
+  (code, _) = tasks.all(
+    () => main(),
+    () => {
+      _ = tasks.sleep(500ms)
+      watch()
+    },
+  )
+
+  code
+}
+
+// Waits a second, and returns what's then on the screen.
+fn next_screen() -> Text {
+  _ = tasks.sleep(1s)
+  var screen = tui.Pane.new(80, 24, 0)
+  _ = screen.push(Stdout.out)
+  screen.frame(0).text()
+}
+
+test "undoing every correction saves the bytes that were opened, at once" {
+  run_as_written()
+  opened = "innings: Town = Ames, Bell, Cole, Dean\r\nbowler: Khan\r\n  4\r\n1\r\n2"
+  Fs.files["match.txt"] = copy opened.bytes
+  Stdin.after(1s, "nn3{up}{up}e{clear}0\r{down}x\r{down}iwd\r")
+  Stdin.after(2s, "uuu")
+  Stdin.after(3s, "q")
+  code = main_while(() => {
+    expect next_screen().contains("Town 3/0")
+    expect Fs.files["match.txt"] == opened.replace("  4\r\n1", "0\r\n# removed: 1") + "\nwd"
+    expect next_screen().contains(`Undone: "0" is "4" again.`) and Fs.files["match.txt"] == opened
+  })
+
+  expect code == 0 and Fs.files["match.txt"] == opened
+}
+
+fn read_only_three_balls() {
+  Fs.files["match.txt"] = copy three_balls.bytes
+  file_details.chmod("match.txt", 0o444)
+  Fs.ignores_modes = each(true, false)
+}
+
+test "a read-only file has nothing left to save once every correction is undone" {
+  run_as_written()
+  read_only_three_balls()
+  Stdin.after(1s, slip)
+  Stdin.after(2s, "u")
+  Stdin.after(3s, "q")
+  code = main_while(() => {
+    expect next_screen().contains("Corrections not saved")
+    screen = next_screen()
+    expect screen.contains(`Undone: "6" is "1" again.`) and not screen.contains("not saved")
+  })
+
+  expect code == 0 and Log.lines.is_empty() and not Stdout.out.contains("innings: Town")
+  expect Fs.files["match.txt"] == three_balls
+}
+
+test "the corrections that are left are printed" {
+  run_as_written()
+  read_only_three_balls()
+  Stdin.after(1s, "{slip}{down}e{clear}3\ru")
+  Stdin.after(2s, "q")
+  code = main_while(() => {
+    expect next_screen().contains("Not saved: the notes file is read-only")
+  })
+
+  expect code == 1 and Stdout.out.contains(three_balls.replace("1", "6"))
+  expect Fs.files["match.txt"] == three_balls
+}
+
+test "a correction that reached a file which was read-only at first is taken out of it" {
+  run_as_written()
+  read_only_three_balls()
+  Stdin.after(1s, slip)
+  Stdin.after(2s, "{down}e{clear}3\r")
+  Stdin.after(3s, "uuq")
+  code = main_while(() => {
+    expect next_screen().contains("Corrections not saved")
+    file_details.chmod("match.txt", 0o644)
+    expect not next_screen().contains("not saved") and Fs.files["match.txt"] != three_balls
+  })
+
+  expect code == 0 and Fs.files["match.txt"] == three_balls
+}
+
+test "an undo that can't be saved is reported as a correction is" {
+  run_as_written()
+  Fs.files["match.txt"] = copy three_balls.bytes
+  Stdin.after(1s, slip)
+  Stdin.after(2s, "u")
+  Stdin.after(3s, "q")
+  corrected = three_balls.replace("1", "6")
+  code = main_while(() => {
+    expect next_screen().contains("Press u to undo") and Fs.files["match.txt"] == corrected
+    match each(0..3) {
+      0 => file_details.chmod("match.txt", 0o444)
+      1 => Fs.free_bytes = 0
+      else => Fs.files["match.txt"].extend("4\n")
+    }
+
+    screen = next_screen()
+    expect screen.contains("Corrections not saved") and screen.contains("Not saved: ")
+  })
+
+  expect code == 1 and Stdout.out.contains(three_balls)
+  expect Fs.files["match.txt"].starts_with(corrected)
 }

@@ -7,6 +7,8 @@ pub type NotesFile {
   // What the file may hold if nobody else has changed it. There's more than one after a save has
   // failed, since that may still have been written.
   expected: List<Frozen<Text>>,
+  // Whether no save has tried to write it yet. One that finds it read-only doesn't try.
+  pub readonly is_untouched: Bool = true,
 }
 
 pub type ChangedElsewhere {}
@@ -37,6 +39,7 @@ pub fn NotesFile.save(edit self, text: Str) {
 
   // In a read-only folder, the update would fail first, and not say that the file is read-only.
   refuse_if_read_only(@path)
+  @is_untouched = false
   @expected.push(Frozen.of(Text(text)))
   io.update(@path, wait: longest_wait, contents => {
     claim succeeds

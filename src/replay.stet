@@ -110,6 +110,8 @@ pub fn Replay.insert_after(edit self, at: Size, take line: Line) {
   self = showing(Frozen.of(lines), Frozen.of(@changes[..] + [change]), @shown + 1)
 }
 
+pub fn Replay.has_corrections(self) -> Bool { not @changes.is_empty() }
+
 // It has no text, since the replay may have gone back past that line.
 pub data Undone { line: Size, was_inserted: Bool }
 
