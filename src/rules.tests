@@ -243,6 +243,7 @@ type Step =
   | name_batter(Place)
   | add_absence(Place)
   | remove
+  | undo
 
 fn Step.keys(self) -> Text {
   match self {
@@ -257,7 +258,16 @@ fn Step.keys(self) -> Text {
     :name_batter(place) => "e{clear}batter: {batters[place]}\r"
     :add_absence(place) => "iabsent: {batters[place]}\r"
     :remove => "x\r"
+    :undo => "u"
   }
+}
+
+// The step's keys one at a time, on the list of balls, and then Esc in case a dialog refused them.
+// If no dialog opens, the letters are commands, and so the u of "caught" is an undo.
+fn Step.strokes(self) -> List<Text> {
+  keys = @keys()
+  strokes = if keys.starts_with(escape) { [keys] } else { keys.char_list().map(key => "{key}") }
+  ["3"] + strokes + [escape]
 }
 
 // The lines that no correction may touch.
@@ -299,6 +309,50 @@ test "so they do with every kind of line" (played: Match, shown: u8, steps: List
   expect_same_on_reopening(edit desk, steps)
 }
 
+// The model keeps a whole copy of the notes from before each correction.
+test "each undo brings back the notes from before a correction" (seed: u64, steps: List<Step>) {
+  set_time_limit(120s)
+  var rng = random.new(seed), earlier = List<Text>()
+  ending = if rng.below(2) == 0 { "\n" } else { "  # seen\r\n " }
+  opened = Match.eventful(seed).written().replace(";", ending)
+  var desk = Desk(opened)
+  desk.show_events(rng.below(20))
+  for key in steps.flat_map(step => step.strokes()) {
+    (before, was_open) = (desk.state.replay.whole_text(), desk.state.correction is not none)
+    _ = desk.press(key)
+    if key == "\r" and was_open and desk.state.correction is none {
+      earlier.push(before)
+    } else {
+      undone = if key == "u" and not was_open { earlier.pop() } else { none }
+      expect desk.state.replay.whole_text() == (undone else before)
+    }
+  }
+
+  for text in reverse earlier {
+    expect desk.press("u").contains("Undone: ") and desk.state.replay.whole_text() == text
+    _ = desk.press([left, right, "p", "v"][rng.below(4)])
+  }
+
+  expect desk.press("u").contains("Nothing to undo.") and desk.state.replay.whole_text() == opened
+}
+
+test "the screen after an undo is the same whatever was undone further on" (
+  first: List<Ball>,
+  futures: [(Ball, Ball, u8); 2],
+) {
+  set_time_limit(120s)
+  screens = futures.map(((ball, typed, choice)) => {
+    var desk =
+      Desk.at_end("innings: Town = {batters.join(", ")}{written(first)};0;{ball.written()}")
+    corrections: List<Step> = [:correct(typed), :insert(typed), :name_bowler(:khan), :remove]
+    _ = desk.press(corrections[Int(choice) % corrections.size].keys())
+    while desk.state.replay.shown > first.size + 1 { _ = desk.press(left) }
+    [desk.press("1u")] + desk.screens()
+  })
+
+  expect screens[0] == screens[1]
+}
+
 const comments: List<Text> = [
   "# out next ball",
   " #",
@@ -312,28 +366,26 @@ test "comments never show, and corrections keep each on its line" (seed: u64, st
   var rng = random.new(seed)
   ending = if rng.below(2) == 0 { "" } else { "\r" }
   lines = Match.drawn(seed).lines().map(line => line.text)
-  var added = lines.map(_ => comments[rng.below(comments.size)])
+  var added = lines.map(_ => comments[rng.below(comments.size)]), earlier = List<List<Text>>()
   var bare = Desk(lines.join(";")), commented = Desk(with_comments(lines, added, ending).join(";"))
   shown = rng.below(20)
   bare.show_events(shown)
   commented.show_events(shown)
 
   for step in steps + [:correct(:bowled)] {
-    // The first key opens any dialog.
-    keys = step.keys()
-    opening = if keys[0] is 'e' | 'i' | 'x' { 1 } else { 0 }
-    expect bare.press("3{keys[..opening]}") == commented.press("3{keys[..opening]}")
-    opened = copy bare.state.correction
-    expect bare.press(keys[opening..]) == commented.press(keys[opening..])
+    for key in step.strokes() {
+      opened = copy bare.state.correction
+      expect bare.press(key) == commented.press(key)
 
-    // The dialog stays open if it refuses a name.
-    if opened is some(correction)
-        and correction.action is :insert
-        and bare.state.correction is none {
-      added.insert(correction.line + 1, "")
+      // The dialog stays open if it refuses a name.
+      if key == "\r" and opened is some(correction) and bare.state.correction is none {
+        earlier.push(added)
+        if correction.action is :insert { added.insert(correction.line + 1, "") }
+      }
+
+      if key == "u" and opened is none and earlier.pop() is some(restored) { added = restored }
     }
 
-    expect bare.press(escape) == commented.press(escape)
     corrected = notes.parse(bare.state.replay.whole_text()).map(line => line.text)
     expect commented.state.replay.whole_text() == with_comments(corrected, added, ending).join("\n")
   }
@@ -357,6 +409,7 @@ const every_key: List<Text> = [
   "e",
   "i",
   "x",
+  "u",
   "\r",
   escape,
   clear,
