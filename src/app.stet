@@ -151,6 +151,10 @@ pub fn App.finish_correction(edit self) {
 }
 
 pub fn App.undo(edit self) {
+  // No undo is left out of the file, and none starts or stops the play.
+  claim identical(@replay, old @replay) or @saving is :due
+  claim @is_playing == old @is_playing
+
   before = copy @replay
   undone = @replay.undo() else {
     @notice = "Nothing to undo."

@@ -57,6 +57,11 @@ pub fn Correction.apply(self, edit replay: Replay) {
     replay.all_lines()[@line].text.bytes.ends_with(was[was.find_or_end('#')..])
   }
 
+  // It's one more correction to undo.
+  claim if succeeds {
+    replay.versions() == (old replay).versions() + [replay.all_lines()]
+  }
+
   // The lines that were still to come still are.
   claim replay.all_lines()[replay.shown..] == before[old replay.shown..]
 

@@ -49,6 +49,11 @@ fn save_notes(edit state: State) {
 // The commentary can't wait for a disk, so play goes on after a failure. The save is tried again at
 // the next correction or undo, and at the end.
 fn save_if_due(edit state: State) {
+  // A save is only skipped if the file and the notes are both as they were opened.
+  claim if (old state).app.saving is :due and state.app.saving is :saved {
+    save_notes returned _ or (state.file.is_untouched and state.app.replay.versions().size == 1)
+  }
+
   if state.app.saving is not :due { return }
 
   // A read-only file never had the corrections, so once they're all undone there's nothing to save.

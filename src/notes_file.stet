@@ -36,6 +36,7 @@ pub fn NotesFile.save(edit self, text: Str) {
   claim never uses files except [files.read, io.update]
   claim before io.update(path) { path.display() == (old @path).display() }
   claim if succeeds { io.update returned _ }
+  claim @is_untouched == (old @is_untouched and io.update never called)
 
   // In a read-only folder, the update would fail first, and not say that the file is read-only.
   refuse_if_read_only(@path)
