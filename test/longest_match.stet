@@ -1,5 +1,6 @@
 // Plays a match that's longer than any on record through the built program, PROGRAM, on a terminal
-// of its own. Then it corrects the last ball, and checks the screen and the file.
+// of its own. Then it corrects the last ball, makes a hundred more corrections and undoes those,
+// and checks the screen and the file.
 import exec
 import io
 import net
@@ -53,6 +54,10 @@ fn main() {
   wait_for(terminal, edit screen, "Need 1 run to win")
   terminal.add("e\x154\r".bytes)
   wait_for(terminal, edit screen, "City won by 10 wickets")
+  terminal.add("x\r{"iwd\r".repeat(99)}".bytes)
+  wait_for(terminal, edit screen, "as the innings was over: 98 balls")
+  terminal.add("u".repeat(100).bytes)
+  wait_for(terminal, edit screen, `Undone: "4" is back.`)
   terminal.add("q".bytes)
 
   // Read to the end, since it can't end while the terminal's buffer is full.
