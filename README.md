@@ -18,7 +18,21 @@ The screen is laid out for 80 columns and 24 rows, or more.
 | `↑` `↓` | scroll, or select a ball in the list |
 | `v` | shows an earlier innings |
 | `e` `i` `x` | correct the selected ball, insert one after it, or remove it. Unless you've selected another, that's the latest ball. They work on `bowler`, `batter` and `absent` lines too |
+| `u` | undoes the latest correction |
 | `q` | quits |
+
+## Undoing a correction
+`u` undoes the latest correction, whether it changed, inserted or removed a line. Press it again for the one before, and so on back to when the program started. It works on every page, in any innings and wherever the replay is, but not in a dialog. It doesn't ask first, and there's no redo.
+
+The line goes back to exactly what it was, and the figures follow. The replay stays where it is, and keeps playing if it was. The bottom row says what was undone:
+
+    Undone: "6" is "1" again.
+    Undone: "wd" is taken out.
+    Undone: "bowled" is back.
+
+If you've gone back past that line, quoting it would give it away, so the row only says "Undone: a correction further on in the notes."
+
+An undo is saved as a correction is. If the file was read-only from the start and every correction has been undone, there's nothing left to save, so nothing is printed and the exit code is 0.
 
 ## The notes
     match: Village final       # a comment
@@ -113,10 +127,12 @@ A comment is never shown, even while its line is being corrected. The saved line
 - The board, which holds every figure and talking point, is always what the lines shown so far would give if played from the start. So a correction updates everything after it, and nothing on the board depends on a line that's still to come.
 - A step forward or back shows or hides exactly one ball, `innings` line or `end` line.
 - A correction is accepted just when it's a removal, or the new line reads as a ball, a bowler, or a `batter` or `absent` line with a name from that innings' list. It puts in that one line, or makes the old one a comment. It leaves every other line as it was, and shows no more of the notes. A line that had a comment still ends with it.
+- Each accepted correction adds one to undo, and a refused one adds none. An undo gives the notes as they were before the latest correction that's left, and changes only one line. With none left, the text of the notes is what was read, byte for byte.
+- An undo hides no other line that was shown, and shows no ball, `innings` line or `end` line from the part of the notes that's still to come.
 
 **Saving**
 - Notes that were read are written back byte for byte. If saved notes are accepted when they're next opened, they have the same lines with the same meanings.
-- The program writes nothing but the notes, and always all their lines. A correction marks them as due to be saved, and a save marks them as saved only if it succeeds.
+- The program writes nothing but the notes, and always all their lines. A correction or an undo marks them as due to be saved, and a save marks them as saved only if it succeeds. They're marked as saved without one only if no correction is left and no save has tried to write the file.
 
 **Talking points**
 - A step brings at most one point. A new point is the weightiest of the unsaid facts that were found.
@@ -126,7 +142,7 @@ These proofs stop at the board and at the text that's passed to be saved. They c
 
 ## What's checked at run time
 - Before each save, that someone has permission to write the file, and that it still holds what the program read or tried to save. It's proved that a save makes these checks, but another program's change to the file or its mode in the instant after them would be lost.
-- That the line being replaced or removed has been shown, and is a ball or a `bowler`, `batter` or `absent` line.
+- That the line which a correction replaces or removes has been shown, and is a ball or a `bowler`, `batter` or `absent` line.
 - That a batter who comes in has an empty end to go to, and a partner at the other.
 - Arithmetic and indexes that aren't proved safe.
 
@@ -136,6 +152,7 @@ These proofs stop at the board and at the text that's passed to be saved. They c
 - Finding the facts, giving them topics and wording them, and that a minor point waits three balls. Each point in generated matches is checked against a plain count, and against the words of the earlier ones. That a fact is never missed is only tested by examples.
 - The keys, the figures beside each ball in the list, its marks on `batter` and `absent` lines, and drawing the screen from the board. The tests compare the screens of matches that differ only in their future, add up the scorecard as it's drawn, and press keys at random.
 - That no comment is ever on the screen, and that a corrected line keeps the spaces before its comment. The tests press the same keys in matches with and without comments.
+- The words of an undo's message, and that it quotes no comment and no line that's still to come. That a cancelled correction doesn't count, and that `u` undoes nothing in a dialog.
 - That the scorecard has each name in full, for names of up to 16 letters.
-- That a save which is due happens, and survives a failing disk or a power cut, and that unsaved corrections are printed.
-- A 6,000-ball match with injuries and absences, which is played through the built program.
+- That a save which is due happens, and survives a failing disk or a power cut, and that unsaved corrections are printed, but not those to a read-only file that were all undone.
+- A 6,000-ball match with injuries and absences, which is played through the built program, with a hundred corrections that are then undone.
