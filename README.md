@@ -119,24 +119,30 @@ A comment is never shown, even while its line is being corrected. The saved line
 - A side's wickets are its batters who are out, and an injury adds none. A ball adds the same to each batter's runs and balls whether or not anyone is hurt, and a `batter` or `absent` line changes nobody's figures.
 - Nobody scores or faces a ball while out, absent or retired hurt. Nobody comes back from being out or absent, and only a `batter` line with their name brings back someone who's hurt.
 - A `batter` or `absent` line counts just when the rules above allow it. A `batter` line puts its batter at the end that was left, and whoever is passed over is still to bat, or still hurt. The next in the list takes the end of a new batter who's absent. Both lines act before the `bowler`, `overs` and `target` lines that they're shown with.
-- Each shown ball is bowled once, in order, in the innings that it's listed under and by the bowler last named. It's bowled as it was read, except that nobody is out on the ball that wins the match. The list of balls has each one once, and an innings' runs and valid balls are the sum of those that count there.
-- A ball counts just when play hasn't ended, and its innings has two batters in, and balls and any target left. A chase is for one more than the side is behind, until a `target` line changes that. Once a match is over, no line changes it, except for a `batter` or `absent` line that's shown with the play which ended it, or a `target` that comes with the `overs` line which did. Side by side, `overs` and `target` give the same result in either order. No later step brings a finished match back to life.
-- A side wins by wickets only by reaching a target of at least one run on a ball. One that a `target` line puts at or past its target wins by its total, less the score that would have tied. A tie is a chase that ends one run short of its target, and a chasing side that loses does so by the number of runs that it needed to tie. The margin of an innings victory is the difference between the sides.
+- Each shown ball that counts is bowled once, in order, in the innings that it's listed under and by the bowler last named. It's bowled as it was read, except that nobody is out on the ball that wins the match. The list of balls has every shown ball once, and an innings' runs and valid balls are the sum of those that count there.
+- A ball counts just when play hasn't ended, two batters are in, the overs haven't run out and any target hasn't been reached.
+
+**The result**
+- A chase is for one more than the side is behind, until a `target` line changes that. Side by side, `overs` and `target` give the same result in either order.
+- Once a result is on the screen, playing on never brings the match back to life. Only two things can change a finished match: a `batter` or `absent` line that's shown with the play which ended it, and a `target` that comes with the `overs` line which ended it.
+- A side wins by wickets only by reaching a target of at least one run on a ball. One that a `target` line puts at or past its target wins by its total, less the score that would have tied.
+- A match is only called a tie if the chase is one run short of its target. When a chasing side loses by runs, the margin is what it needed to tie. The margin of an innings victory is the difference between the sides. That a chase which falls short is called a tie or a defeat, and not a draw or no result, is only tested.
 
 **Corrections and spoilers**
 - The board, which holds every figure and talking point, is always what the lines shown so far would give if played from the start. So a correction updates everything after it, and nothing on the board depends on a line that's still to come.
 - A step forward or back shows or hides exactly one ball, `innings` line or `end` line.
 - A correction is accepted just when it's a removal, or the new line reads as a ball, a bowler, or a `batter` or `absent` line with a name from that innings' list. It puts in that one line, or makes the old one a comment. It leaves every other line as it was, and shows no more of the notes. A line that had a comment still ends with it.
 - Each accepted correction adds one to undo, and a refused one adds none. An undo gives the notes as they were before the latest correction that's left, and changes only one line. With none left, the text of the notes is what was read, byte for byte.
-- An undo hides no other line that was shown, and shows no ball, `innings` line or `end` line from the part of the notes that's still to come.
+- An undo hides no other line that was shown, and shows no later ball, `innings` line or `end` line. But a removed ball that would be the very next comes back as shown, even if you've rewound since removing it.
 
 **Saving**
 - Notes that were read are written back byte for byte. If saved notes are accepted when they're next opened, they have the same lines with the same meanings.
-- The program writes nothing but the notes, and always all their lines. A correction or an undo marks them as due to be saved, and a save marks them as saved only if it succeeds. They're marked as saved without one only if no correction is left and no save has tried to write the file.
+- The program writes nothing but the notes, and always all their lines. A correction or an undo marks them as due to be saved, and a save marks them as saved only if it succeeds. The code that saves skips a due save only if no correction is left and it has never tried to write the file.
 
 **Talking points**
-- A step brings at most one point. A new point is the weightiest of the unsaid facts that were found.
-- The side panel never raises a topic twice, or puts a point back at the front. Nor does it raise a streak whose topic has no greater length than one that it raised in that innings.
+- A step forward brings at most one point. It's the most important of the facts that were found and haven't been said.
+- Each point has a topic, such as one batter's fifty. As play goes forward, the side panel never raises a topic twice, or puts an old point back at the front. It raises a streak again in an innings only if it's rated as longer.
+- Which facts share a topic, and how a streak is rated, are only tested. So it isn't proved that two points never say the same thing. Stepping back or correcting a ball works the points out afresh, so one can then come up again.
 
 These proofs stop at the board and at the text that's passed to be saved. They cover the calls that return, and don't rule out a panic.
 
@@ -154,5 +160,5 @@ These proofs stop at the board and at the text that's passed to be saved. They c
 - That no comment is ever on the screen, and that a corrected line keeps the spaces before its comment. The tests press the same keys in matches with and without comments.
 - The words of an undo's message, and that it quotes no comment and no line that's still to come. That a cancelled correction doesn't count, and that `u` undoes nothing in a dialog.
 - That the scorecard has each name in full, for names of up to 16 letters.
-- That a save which is due happens, and survives a failing disk or a power cut, and that unsaved corrections are printed, but not those to a read-only file that were all undone.
+- That nothing else marks the notes as saved. That a save which is due happens, and survives a failing disk or a power cut, and that unsaved corrections are printed, but not those to a read-only file that were all undone.
 - A 6,000-ball match with injuries and absences, which is played through the built program, with a hundred corrections that are then undone.
