@@ -5,7 +5,7 @@ import system { FakeDisk, FakeEnv, FakeLog, FakeStdin, FakeStdout }
 import tasks
 import unix { FakeTerminal }
 import extra/tui
-import ./desk { clear, down, up }
+import ./desk { clear, down, right, up }
 
 const match_notes = "innings: Town = Ames, Bell\n2\n4\n6\n"
 
@@ -192,6 +192,15 @@ test "undoing every correction saves the bytes that were opened, at once" {
   })
 
   expect code == 0 and Fs.files["match.txt"] == opened
+}
+
+test "typing after a refused e leaves a saved correction in the file" {
+  run_as_written()
+  opened = "innings: Town = Ames, Bell, Cole, Dean\nbowler: Khan\n4\n1\nbowled\ninnings: City\n1\n"
+  Fs.files["match.txt"] = copy opened.bytes
+  Stdin.after(1s, "{right.repeat(3)}e{clear}6\r{right}{right}ecaught Reid\r")
+  Stdin.after(2s, "\x03")
+  expect main() == 130 and Fs.files["match.txt"] == opened.replace("4\n1", "4\n6")
 }
 
 fn read_only_three_balls() {

@@ -268,6 +268,14 @@ test "play waits while a correction is being typed" {
   expect desk.wait(2s).contains("Town 5/0")
 }
 
+test "play waits while a dialog says why there's nothing to correct" {
+  var desk = Desk("innings: Town;4;1")
+  _ = desk.press(" e")
+  expect desk.wait(1m).contains("Town 0/0")
+  _ = desk.press(each("\r", escape))
+  expect desk.wait(2s).contains("Town 4/0")
+}
+
 test "at 80 columns, a long history doesn't squeeze the newest point" {
   var desk = Desk("innings: Town{"; 2; lbw".repeat(8)}; 0; 0; 44")
   screen = desk.press("nnnnn")
