@@ -111,8 +111,14 @@ fn latest_ball(rows: [Row]) -> Size {
   rows.find_last_where(row => row.entry is :ball(_)) else max(rows.size - 1, 0)
 }
 
+// A dialog takes every key, and play waits for it.
+pub fn App.has_dialog(self) -> Bool { @correction is not none }
+
 // Opens the dialog for the selected line. On the other pages, that's the latest ball.
 pub fn App.begin_correction(edit self, action: Action) {
+  // The commentator may already be typing, and without a dialog those keys would be commands.
+  claim @has_dialog()
+
   if @page is not :balls { @selected_line = none }
   rows = @log_rows()
   row = rows.get(@selected_row(rows)) else return

@@ -26,9 +26,8 @@ pub fn show(edit state: App) {
   if ui.is_pressed(:char('q')) { ui.quit() }
 
   // The timer is named after the position, so that each ball gets its full time on the screen.
-  // Play waits while a correction is being typed.
   if state.is_playing
-      and state.correction is none
+      and not state.has_dialog()
       and ui.every("after {state.replay.shown}", state.pace) {
     _ = state.next_ball()
   }
