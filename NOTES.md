@@ -1,9 +1,7 @@
 # Notes
 
 ## Open questions about the spec
-- Should an undo quote a line that the replay has gone back past? The ticket has the bottom row say
-  what was undone, wherever the replay is, but that would break rules 5 and 13. So there it only
-  says "Undone: a correction further on in the notes."
+None.
 
 ## Rules that must always hold
 1. The team's total is the batters' runs plus the extras.
@@ -23,6 +21,7 @@
     shown.
 14. Undoing every correction leaves the notes as they were when I opened them, byte for byte.
 15. An undo changes only the line that its correction did.
+16. What I type after `e`, `i` or `x` is never taken as commands before I press Enter or Esc.
 
 ## Other rules
 - No figure on a ball's line is above 99, and overs and targets go from 1 to 1,000,000.

@@ -32,6 +32,8 @@ pub data App {
   // The line of the notes that's selected in the log. With none, it's the latest ball.
   selected_line: Size? = none,
   correction: Correction? = none,
+  // Why a correction couldn't begin, while a dialog is saying so.
+  refusal: Text? = none,
   // Whether the notes are as the file has them. `due` asks main to save them.
   saving: Saving = :saved,
   notice: Text = "",
@@ -112,7 +114,7 @@ fn latest_ball(rows: [Row]) -> Size {
 }
 
 // A dialog takes every key, and play waits for it.
-pub fn App.has_dialog(self) -> Bool { @correction is not none }
+pub fn App.has_dialog(self) -> Bool { @correction is not none or @refusal is not none }
 
 // Opens the dialog for the selected line. On the other pages, that's the latest ball.
 pub fn App.begin_correction(edit self, action: Action) {
@@ -121,10 +123,14 @@ pub fn App.begin_correction(edit self, action: Action) {
 
   if @page is not :balls { @selected_line = none }
   rows = @log_rows()
-  row = rows.get(@selected_row(rows)) else return
+  row = rows.get(@selected_row(rows)) else {
+    @refusal = "No line has been shown yet."
+    return
+  }
+
   line = @replay.shown_line(row.line)
   if action is not :insert and not can_change(line) {
-    @notice = "Only a ball or a bowler, batter or absent line can be changed."
+    @refusal = "Only a ball or a bowler, batter or absent line can be changed."
     return
   }
 

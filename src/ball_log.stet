@@ -1,4 +1,4 @@
-// The page that lists each ball of an innings, and the dialog that corrects one.
+// The page that lists each ball of an innings, and the dialogs for correcting one.
 import extra/term_ui as ui
 import extra/tui { Run }
 import ./app { App }
@@ -42,7 +42,7 @@ fn change_text(text: Str, effect: Effect) -> List<Run> {
   [run(" not counted  ", look.alarm), run(text, look.muted)]
 }
 
-pub fn dialog(edit state: App) {
+pub fn correction_dialog(edit state: App) {
   action = state.correction?.action else return
   ui.dialog("correction", action.title, width: :fixed(64), () => {
     edit correction = state.correction else return
@@ -62,6 +62,16 @@ pub fn dialog(edit state: App) {
     ui.label("Enter confirm  Esc cancel", look.muted)
     if is_confirmed { state.finish_correction() }
     if ui.is_pressed(:escape) { state.correction = none }
+  })
+}
+
+pub fn refusal_dialog(edit state: App) {
+  if state.refusal is none { return }
+  ui.dialog("refusal", "Nothing to change", width: :fixed(68), () => {
+    reason = state.refusal else return
+    ui.text(reason)
+    ui.label("Enter or Esc close", look.muted)
+    if ui.is_pressed(:enter) or ui.is_pressed(:escape) { state.refusal = none }
   })
 }
 

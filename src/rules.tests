@@ -264,7 +264,6 @@ fn Step.keys(self) -> Text {
 }
 
 // The step's keys one at a time, on the list of balls, and then Esc in case a dialog refused them.
-// If no dialog opens, the letters are commands, and so the u of "caught" is an undo.
 fn Step.strokes(self) -> List<Text> {
   keys = @keys()
   strokes = if keys.starts_with(escape) { [keys] } else { keys.char_list().map(key => "{key}") }
@@ -318,14 +317,16 @@ test "each undo brings back the notes from before a correction" (seed: u64, step
   opened = Match.eventful(seed).written().replace(";", ending)
   var desk = Desk(opened)
   desk.show_events(rng.below(20))
-  for key in steps.flat_map(step => step.strokes()) {
-    (before, was_open) = (desk.state.replay.whole_text(), desk.state.correction is not none)
-    _ = desk.press(key)
-    if key == "\r" and was_open and desk.state.correction is none {
-      earlier.push(before)
-    } else {
-      undone = if key == "u" and not was_open { earlier.pop() } else { none }
-      expect desk.state.replay.whole_text() == (undone else before)
+  for step in steps {
+    for key in step.strokes() {
+      (before, was_open) = (desk.state.replay.whole_text(), desk.state.correction is not none)
+      _ = desk.press(key)
+      if key == "\r" and was_open and desk.state.correction is none {
+        earlier.push(before)
+      } else {
+        undone = if key == "u" and step is :undo { earlier.pop() } else { none }
+        expect desk.state.replay.whole_text() == (undone else before)
+      }
     }
   }
 
@@ -384,7 +385,7 @@ test "comments never show, and corrections keep each on its line" (seed: u64, st
         if correction.action is :insert { added.insert(correction.line + 1, "") }
       }
 
-      if key == "u" and opened is none and earlier.pop() is some(restored) { added = restored }
+      if key == "u" and step is :undo and earlier.pop() is some(restored) { added = restored }
     }
 
     corrected = notes.parse(bare.state.replay.whole_text()).map(line => line.text)

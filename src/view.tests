@@ -253,6 +253,7 @@ test "balls that a correction leaves after the innings are marked, and can count
 test "a correction that's refused or canceled changes nothing" {
   var desk = Desk(short_match)
   expect desk.press("3n{up}e").contains("Only a ball or a bowler")
+  _ = desk.press(escape)
   before = desk.state.replay.whole_text()
   expect desk.press("1ne{clear}four\r").contains("isn't runs")
   expect desk.press("{clear}{each("", "end", "innings: Other")}\r").contains("give a ball")
