@@ -96,6 +96,15 @@ pub fn Game.apply(edit self, entry: Entry) -> Bool {
       }
   }
 
+  // Nobody comes in once the overs have run out, and no partnership begins.
+  claim if entry is not :innings(_)
+      and (old @turns).last() is some(before)
+      and @turns.last() is some(turn)
+      and turn.overs is some(overs)
+      and turn.innings.valid_balls >= 6 * overs {
+    nobody_came_in(before.innings, turn.innings)
+  }
+
   // The last innings chases one more than the side is behind, until a target line says otherwise.
   claim if @turns.last() is some(turn) {
     turn.target == match entry {
@@ -220,6 +229,14 @@ pub spec fn Game.has_open_innings(self) -> Bool {
 spec fn has_balls_and_target_left(turn: Turn) -> Bool {
   (if turn.overs is some(overs) { turn.innings.valid_balls < 6 * overs } else { true })
     and (if turn.target is some(target) { turn.innings.total < target } else { true })
+}
+
+spec fn nobody_came_in(before: Innings, after: Innings) -> Bool {
+  after.partnerships.size == before.partnerships.size
+    and after.batters.size == before.batters.size
+    and every at, batter in before.batters {
+      if batter.status is not :batting { after.batters[at] == batter }
+    }
 }
 
 spec fn Game.is_open_to_changes(self) -> Bool {

@@ -29,7 +29,7 @@ fn expect_same_innings(side: Innings, card: Card) {
 
   expect side.extras.total() == balls.sum(ball => ball.runs() - ball.off_bat)
   expect side.is_all_out() == card.is_all_out() and side.batting_order() == card.order()
-  if not card.is_all_out() {
+  if card.has_pair() {
     expect side.striker == card.striker() and side.non_striker == card.partner()
   }
 
@@ -56,7 +56,7 @@ fn expect_same_innings(side: Innings, card: Card) {
     expect bowler.maidens == card.maidens_of(bowler.name)
   }
 
-  expect side.partnerships.size == card.departures() + if card.is_all_out() { 0 } else { 1 }
+  expect side.partnerships.size == card.departures() + if card.has_pair() { 1 } else { 0 }
   for at, stand in side.partnerships {
     expect stand.runs == runs_in(card.in_stand(at)) and stand.balls == valid_in(card.in_stand(at))
     last = card.in_stand(at).last()
@@ -475,7 +475,7 @@ test "the scorecard on the screen has the plain scorer's runs, which add up" (se
     expect scores == List.filled_by(batters.size, batter => card.score_of(batter))
     expect figures_on(screen, "Total", 1) == [card.total()]
     expect figures_on(screen, "Extras", 1) == [card.total() - scores.sum()]
-    if not card.is_all_out() { expect screen.contains("│▸ {batters[card.striker()]}") }
+    if card.has_pair() { expect screen.contains("│▸ {batters[card.striker()]}") }
     _ = desk.press("v")
   }
 }

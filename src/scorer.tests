@@ -64,7 +64,9 @@ pub fn Card.wickets(self) -> Int { @balls.count(ball => ball.out is not none) }
 
 pub fn Card.in_hand(self) -> Int { @players - 1 - @wickets() }
 
-pub fn Card.is_all_out(self) -> Bool { @ends.has(nobody) }
+pub fn Card.has_pair(self) -> Bool { not @ends.has(nobody) }
+
+pub fn Card.is_all_out(self) -> Bool { not @has_pair() and @to_bat().is_empty() }
 
 pub fn Card.departures(self) -> Int { @balls.count(ball => ball.leaver() is not none) }
 
@@ -121,9 +123,10 @@ pub fn Card.maidens_of(self, name: Text?) -> Int {
 pub fn Card.is_over(self) -> Bool { @is_all_out() or @is_closed() }
 
 fn Card.is_closed(self) -> Bool {
-  (@overs is some(overs) and @valid() >= 6 * overs)
-    or (@target is some(target) and @total() >= target)
+  @is_out_of_overs() or (@target is some(target) and @total() >= target)
 }
+
+fn Card.is_out_of_overs(self) -> Bool { @overs is some(overs) and @valid() >= 6 * overs }
 
 // Notes down what was scored, and returns how many the batters ran.
 fn Counted.score(edit self, play: Play) -> Int {
@@ -169,7 +172,9 @@ fn Card.play(edit self, bowler: Text?, ball: Ball) {
   for _ in 0..ran { @ends.reverse() }
   if not wins and ball is :caught(true) | :run_out(_, _, true) { @ends.reverse() }
   @balls.push(counted)
-  if counted.leaver() is some(batter) { @replace(batter, @to_bat().first() else nobody) }
+  if counted.leaver() is some(batter) {
+    @replace(batter, if @is_out_of_overs() { nobody } else { @to_bat().first() else nobody })
+  }
 }
 
 // Returns whether the line could apply.
