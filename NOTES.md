@@ -22,6 +22,7 @@ None.
 14. Undoing every correction leaves the notes as they were when I opened them, byte for byte.
 15. An undo changes only the line that its correction did.
 16. What I type after `e`, `i` or `x` is never taken as commands before I press Enter or Esc.
+17. Nobody comes in to bat once the overs have run out.
 
 ## Other rules
 - No figure on a ball's line is above 99, and overs and targets go from 1 to 1,000,000.
@@ -70,6 +71,7 @@ None.
   takes the place of a wicket or an injury, and doesn't say who resumes.
 - A milestone that a batter reached before retiring hurt isn't raised after they resume, even if it
   wasn't raised at the time.
+- A milestone on an innings' last ball is raised even if its batter is out or hurt on that ball.
 - A batter is out "first ball" only on the first ball that they face.
 - A hat-trick can span overs and innings. A wide or a no-ball breaks one, unless the bowler takes a
   wicket with it, and a dead ball doesn't. In a later innings, it isn't mentioned until the bowler

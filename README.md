@@ -91,9 +91,11 @@ A comment is never shown, even while its line is being corrected. The saved line
 
 **Who comes in.** When a batter leaves, the next is the first in the list who hasn't batted and isn't absent. A `batter` line after that ball brings in someone else at the same end, who either hasn't batted, or retired hurt on an earlier ball. Nobody resumes without such a line, and one who does keeps the same figures and the same row. If several lines can apply, the last decides, and whoever is passed over is left as before. The scorecard has batters in the order that they first came in, and "To bat" has the rest in the list's order.
 
+**The last ball.** When a batter is out or retires hurt on the ball that uses up the overs, nobody comes in, and no partnership begins. Whoever was next stays in "To bat", and the top of the screen has the batter who's left and the stand that has just ended.
+
 **Absence** is for someone who hasn't batted. If they've only just come in for the first time, on the ball or `innings` line before, the next takes their end. They leave "To bat", and are below those who batted, as "absent".
 
-**Running out of batters.** When nobody comes in, the side is all out, however few wickets have fallen. So a `batter` line that brings back an injured player keeps the innings and the match alive. Wickets in hand, and the margin of a win, still count the injured and the absent. Each innings starts afresh.
+**Running out of batters.** When there's nobody to come in, the side is all out, however few wickets have fallen. So a `batter` line that brings back an injured player keeps the innings and the match alive. Wickets in hand, and the margin of a win, still count the injured and the absent. Each innings starts afresh.
 
 **When they're shown.** A `batter` or `absent` line is shown with the ball or `innings` line before it, so nothing gives it away sooner. It acts as if it came directly after that, whatever `bowler`, `overs` or `target` lines are between.
 
@@ -106,6 +108,7 @@ A comment is never shown, even while its line is being corrected. The saved line
 - Any 4 or 6 off the bat is a boundary, even if it was run.
 - `retired` without `hurt` costs a wicket, and that batter can't come back.
 - A `batter` line can't change the openers. List them first in the `innings` line.
+- If an `overs`, `target`, `innings` or `end` line closes an innings just after a wicket or an injury, the notes can't tell whether the next batter came out. That batter is shown as not out, with an unbroken partnership.
 - It takes an `overs` line to decide a chase against the batting side, so if that side is behind, just `target` and then `end` is no result. A `target` after the chase's last ball is ignored with no warning, unless it comes with the `overs` line which ended that chase.
 - Fielders aren't checked against a list. The slip `run out non-stirker` gives the striker out, and `run out WD Reid` isn't a wide.
 - A ball stays with the bowler that the notes name. If a correction moves the end of an over, a bowler can be left with five balls of it.
@@ -117,7 +120,8 @@ A comment is never shown, even while its line is being corrected. The saved line
 **The score**
 - An innings' total is its batters' runs plus its extras, and is also the sum of its partnerships. Runs off the bat go to the striker alone.
 - A wide, a no-ball or a dead ball never adds to the count of balls, any other ball that counts adds one, and six of those make an over.
-- The batters swap ends each time that they cross, and between overs. The batter whom a dismissal or an injury names leaves, and nobody else. The first in the list who's still to bat takes the end that they reached.
+- The batters swap ends each time that they cross, and between overs. The batter whom a dismissal or an injury names leaves, and nobody else. The first in the list who's still to bat takes the end that they reached, unless that ball used up the overs.
+- Once the overs have run out, nobody comes in and no partnership begins. Whether the side is then called all out is only tested.
 - A side's wickets are its batters who are out, and an injury adds none. A ball adds the same to each batter's runs and balls whether or not anyone is hurt, and a `batter` or `absent` line changes nobody's figures.
 - Nobody scores or faces a ball while out, absent or retired hurt. Nobody comes back from being out or absent, and only a `batter` line with their name brings back someone who's hurt.
 - A `batter` or `absent` line counts just when the rules above allow it. A `batter` line puts its batter at the end that was left, and whoever is passed over is still to bat, or still hurt. The next in the list takes the end of a new batter who's absent. Both lines act before the `bowler`, `overs` and `target` lines that they're shown with.

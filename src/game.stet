@@ -18,7 +18,7 @@ pub fn Turn.balls_left(self) -> Int? {
 
 pub fn Turn.runs_needed(self) -> Int? { @target.map(target => target - @innings.total) }
 
-pub fn Turn.is_complete(self) -> Bool { @innings.is_all_out() or @is_closed() }
+pub fn Turn.is_complete(self) -> Bool { not @innings.has_pair() or @is_closed() }
 
 // Its overs or its target have ended it, whoever is left to bat.
 fn Turn.is_closed(self) -> Bool {
@@ -88,7 +88,12 @@ pub fn Game.apply(edit self, entry: Entry) -> Bool {
   claim if entry is not :innings(_) and (old @turns).last() is some(turn) {
     @turns[@turns.size - 1].innings
       == if result and entry is :ball(delivery) {
-        after_ball(turn.innings, old @bowler, as_counted(turn, delivery))
+        after_ball(
+          turn.innings,
+          old @bowler,
+          as_counted(turn, delivery),
+          uses_up_overs(turn, delivery),
+        )
       } else if is_in_time {
         after_change(turn.innings, entry) else turn.innings
       } else {
@@ -274,10 +279,14 @@ spec fn as_counted(turn: Turn, ball: Delivery) -> Delivery {
   if wins { Delivery { ..ball, dismissal: none } } else { ball }
 }
 
+spec fn uses_up_overs(turn: Turn, ball: Delivery) -> Bool {
+  ball.call is :fair and turn.overs is some(overs) and turn.innings.valid_balls + 1 == 6 * overs
+}
+
 // These are for claims, which can't call a method that edits.
-fn after_ball(before: Innings, bowler: Text?, delivery: Delivery) -> Innings {
+fn after_ball(before: Innings, bowler: Text?, delivery: Delivery, is_last: Bool) -> Innings {
   var innings = copy before
-  innings.bowl(bowler, delivery)
+  innings.bowl(bowler, delivery, is_last)
   innings
 }
 
@@ -312,7 +321,8 @@ fn Game.bowl(edit self, delivery: Delivery) -> Bool {
 
   // The match is over as soon as the winning run is scored, so nobody can be out after that.
   wins = turn.runs_needed() is some(runs) and delivery.total() >= runs
-  turn.innings.bowl(@bowler, if wins { Delivery { ..delivery, dismissal: none } } else { delivery })
+  counted = if wins { Delivery { ..delivery, dismissal: none } } else { delivery }
+  turn.innings.bowl(@bowler, counted, is_last: delivery.is_valid() and turn.balls_left() == 1)
   turn.has_new_target = false
   @has_just_played = true
   true

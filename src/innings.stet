@@ -48,7 +48,7 @@ pub type Innings {
   pub readonly team: Text,
   // The whole side, including those who haven't come in yet.
   pub readonly batters: List<Batter>,
-  // Once the side is all out, one of these two is the batter who left last, or an absent opener.
+  // If nobody has come in, one of these two is the batter who left last, or an absent opener.
   pub readonly striker: Size = 0,
   pub readonly non_striker: Size = 1,
   // Whoever left on the latest ball.
@@ -140,9 +140,13 @@ pub fn Innings.new(side: Side) -> Innings {
 // It counts the injured and the absent, so a side can be all out with wickets left.
 pub fn Innings.wickets_left(self) -> Int { @batters.size - 1 - @wickets }
 
-pub fn Innings.is_all_out(self) -> Bool {
-  @batters[@striker].status is not :batting or @batters[@non_striker].status is not :batting
+// Whether there's a batter at each end.
+pub fn Innings.has_pair(self) -> Bool {
+  @batters[@striker].status is :batting and @batters[@non_striker].status is :batting
 }
+
+// An end that's only empty because the overs have run out doesn't make a side all out.
+pub fn Innings.is_all_out(self) -> Bool { not @has_pair() and @next_in() is none }
 
 // Those who have come in, in the order that they first did.
 pub fn Innings.batting_order(self) -> List<Size> {
@@ -160,8 +164,9 @@ pub fn Innings.bowler_position(self, name: Str) -> Size {
   @bowlers.find_where(bowler => bowler.name == name) else panic("that bowler hasn't bowled")
 }
 
-pub fn Innings.bowl(edit self, bowler: Text?, delivery: Delivery) {
-  require not @is_all_out()
+// `is_last` says that the delivery uses up the overs.
+pub fn Innings.bowl(edit self, bowler: Text?, delivery: Delivery, is_last: Bool) {
+  require @has_pair()
 
   // Only a fair ball advances the over.
   claim @valid_balls == old @valid_balls + if delivery.call is :fair { 1 } else { 0 }
@@ -205,8 +210,14 @@ pub fn Innings.bowl(edit self, bowler: Text?, delivery: Delivery) {
     old @striker
   })
 
-  // The batter whom the dismissal names is out or hurt, and nobody else is. The next comes in.
-  spec next = (old @batters).find_where(batter => batter.status is :waiting)
+  // The batter whom the dismissal names is out or hurt, and nobody else is. The next comes in,
+  // unless that was the last ball.
+  spec next = if is_last {
+    none
+  } else {
+    (old @batters).find_where(batter => batter.status is :waiting)
+  }
+
   claim every at, batter in @batters {
     if delivery.dismissal is some(dismissal)
         and at == (if dismissal.is_non_striker { old @non_striker } else { old @striker }) {
@@ -258,7 +269,7 @@ pub fn Innings.bowl(edit self, bowler: Text?, delivery: Delivery) {
   }
 
   if delivery.swaps_ends() != ends_over { (@striker, @non_striker) = (@non_striker, @striker) }
-  if @just_left is not none and @next_in() is some(arriving) { @send_in(arriving) }
+  if @just_left is not none and not is_last and @next_in() is some(arriving) { @send_in(arriving) }
 }
 
 // The named batter comes in for the one who has just left, in place of whoever else was going to.
@@ -300,7 +311,7 @@ pub fn Innings.bring_in(edit self, name: Str) -> Bool {
 
   left = @just_left else return false
   at = @position_of(name) else return false
-  newcomer: Size? = if @is_all_out() { none } else { @partnership().second }
+  newcomer: Size? = if @has_pair() { @partnership().second } else { none }
   if at == newcomer { return true }
   if at == left or @batters[at].status is not :waiting | :hurt { return false }
 
@@ -362,7 +373,7 @@ fn Innings.is_new_to_crease(self, at: Size) -> Bool {
   if @batters[at].status is not :batting { return false }
   if @over.is_empty() { return true }
   @just_left is not none
-    and not @is_all_out()
+    and @has_pair()
     and at == @partnership().second
     and @batters[at].hurt_on.is_empty()
 }

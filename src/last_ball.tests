@@ -45,6 +45,12 @@ test "a side with nobody left to bat is all out on the last ball" {
     .contains("Town 8 all out")
 }
 
+test "a fifty on the last ball is news even if its batter leaves, as when a side is all out" {
+  desk = Desk.at_end("overs: 1;{side};0;0;0;0;48;2 {each("run out", "retired hurt")}")
+  expect desk.state.replay.board.panel.points.last()?.fact.words
+    == "That's fifty for Ames, who has 50 from 6 balls."
+}
+
 test "the next batter is in if the ball left some of the over, or a later line closed the innings" {
   lines = each(
     "overs: 1;{side};{five_balls};{each("wd stumped", "retired hurt")}",
