@@ -153,3 +153,41 @@ test "a talking point has the figures that are on the screen with it" {
 test "an overs line isn't one of the three balls that a minor point waits for" {
   expect headline("{town}; wd; wd; lbw; overs: 9; wd; overs: 9") is none
 }
+
+test "no two collapses share a wicket, and three further wickets are a new one" {
+  six_down = "innings: Town;4;4;caught;6;4;caught;4;4;4;4{";caught;1".repeat(4)}"
+  first = "Town have lost three wickets for 2 runs, from 34/2 to 36/5."
+  expect points(six_down).filter(point => point.contains("three wickets")) == [first]
+  expect points("{six_down};caught;1;caught;1").filter(point => point.contains("three wickets"))
+    == [first, "Town have lost three wickets for 2 runs, from 37/5 to 39/8."]
+}
+
+const four_a_side = "innings: Town = Ames, Bell, Cole, Dean; bowler: Khan"
+
+test "the top score is given once when play ends, with or after its innings" {
+  (kind, result) = each(("", "No result."), ("two innings;", "Match drawn."))
+  said = points("{kind}{each("overs: 1;", "")}{four_a_side};4;1;2;0;0;0;{each("end", "end;end")}")
+  expect said.join(" ").count(result) == 1
+  expect said.join(" ").count("Ames has the top score for Town, 5 from 2 balls.") == 1
+}
+
+test "the result gives the top score if a fifty took the place of the innings' end" {
+  expect headline("overs: 1; {town}; 0;0;0;0;48;2; end")
+    == "No result. Ames has the top score for Town, 50 from 6 balls."
+}
+
+const need_seven = "innings: City = Lowe, Moss;6;bowled;{four_a_side}"
+
+test "a side that was said to need ten or fewer isn't then said to be near victory" {
+  expect points("{need_seven};0;{each("", "target: 7;")}0;1")[1..] == ["Town need 7 to win."]
+  expect points("{need_seven};target: 10;0;0;1")[1..] == ["Town need 10 to win."]
+  expect points("overs: 1;{need_seven};0;overs: 5;0;1")[1..]
+    == ["It has come down to the last over: 7 from 6 balls."]
+}
+
+test "a side that needed more is, and so is one with a new target" {
+  near = "Town are 9 runs from victory, with 3 wickets left."
+  expect headline("innings: City = Lowe, Moss;6;6;6;bowled;{four_a_side};6;4;0") == near
+  expect headline("{need_seven};target: 11;2") == near
+  expect headline("{need_seven};0;target: 15;6") == near
+}
