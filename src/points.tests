@@ -115,13 +115,17 @@ fn of_collapse(card: Card) -> Text? {
   only_if(to - from <= 15, "{card.team} {to - from} {from} {wickets - 3} {to} {wickets}")
 }
 
-fn of_result(plain: Scorer, card: Card) -> Text? {
+fn of_result(plain: Scorer, card: Card, earlier: [Point]) -> Text? {
   margin: Text = match try plain.outcome() {
     :by_wickets(team, count) | :by_runs(team, count) | :by_innings(team, count) => "{team} {count}"
     :tie | :unfinished => ""
   }
 
-  (margin + top_score(card)).trim()
+  was_given = earlier.any(point => {
+    point.fact.topic.turn == plain.cards.size - 1 and point.fact.words.contains("top score")
+  })
+
+  (margin + if was_given { "" } else { top_score(card) }).trim()
 }
 
 fn only_if(is_true: Bool, take figures: Text) -> Text? {
@@ -129,12 +133,12 @@ fn only_if(is_true: Bool, take figures: Text) -> Text? {
 }
 
 // What a point on this topic has to say, or none if there's no such point to make.
-fn figures_for(topic: Topic, plain: Scorer) -> Text? {
+fn figures_for(topic: Topic, plain: Scorer, earlier: [Point]) -> Text? {
   card = try plain.cards.last()
   is_in_play = not card.is_over() and not plain.has_ended
   (team, total) = (card.team, card.total())
   match topic.kind {
-    :result => of_result(plain, card)
+    :result => of_result(plain, card, earlier)
     :innings_end => {
       wickets: Text = if card.is_all_out() { "" } else { " {card.wickets()}" }
       only_if(card.is_over(), "{team} {total}{wickets}{top_score(card)}")
@@ -228,6 +232,13 @@ fn expect_no_repeats(points: [Point]) {
     for earlier in points[..at] {
       if earlier.fact.topic.turn != point.fact.topic.turn { continue }
       expect earlier.fact.words != point.fact.words
+
+      // Two departures can have something in common, such as the size of the stand that they end.
+      if point.fact.topic.kind is not :wicket | :injury {
+        expect not sentences(point).any(sentence => sentences(earlier).has(sentence))
+      }
+
+      expect not wickets_of(point).any(wicket => wickets_of(earlier).has(wicket))
       for streak in ["boundaries in a row", "in a row without a run", "haven't hit a boundary"] {
         if earlier.fact.words.contains(streak) and point.fact.words.contains(streak) {
           expect length_of(point) > length_of(earlier)
@@ -235,6 +246,24 @@ fn expect_no_repeats(points: [Point]) {
       }
     }
   }
+}
+
+fn sentences(point: Point) -> List<Str> {
+  point.fact.words.trim_suffix(".").split_text(". ").map(sentence => sentence)
+}
+
+// The wickets that fell in a collapse, such as 3, 4 and 5 for "from 34/2 to 36/5".
+fn wickets_of(point: Point) -> List<Int> {
+  scores = point.fact.words.trim_suffix(".").words().filter_map(word => word.cut('/').1?.to_int())
+  [from, to] = scores else return []
+  List.filled_by(to - from, at => from + at + 1)
+}
+
+// The runs that a point says the side needs, if it says so and isn't "from victory".
+fn needed_in(point: Point) -> Int? {
+  words = point.fact.words[..]
+  rest = try (words.cut_text(" need ").1 else words.cut_text("last over: ").1)
+  rest.cut(' ').0.to_int()
 }
 
 fn length_of(streak: Point) -> Int {
@@ -245,7 +274,7 @@ fn length_of(streak: Point) -> Int {
 fn expect_true_points(played: Match) -> List<Point> {
   allowed = played.allowed()
   var replay = Replay.new(played.lines()), plain = Scorer(played), taken_down = 0
-  var made = 0, last_made_at = -3
+  var made = 0, last_made_at = -3, said_to_be_near = List<Int?>()
   while replay.forward() {
     // The first line of the notes isn't among those in `allowed`.
     plain.take_down_all(allowed[taken_down..replay.shown - 1])
@@ -255,7 +284,12 @@ fn expect_true_points(played: Match) -> List<Point> {
     if panel.is_current and panel.points.last() is some(point) {
       expect point.fact.topic.turn == plain.cards.size - 1
       expect point.valid_balls == plain.cards[plain.cards.size - 1].valid()
-      expect some(figures_in(point.fact.words)) == figures_for(point.fact.topic, plain)
+      earlier = panel.points[..panel.points.size - 1]
+      expect some(figures_in(point.fact.words)) == figures_for(point.fact.topic, plain, earlier)
+
+      target = plain.cards[plain.cards.size - 1].target
+      if needed_in(point) is some(needed) and needed <= 10 { said_to_be_near.push(target) }
+      if point.fact.words.contains("from victory") { expect not said_to_be_near.has(target) }
     }
 
     if panel.points.size > made {
