@@ -67,6 +67,7 @@ None.
   The point at the front keeps its figures up to date, and is dated and dimmed once it has passed.
 - A streak of dots, of boundaries or without a boundary is mentioned again in an innings only if
   it's longer.
+- No two collapse points share a wicket. Three further wickets can be a new collapse.
 - Each injury is a new point, and a batter's second says so. A weightier point, such as a hat-trick,
   takes the place of a wicket or an injury, and doesn't say who resumes.
 - A milestone that a batter reached before retiring hurt isn't raised after they resume, even if it

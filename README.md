@@ -148,8 +148,8 @@ A comment is never shown, even while its line is being corrected. The saved line
 
 **Talking points**
 - A step forward brings at most one point. It's the most important of the facts that were found and haven't been said.
-- Each point has a topic, such as one batter's fifty. As play goes forward, the side panel never raises a topic twice, or puts an old point back at the front. It raises a streak again in an innings only if it's rated as longer.
-- Which facts share a topic, and how a streak is rated, are only tested. So it isn't proved that two points never say the same thing. Stepping back or correcting a ball works the points out afresh, so one can then come up again.
+- Each point has a topic, such as one batter's fifty. As play goes forward, the side panel never raises a topic twice, or puts an old point back at the front. It raises a streak again in an innings only if it's rated as longer, and a collapse only if it's rated as ending at least three wickets later.
+- Which facts share a topic, and how a streak or a collapse is rated, are only tested. So it isn't proved that two points never say the same thing. Stepping back or correcting a ball works the points out afresh, so one can then come up again.
 
 These proofs stop at the board and at the text that's passed to be saved. They cover the calls that return, and don't rule out a panic.
 

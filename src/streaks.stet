@@ -122,9 +122,7 @@ fn report_collapse(side: Innings, edit findings: Findings) {
   from = stands_for(side, 1, side.wickets - 2).sum(stand => stand.runs)
   slide = "from {from}/{side.wickets - 3} to {from + runs}/{side.wickets}"
   text = "{side.team} have lost three wickets for {words.runs(runs)}, {slide}."
-
-  // A fourth or a fifth wicket is part of the same collapse.
-  findings.add(:collapse, 0, side.wickets / 3, text)
+  findings.add(:collapse, 0, side.wickets, text)
 }
 
 // The partnerships for these wickets, and for any between them.

@@ -35,21 +35,32 @@ const breathing_space = 3
 
 // Facts with the same topic make the same point, though their figures differ, as "needs 4 for
 // fifty" and "needs 2 for fifty" do. `subject` is a batter, a bowler or a partnership, by position,
-// and `mark` is the milestone or the length of the streak.
+// and `mark` is the milestone, the length of the streak or the last wicket of the collapse.
 pub data Topic { kind: Kind, turn: Size, subject: Int, mark: Int }
 
-fn Kind.is_streak(self) -> Bool { self is :boundary_streak | :dot_streak | :boundary_drought }
+// How far its mark has to pass an earlier one in that innings to be news. A streak has to be
+// longer, and a collapse needs three further wickets. With none, any other mark is news.
+fn least_advance(kind: Kind) -> Int? {
+  match kind {
+    :boundary_streak | :dot_streak | :boundary_drought => 1
+    :collapse => 3
+    else => none
+  }
+}
 
-// Once a streak has been mentioned, a shorter one in that innings is no news either.
-fn Topic.is_outdone_by(self, earlier: Topic) -> Bool {
-  @kind.is_streak() and @kind == earlier.kind and @turn == earlier.turn and @mark <= earlier.mark
+fn Topic.is_within(self, advance: Int, earlier: Topic) -> Bool {
+  @kind == earlier.kind and @turn == earlier.turn and @mark < earlier.mark + advance
 }
 
 spec fn repeats(later: Topic, earlier: Topic) -> Bool {
   is_same_streak = later.kind is :boundary_streak | :dot_streak | :boundary_drought
     and later.kind == earlier.kind
     and later.turn == earlier.turn
-  later == earlier or (is_same_streak and later.mark <= earlier.mark)
+  shares_a_wicket = later.kind is :collapse
+    and earlier.kind is :collapse
+    and later.turn == earlier.turn
+    and later.mark - 2 <= earlier.mark
+  later == earlier or (is_same_streak and later.mark <= earlier.mark) or shares_a_wicket
 }
 
 pub data Fact { topic: Topic, words: Text }
@@ -65,7 +76,7 @@ pub type Panel {
   said: Set<Topic> = Set(),
   balls_since_point: Int = breathing_space,
 }
-  // No point is made twice, and a streak has to be longer than the last.
+  // No point is made twice, a streak has to be longer than the last, and no two collapses overlap.
   claim every later in 0..@points.size {
     every earlier in 0..later {
       not repeats(@points[later].fact.topic, @points[earlier].fact.topic)
@@ -82,7 +93,8 @@ fn Panel.has_covered(self, topic: Topic) -> Bool {
   claim result == @points.any(point => repeats(topic, point.fact.topic))
 
   @said.has(topic)
-    or (topic.kind.is_streak() and @points.any(point => topic.is_outdone_by(point.fact.topic)))
+    or (least_advance(topic.kind) is some(advance)
+      and @points.any(point => topic.is_within(advance, point.fact.topic)))
 }
 
 // Takes all the facts that are true after a step, which is usually a ball. If none is brought
