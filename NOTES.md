@@ -68,6 +68,8 @@ None.
 - A streak of dots, of boundaries or without a boundary is mentioned again in an innings only if
   it's longer.
 - No two collapse points share a wicket. Three further wickets can be a new collapse.
+- A side that was said to need 10 or fewer, by the point for its target or for the last over, gets
+  no "from victory" point for that target.
 - Each injury is a new point, and a batter's second says so. A weightier point, such as a hat-trick,
   takes the place of a wicket or an injury, and doesn't say who resumes.
 - A milestone that a batter reached before retiring hurt isn't raised after they resume, even if it

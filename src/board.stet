@@ -126,7 +126,7 @@ fn Board.find_talking_point(edit self, latest: Entry) {
   if latest is :ball(_) and side.over.last() is some(ball) { @streaks.follow(side.team, ball) }
 
   var findings = Findings { turn }
-  findings.add_milestones(@game)
+  findings.add_milestones(@game, @panel.points)
   @streaks.report(side, @game.is_in_play(), edit findings)
   @panel.update(findings.facts, side.valid_balls, is_ball: latest is :ball(_))
 }

@@ -2,17 +2,25 @@
 import ./delivery { Delivery }
 import ./game { Game, Turn }
 import ./innings { Batter, Innings, balls_per_over }
-import ./talk { Fact, Kind, Topic }
+import ./talk { Fact, Kind, Point, Topic }
 import ./words
 
 // Collects the facts about one innings.
 pub data Findings { turn: Size, facts: List<Fact> = [] }
 
-pub fn Findings.add(edit self, kind: Kind, subject: Int, mark: Int, take text: Text) {
-  @facts.push(Fact { topic: Topic { kind, turn: @turn, subject, mark }, words: text })
+pub fn Findings.add(
+  edit self,
+  kind: Kind,
+  subject: Int,
+  mark: Int,
+  take text: Text,
+  near_target: Int? = none,
+) {
+  @facts.push(Fact { topic: Topic { kind, turn: @turn, subject, mark }, words: text, near_target })
 }
 
-pub fn Findings.add_milestones(edit self, game: Game) {
+// It leaves out what the points that were `made` have already said on another topic.
+pub fn Findings.add_milestones(edit self, game: Game, made: [Point]) {
   turn = game.turns[@turn]
   side = turn.innings
 
@@ -25,7 +33,7 @@ pub fn Findings.add_milestones(edit self, game: Game) {
     @add_departure(side)
     @add_stand(side)
     @add_total(side)
-    @add_chase(turn)
+    @add_chase(turn, made)
   } else if game.outcome() is some(outcome) {
     @add(:result, 0, 0, words.result(outcome, game.innings_each) + closing_words(turn))
   } else {
@@ -156,22 +164,25 @@ fn Findings.add_total(edit self, side: Innings) {
   }
 }
 
-fn Findings.add_chase(edit self, turn: Turn) {
+fn Findings.add_chase(edit self, turn: Turn, made: [Point]) {
   side = turn.innings
   needed = turn.runs_needed() else return
+  is_near = needed <= 10
+  near_target = if is_near { turn.target } else { none }
   if side.over.is_empty() {
-    @add(:target, 0, needed, "{side.team} need {needed} to win.")
+    @add(:target, 0, needed, "{side.team} need {needed} to win.", near_target)
   }
 
   is_last_over = turn.balls_left() is some(balls) and balls <= balls_per_over
-  if needed <= 10 and not is_last_over {
+  if is_near and not is_last_over and not made.any(point => point.fact.near_target == turn.target) {
     in_hand = words.wickets(side.wickets_left())
     @add(:near_win, 0, 0, "{side.team} are {words.runs(needed)} from victory, with {in_hand} left.")
   }
 
   left = turn.balls_left() else return
   if is_last_over {
-    @add(:last_over, 0, 0, "It has come down to the last over: {needed} from {words.balls(left)}.")
+    text = "It has come down to the last over: {needed} from {words.balls(left)}."
+    @add(:last_over, 0, 0, text, near_target)
   } else if needed * balls_per_over >= 10 * left {
     // It's worth saying at 10 an over, and again at 15.
     mark = if needed * balls_per_over >= 15 * left { 15 } else { 10 }

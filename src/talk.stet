@@ -63,7 +63,8 @@ spec fn repeats(later: Topic, earlier: Topic) -> Bool {
   later == earlier or (is_same_streak and later.mark <= earlier.mark) or shares_a_wicket
 }
 
-pub data Fact { topic: Topic, words: Text }
+// It has a `near_target` if its words, on another topic, say that the side is near to victory.
+pub data Fact { topic: Topic, words: Text, near_target: Int? = none }
 
 // `valid_balls` says when in its innings the fact was worded.
 pub data Point { fact: Fact, valid_balls: Int }
