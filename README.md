@@ -162,7 +162,7 @@ These proofs stop at the board and at the text that's passed to be saved. They c
 ## What's only tested
 - What a line of the notes means, which notes are refused, and that corrected notes are still accepted.
 - The limit that an `overs` line sets, and on which innings. Also the order of the scorecard, each partnership's number and how it ended, boundaries, kinds of extra, bowling figures, rates, who wins by an innings, and the number of wickets in a win. A plain scorer checks these figures, apart from the rates, after each line of generated matches. Those have every kind of line, several bowlers, and one or two innings a side.
-- Finding the facts, giving them topics and wording them, and that a minor point waits three balls. Each point in generated matches is checked against a plain count, and against the words of the earlier ones. That a fact is never missed is only tested by examples.
+- Finding the facts, giving them topics and wording them, and that a minor point waits three balls. Each point in generated matches is checked against a plain count, and against the words of the earlier ones, so that no top score, collapse or small target is given twice. That a fact is never missed is only tested by examples.
 - The keys, the figures beside each ball in the list, its marks on `batter` and `absent` lines, and drawing the screen from the board. The tests compare the screens of matches that differ only in their future, add up the scorecard as it's drawn, and press keys at random.
 - That no comment is ever on the screen, and that a corrected line keeps the spaces before its comment. The tests press the same keys in matches with and without comments.
 - The words of an undo's message, and that it quotes no comment and no line that's still to come. That a cancelled correction doesn't count, and that `u` undoes nothing in a dialog.

@@ -35,7 +35,10 @@ pub fn Findings.add_milestones(edit self, game: Game, made: [Point]) {
     @add_total(side)
     @add_chase(turn, made)
   } else if game.outcome() is some(outcome) {
-    @add(:result, 0, 0, words.result(outcome, game.innings_each) + closing_words(turn))
+    was_summed_up =
+      made.any(point => point.fact.topic.kind is :innings_end and point.fact.topic.turn == @turn)
+    closing: Text = if was_summed_up { "." } else { closing_words(turn) }
+    @add(:result, 0, 0, words.result(outcome, game.innings_each) + closing)
   } else {
     @add(:innings_end, 0, 0, "{side.team} finish on {words.score(side)}{closing_words(turn)}")
   }
