@@ -1,4 +1,4 @@
-import ./desk { Desk, clear, escape, has_row, left, right, screen_after, up }
+import ./desk { Desk, clear, down, escape, has_row, left, right, screen_after, up }
 
 const short_match = """
   match: Cup final; overs: 2
@@ -164,6 +164,24 @@ test "a dismissal that's longer than a row is wrapped" {
   screen = screen_after("{short_notes};caught {fielder}")
   expect has_row(screen, "│ c sub (Warnakulasuriya Patabendige │")
   expect has_row(screen, "│ Ushantha Joseph Chaminda Vaas) b Khan │")
+}
+
+test "everyone who's still to bat is named, on as many rows as that takes" {
+  rest = "de Silva, Okafor, Whitlock, Marsh, Pryce, Haddad, Tennant, Lowe, Quigley"
+  screen = screen_after("innings: Northbridge = Ames, Bellamy, {rest}")
+  expect has_row(screen, "│ To bat: de Silva, Okafor, Whitlock, Marsh, │")
+  expect has_row(screen, "│ Pryce, Haddad, Tennant, Lowe, Quigley │")
+}
+
+test "the last to bat is reached by scrolling" {
+  names = List.filled_by(30, at => "Sivaramakrish {at + 10}")
+  var desk = Desk.at_end("innings: Town = {names.join(", ")}")
+  expect not desk.press("").contains(names[29]) and desk.press(down.repeat(9)).contains(names[29])
+}
+
+test "every kind of extra is given in full" {
+  screen = screen_after("{short_notes};12b;10lb;3wd;11nb;dead pen")
+  expect has_row(screen, "│ Extras 41 │") and has_row(screen, "│ (12b 10lb 3wd 11nb 5pen) │")
 }
 
 test "the partnerships have the fall of each wicket" {
