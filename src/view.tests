@@ -184,6 +184,41 @@ test "every kind of extra is given in full" {
   expect has_row(screen, "│ Extras 41 │") and has_row(screen, "│ (12b 10lb 3wd 11nb 5pen) │")
 }
 
+// A name of this many letters, which has a space wherever `gap` says, if that's inside it.
+fn name_of(initial: Str, letters: Int, gap: Int) -> Text {
+  if 0 < gap < letters - 1 {
+    "{initial.repeat(gap)} {"z".repeat(letters - gap - 1)}"
+  } else {
+    initial.repeat(letters)
+  }
+}
+
+test "the scorecard cuts nothing, and has each kind of extra and each name to bat whole" (
+  players: [(Letters, Letters); 11],
+  extras: [u8; 5],
+  spare_columns: u8,
+) {
+  set_time_limit(120s)
+  names = List.filled_by(11, at => name_of("{Char(u8('A' + at))}", players[at].0, players[at].1))
+  units: List<Text> = ["b", "lb", "wd", "nb", "pen"]
+  var lines = "innings: Town = {names.join(", ")};bowler: {names[10]}", kinds = List<Text>()
+  for at, unit in units {
+    runs = Int(extras[at]) % 100
+    if runs == 0 { continue }
+    lines.add(";{runs}{unit}".repeat(2))
+    kinds.push("{2 * runs}{unit}")
+  }
+
+  var desk = Desk.at_end(lines, (each(80, 80 + Int(spare_columns)), 40))
+  rows = desk.press("").lines().filter_map(row => row.strip_prefix("│")?.cut_text("│").0.trim())
+  expect not rows.any(row => row.contains("…"))
+  expect kinds.is_empty() or rows.any(row => row.contains("({kinds.join(" ")})"))
+
+  // A row may only end after a comma.
+  to_bat = rows.join("\n").cut_text("To bat: ").1?.cut_text("\n\n").0 else panic("nobody's to bat")
+  expect to_bat.replace(",\n", ", ") == names[2..].join(", ")
+}
+
 test "the partnerships have the fall of each wicket" {
   var desk = Desk(short_match)
   screen = desk.press("2nnn{left}")
