@@ -114,7 +114,7 @@ A comment is never shown, even while its line is being corrected. The saved line
 - A ball stays with the bowler that the notes name. If a correction moves the end of an over, a bowler can be left with five balls of it.
 - The notes are read once, at the start. Lines that are added during a replay aren't played, and once the file has changed, corrections can only be printed at the end.
 - A save replaces the file, so any other hard link to it keeps the old notes.
-- At 80 columns, the scorecard has names of up to 16 letters in full, and a dismissal that doesn't fit beside its batter goes below. A longer name may be cut. So may long names at the top of the screen, in the "To bat" row and on the other pages.
+- At 80 columns, the scorecard has names of up to 16 letters in full, and "To bat" takes as many rows as it needs. A dismissal that doesn't fit beside its batter goes below, and so do the kinds of extra. A longer name may be cut. So may long names at the top of the screen and on the other pages.
 
 ## What's proved
 **The score**
@@ -166,6 +166,6 @@ These proofs stop at the board and at the text that's passed to be saved. They c
 - The keys, the figures beside each ball in the list, its marks on `batter` and `absent` lines, and drawing the screen from the board. The tests compare the screens of matches that differ only in their future, add up the scorecard as it's drawn, and press keys at random.
 - That no comment is ever on the screen, and that a corrected line keeps the spaces before its comment. The tests press the same keys in matches with and without comments.
 - The words of an undo's message, and that it quotes no comment and no line that's still to come. That a cancelled correction doesn't count, and that `u` undoes nothing in a dialog.
-- That the scorecard has each name in full, for names of up to 16 letters.
+- That the scorecard has every kind of extra, everyone who's still to bat, and each name in full, for names of up to 16 letters.
 - That nothing else marks the notes as saved. That a save which is due happens, and survives a failing disk or a power cut, and that unsaved corrections are printed, but not those to a read-only file that were all undone.
 - A 6,000-ball match with injuries and absences, which is played through the built program, with a hundred corrections that are then undone.

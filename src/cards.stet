@@ -42,15 +42,36 @@ fn batting(side: Innings, width: Int) -> List<List<Run>> {
     if not fits { rows.append(indented(how, width)) }
   }
 
+  rows.append(extras(side, room + 2, width))
   total = "  Total ({side.wickets} wkt, {words.overs(side.valid_balls)} overs)"
-  rows.push([run(cell("  Extras {extras_detail(side)}", room + 2) + counts([side.extras.total()]))])
   rows.push([run(cell(total, room + 2) + counts([side.total]), look.strong)])
+  rows + to_bat(side, width)
+}
+
+// The kinds go below if they don't fit in the `room` before the figure.
+fn extras(side: Innings, room: Int, width: Int) -> List<List<Run>> {
+  detail = extras_detail(side)
+  total = counts([side.extras.total()])
+  in_full = "  Extras {detail}"
+  if detail.is_empty() or in_full.size < room { return [[run(cell(in_full, room) + total)]] }
+  [[run(cell("  Extras", room) + total)]] + indented(run(detail), width)
+}
+
+// A row only ends between names, since one may have a space in it.
+fn to_bat(side: Innings, width: Int) -> List<List<Run>> {
+  label = "  To bat:"
   waiting = side.batters.filter(batter => batter.status is :waiting)
-  if not waiting.is_empty() {
-    rows.push([run("  To bat: {waiting.map(batter => batter.name[..]).join(", ")}", look.muted)])
+  var rows = List<Text>()
+  for at, batter in waiting {
+    name = " {batter.name}{if at + 1 < waiting.size { "," } else { "" }}"
+    if edit rows.last() is some(row) and unicode.display_width(row + name) <= width {
+      row.add(name)
+    } else {
+      rows.push(if at == 0 { label + name } else { " ".repeat(label.size) + name })
+    }
   }
 
-  rows
+  rows.map(row => [run(row, look.muted)])
 }
 
 // The last column is left for the space that a wrapped row may end with.
