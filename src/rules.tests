@@ -5,7 +5,7 @@ import ./board { Board }
 import ./delivery { Extras }
 import ./desk { Desk, clear, escape, left, right, up }
 import ./game { Game }
-import ./generated { Ball, Bowler, Few, Match, Note, Place, batters }
+import ./generated { Ball, Bowler, Few, Match, Note, Place, Play, batters }
 import ./innings { Innings }
 import ./notes { Line }
 import ./replay { Replay }
@@ -455,9 +455,13 @@ test "nothing that's typed after e, i or x is a command, and play waits" (seed: 
   expect desk.session.has_quit()
 }
 
+fn main_panel(screen: Str) -> List<Str> {
+  screen.lines().filter_map(line => line.strip_prefix("│")?.cut_text("│").0)
+}
+
 // The last `count` numbers on the row of the scorecard that begins with `label`.
 fn figures_on(screen: Str, label: Str, count: Int) -> List<Int> {
-  card = screen.lines().filter_map(line => line.strip_prefix("│")?.cut_text("│").0)
+  card = main_panel(screen)
   row = card.first_where(row => row.trim_prefix("▸").trim().starts_with(label)) else return []
   copy row.words().filter_map(word => word.to_int()).last_items(count)
 }
@@ -491,4 +495,34 @@ test "the list of balls describes each as the summary does" (balls: List<Ball>, 
     listed = rows.filter_map(row => row.strip_prefix("│")?.cut_text("│").0.cut_text(": ").1)
     expect listed.last()?.trim_suffix("┃").trim() == summary.cut_text(": ").1?.trim()
   }
+}
+
+type NameSize = Int where 1 <= it <= 40
+
+test "an injury says hurt wherever it's described, however long the names and the over are" (
+  sizes: [NameSize; 2],
+  before: List<Play>,
+  injury: (Play?, Bool),
+  spare_columns: Few,
+) {
+  set_time_limit(120s)
+  (batter, bowler) = ("A".repeat(sizes[0]), "K".repeat(sizes[1]))
+  balls = before.map(play => Ball.with_penalty(play)) + [Ball.hurt(injury.0, injury.1)]
+  side = "innings: Town = {batter}, {batter}b, Cole;bowler: {bowler}"
+  said = if injury.1 { " non-striker hurt" } else { " retired hurt" }
+  var desk = Desk.at_end(side + written(balls), (80 + spare_columns, 24))
+  expect desk.press("").lines()[4].ends_with(said)
+  expect main_panel(desk.press("1")).any(row => row.contains(" retired hurt"))
+
+  // After an end line, the ball is only in the list, as not counted.
+  if each(false, true) {
+    desk = Desk.at_end("{side};end{written(balls)}", (80 + spare_columns, 24))
+  }
+
+  expect main_panel(desk.press("3")).last_where(row => not row.is_blank())?.contains(said) == true
+
+  asked = desk.press(each("e", "i", "x")).lines().map(row => Text(row))
+  title =
+    asked.find_where(row => row.contains(" line") and row.contains("╭")) else panic("no dialog")
+  expect asked[title + 1].contains(said)
 }
