@@ -71,6 +71,8 @@ None.
 - A side that was said to need 10 or fewer, by the point for its target or for the last over, gets
   no "from victory" point for that target.
 - The result gives the last innings' top score, unless the point for that innings' end has.
+- If a row that describes an injury is too long, the cut comes before "retired hurt" or "non-striker
+  hurt". An undo's message that quotes one takes another row instead.
 - Each injury is a new point, and a batter's second says so. A weightier point, such as a hat-trick,
   takes the place of a wicket or an injury, and doesn't say who resumes.
 - A milestone that a batter reached before retiring hurt isn't raised after they resume, even if it

@@ -167,5 +167,6 @@ These proofs stop at the board and at the text that's passed to be saved. They c
 - That no comment is ever on the screen, and that a corrected line keeps the spaces before its comment. The tests press the same keys in matches with and without comments.
 - The words of an undo's message, and that it quotes no comment and no line that's still to come. That a cancelled correction doesn't count, and that `u` undoes nothing in a dialog.
 - That the scorecard has every kind of extra, everyone who's still to bat, and each name in full, for names of up to 16 letters.
+- That the description of an injury keeps the word "hurt", however long its row is.
 - That nothing else marks the notes as saved. That a save which is due happens, and survives a failing disk or a power cut, and that unsaved corrections are printed, but not those to a read-only file that were all undone.
 - A 6,000-ball match with injuries and absences, which is played through the built program, with a hundred corrections that are then undone.

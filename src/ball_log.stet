@@ -2,6 +2,7 @@
 import extra/term_ui as ui
 import extra/tui { Run }
 import ./app { App }
+import ./ball_text
 import ./board { Board, Effect, Row }
 import ./look { run }
 import ./words
@@ -9,32 +10,29 @@ import ./words
 pub fn show(edit state: App) {
   rows = state.log_rows()
   selected = ui.list("balls", rows.size, state.selected_row(rows), at => {
-    ui.styled_text(row_text(state.replay.board, rows[at]), wraps: false)
+    show_row(state.replay.board, rows[at])
   })
 
   state.select(selected)
 }
 
-fn row_text(board: Board, row: Row) -> List<Run> {
+fn show_row(board: Board, row: Row) {
   side = board.game.turns[row.turn].innings
-  match (row.entry, row.effect) {
-    (_, :scored(score)) => [
-      run(
-        "{words.ball_number(score.number).pad_start(5)} {"{score.total}/{score.wickets}".pad_start(6)}  "
-      ),
-      run("{side.batters[score.striker].name}: "),
-      run(words.description(score.delivery), look.of_ball(score.delivery)),
-    ]
-    (:ball(ball), _) => [
-      run(" not counted  ", look.alarm),
-      run(words.description(ball), look.muted),
-    ]
+  text: List<Run> = match (row.entry, row.effect) {
+    (_, :scored(score)) => {
+      figures = "{words.ball_number(score.number).pad_start(5)} {"{score.total}/{score.wickets}".pad_start(6)}"
+      lead = run("{figures}  {side.batters[score.striker].name}:")
+      return ball_text.show([lead], score.delivery, look.of_ball(score.delivery))
+    }
+    (:ball(ball), _) => return ball_text.show([run(" not counted ", look.alarm)], ball, look.muted)
     (:bowler(name), _) => [run("{name} bowling", look.accent)]
     (:batter(name), effect) => change_text("{name} comes in", effect)
     (:absent(name), effect) => change_text("{name} is absent", effect)
     (:innings(next), :uncounted) => [run(" not counted  ", look.alarm), run("{next.team} batting")]
     else => [run("{side.team} batting", look.accent)]
   }
+
+  ui.styled_text(text, wraps: false)
 }
 
 fn change_text(text: Str, effect: Effect) -> List<Run> {
@@ -48,7 +46,7 @@ pub fn correction_dialog(edit state: App) {
     edit correction = state.correction else return
     log = state.replay.board.log[..]
     row = log.first_where(row => row.line == correction.line) else panic("it's in the log")
-    ui.styled_text(row_text(state.replay.board, row), wraps: false)
+    show_row(state.replay.board, row)
     ui.separator()
     is_confirmed = if action is :remove {
       ui.is_pressed(:enter)

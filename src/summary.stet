@@ -1,6 +1,7 @@
 // The top of the screen: the score, what's needed, who's in and the over in progress.
 import extra/term_ui as ui
 import extra/tui { Run }
+import ./ball_text
 import ./board { Board }
 import ./game { Game, Turn }
 import ./innings { Innings, balls_per_over }
@@ -21,7 +22,7 @@ pub fn show(board: Board) {
 
     ui.label(situation(board.game, turn), style: look.notable)
     ui.styled_text(crease_line(turn.innings), wraps: false)
-    ui.styled_text(over_line(board, turn.innings), wraps: false)
+    show_over(board, turn.innings)
   })
 }
 
@@ -88,8 +89,8 @@ fn crease_line(side: Innings) -> List<Run> {
   line
 }
 
-fn over_line(board: Board, side: Innings) -> List<Run> {
-  latest = side.over.last() else return []
+fn show_over(board: Board, side: Innings) {
+  latest = side.over.last() else return
   var line = [run("This over ", look.muted)] + side.over.map(ball => {
     run(" {words.symbol(ball.delivery)}", look.of_ball(ball.delivery))
   })
@@ -97,11 +98,10 @@ fn over_line(board: Board, side: Innings) -> List<Run> {
   row = board.log.last_where(row => row.entry is :ball(_)) else panic("every ball is in the log")
   if row.effect is :scored(score) {
     bowler = if latest.bowler is some(name) { "{name} to " } else { "" }
-    line.push(run("    {bowler}{side.batters[score.striker].name}: "))
-    line.push(run(words.description(latest.delivery), look.of_ball(latest.delivery)))
+    line.push(run("    {bowler}{side.batters[score.striker].name}:"))
+    ball_text.show(line, latest.delivery, look.of_ball(latest.delivery))
   } else {
     line.push(run("    Not counted: the innings was over", look.alarm))
+    ui.styled_text(line, wraps: false)
   }
-
-  line
 }

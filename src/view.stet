@@ -47,7 +47,9 @@ fn status_line(edit state: App) {
     return ui.label(if state.page is :balls { log_help } else { help }, look.muted)
   }
 
-  ui.label(" {state.notice}", look.notable)
+  // An undo may quote an injury, which takes another row sooner than be cut to "retired".
+  has_injury = state.notice.lower_ascii().contains("hurt")
+  ui.styled_text([look.run(" {state.notice}", look.notable)], wraps: has_injury)
   if ui.after(state.notice, notice_time) { state.notice.clear() }
 }
 

@@ -104,14 +104,16 @@ pub fn description(ball: Delivery) -> Text {
   if ball.leg_byes > 0 { parts.push(ball.leg_byes.with_noun("leg bye", "leg byes")) }
   if ball.penalties > 0 { parts.push("penalty of {ball.penalties}") }
   if ball.dismissal is some(out) {
-    parts.push(match (ball.is_wicket(), out.is_non_striker) {
-      (true, true) => "non-striker OUT, {out.way.words}"
-      (true, false) => "OUT, {out.way.words}"
-      // In full, this would be cut to "retired" at 80 columns, which is a wicket.
-      (false, true) => "non-striker hurt"
-      (false, false) => out.way.words
-    })
+    who = if out.is_non_striker { "non-striker " } else { "" }
+    parts.push(injury(ball) else "{who}OUT, {out.way.words}")
   }
 
   if parts.is_empty() { "no run" } else { parts.join(", ") }
+}
+
+// What the description ends with, if a batter was hurt.
+pub fn injury(ball: Delivery) -> Text? {
+  out = try ball.dismissal
+  if ball.is_wicket() { return none }
+  if out.is_non_striker { "non-striker hurt" } else { out.way.words }
 }
