@@ -49,6 +49,7 @@ None.
   the notes, and counts again if the innings is reopened.
 - Only balls and `bowler`, `batter` and `absent` lines that have been shown can be corrected. Play
   waits while that's typed.
+- Ctrl-C quits even in a dialog.
 - A removed line stays in the file as a comment.
 - An undo quotes its lines without their comments, and stepping back clears that message.
 - After an undo, the same ball is next, unless it's the one that was undone. So a removed ball comes

@@ -137,7 +137,7 @@ A comment is never shown, even while its line is being corrected. The saved line
 **Corrections and spoilers**
 - The board, which holds every figure and talking point, is always what the lines shown so far would give if played from the start. So a correction updates everything after it, and nothing on the board depends on a line that's still to come.
 - A step forward or back shows or hides exactly one ball, `innings` line or `end` line.
-- Asking to correct, insert or remove a line always opens a dialog. That a dialog takes every key, and that play waits for it, is only tested.
+- Asking to correct, insert or remove a line always opens a dialog. That the keys ask for one, and that it's drawn, takes what's typed and holds up play, is only tested.
 - A correction is accepted just when it's a removal, or the new line reads as a ball, a bowler, or a `batter` or `absent` line with a name from that innings' list. It puts in that one line, or makes the old one a comment. It leaves every other line as it was, and shows no more of the notes. A line that had a comment still ends with it.
 - Each accepted correction adds one to undo, and a refused one adds none. An undo gives the notes as they were before the latest correction that's left, and changes only one line. With none left, the text of the notes is what was read, byte for byte.
 - An undo hides no other line that was shown, and shows no later ball, `innings` line or `end` line. But a removed ball that would be the very next comes back as shown, even if you've rewound since removing it.
