@@ -7,22 +7,19 @@ None.
 1. The team's total is the batters' runs plus the extras.
 2. A wide, a no-ball or a dead ball never advances the over, and six valid balls complete it.
 3. The right batter is on strike: they swap ends on odd runs and between overs.
-4. After I correct a ball, everything is as if the notes had always said so.
-5. Nothing on the screen gives away a ball that hasn't been shown, and that includes comments.
-6. The side panel never makes the same point twice.
-7. Saving a correction never damages the rest of my notes.
-8. Correcting a ball never loses a comment.
-9. A side wins by wickets only by reaching its target on a ball.
-10. A file that nobody has permission to write is never changed, whoever runs the program.
-11. A side's wickets equal its batters who are out, and neither retiring hurt nor resuming changes
-    anyone's runs or balls.
-12. Nobody bats while out, absent or retired hurt.
-13. Nothing on the screen gives away an injury, an absence or a change of order before its line is
-    shown.
-14. Undoing every correction leaves the notes as they were when I opened them, byte for byte.
-15. An undo changes only the line that its correction did.
-16. What I type after `e`, `i` or `x` is never taken as commands before I press Enter or Esc.
-17. Nobody comes in to bat once the overs have run out.
+4. A side's wickets equal its batters who are out, and neither retiring hurt nor resuming changes
+   anyone's runs or balls.
+5. Nobody bats while out, absent or retired hurt, or comes in once the overs have run out.
+6. A side wins by wickets only by reaching its target on a ball.
+7. Nothing on the screen gives away a comment, or a ball, an injury, an absence or a change of order
+   whose line hasn't been shown.
+8. The side panel never makes the same point twice.
+9. After I correct a ball, everything is as if the notes had always said so.
+10. A correction never loses a comment, and saving it never damages the rest of my notes.
+11. An undo changes only the line that its correction did, so undoing every correction leaves the
+    notes as they were when I opened them, byte for byte.
+12. A file that nobody has permission to write is never changed, whoever runs the program.
+13. What I type after `e`, `i` or `x` is never taken as commands before I press Enter or Esc.
 
 ## Other rules
 - No figure on a ball's line is above 99, and overs and targets go from 1 to 1,000,000.
