@@ -1,31 +1,11 @@
 // Injuries, absences and changes in the batting order, as the commentator sees them.
-import ./desk { Desk, clear, down, escape, has_row, left, right, screen_after, up }
+import ./desk { Desk, clear, down, escape, expect_rows, has_row, left, right, screen_after, up }
 import ./look
+import ./samples { city, points, town }
 import ./shorthand
 
-const side = "innings: Town = Ames, Bell, Cole, Dean;bowler: Khan"
-const city = "innings: City = Lowe, Moss;6;bowled"
-
-// The screen has each of these, with each below the one before.
-fn expect_rows(screen: Str, rows: [Str]) {
-  var rest = screen.lines()[..]
-  for row in rows {
-    expect has_row(rest.join("\n"), row)
-    rest = rest[(rest.find_where(line => has_row(line, row)) else 0) + 1..]
-  }
-}
-
-fn page_after(lines: Str, page: Str) -> Text {
-  var desk = Desk.at_end(lines)
-  desk.press(page)
-}
-
-fn points(lines: Str) -> List<Text> {
-  Desk.at_end(lines).state.replay.board.panel.points.map(point => point.fact.words)
-}
-
 test "retiring hurt costs no wicket, and ends the partnership" {
-  lines = "{side};4;retired hurt;2"
+  lines = "{town};4;retired hurt;2"
   expect points(lines) == ["Ames has retired hurt on 4."]
   expect_rows(screen_after(lines), [
     "Town 6/0 0.2 overs",
@@ -36,12 +16,12 @@ test "retiring hurt costs no wicket, and ends the partnership" {
     "To bat: Dean",
   ])
 
-  expect_rows(page_after(lines, "2"), ["1 Ames & Bell 4 1 hurt", "1 Bell & Cole 2 1 unbroken"])
+  expect_rows(screen_after(lines, "2"), ["1 Ames & Bell 4 1 hurt", "1 Bell & Cole 2 1 unbroken"])
 }
 
 test "the non-striker can retire hurt after a ball" {
-  lines = "{side};4;1 retired hurt non-striker;2"
-  expect has_row(page_after(lines, "3"), "Ames: 1 run, non-striker hurt │")
+  lines = "{town};4;1 retired hurt non-striker;2"
+  expect has_row(screen_after(lines, "3"), "Ames: 1 run, non-striker hurt │")
   expect_rows(screen_after(lines), [
     "Town 7/0 0.3 overs",
     "Ames not out 5 2",
@@ -52,7 +32,7 @@ test "the non-striker can retire hurt after a ball" {
 
 test "nothing marks an injury as a wicket" {
   injury = each("retired hurt", "0 retired hurt", "wd retired hurt non-striker")
-  screen = page_after("{side};{injury}", "3")
+  screen = screen_after("{town};{injury}", "3")
   expect screen.contains("retired hurt") and not screen.contains("OUT")
   expect not screen.contains("is out") and not screen.lines()[4].contains("W")
   expect look.of_ball(shorthand.parse(injury)) != look.alarm
@@ -61,24 +41,24 @@ test "nothing marks an injury as a wicket" {
 test "a row that's too long for an injury keeps the word hurt" {
   (batter, bowler) = each(("Jayawardene", "Harbhajan"), ("Sivaramakrishnan", "Venkataraghavans"))
   lines = "innings: Town = {batter}, Bell, Cole;bowler: {bowler};0;0;2;0;4;retired hurt"
-  rows = page_after(lines, "3").lines().map(row => Text(row))
+  rows = screen_after(lines, "3").lines().map(row => Text(row))
   expect rows[4].ends_with(" retired hurt")
   expect has_row(rows[14], "0.6 6/0 {batter}") and has_row(rows[14], " retired hurt")
 }
 
 test "so does the message of an undo" {
-  var desk = Desk.at_end("{side};1 nb pen retired hurt")
+  var desk = Desk.at_end("{town};1 nb pen retired hurt")
   screen = desk.press("e{clear}1 run out non-striker crossed Sivaramakrishnan\ru")
   expect screen.words().list().join(" ").ends_with(`is "1 nb pen retired hurt" again.`)
 }
 
 test "an injury on the winning ball doesn't count" {
-  screen = screen_after("{city};{side};6;1 retired hurt")
+  screen = screen_after("{city};{town};6;1 retired hurt")
   expect screen.contains("Town won by 3 wickets") and not screen.contains("hurt")
 }
 
 test "a side with nobody to come in is all out, however few wickets have fallen" {
-  expect_rows(screen_after("{city};{side};4;retired hurt;bowled;bowled"), [
+  expect_rows(screen_after("{city};{town};4;retired hurt;bowled;bowled"), [
     "Town 4 all out",
     "City won by 2 runs",
     "Total (2 wkt, 0.3 overs) 4",
@@ -86,7 +66,7 @@ test "a side with nobody to come in is all out, however few wickets have fallen"
 }
 
 test "the margin of a win counts the injured" {
-  expect screen_after("{city};{side};retired hurt;bowled;6;1").contains("Town won by 2 wickets")
+  expect screen_after("{city};{town};retired hurt;bowled;6;1").contains("Town won by 2 wickets")
 }
 
 test "a collapse counts only real wickets, and all the runs between them" {
@@ -103,13 +83,13 @@ test "an injury doesn't keep a collapse in the news for more than an over" {
 }
 
 test "two stands for the same wicket each have their milestones" {
-  said = points("{side};25;26;retired hurt;26;25b")
+  said = points("{town};25;26;retired hurt;26;25b")
   expect said.filter(point => point.contains("put on"))
     == ["Ames and Bell have put on 51 in 2 balls.", "Ames and Cole have put on 51 in 2 balls."]
 }
 
 test "a batter who resumes carries on with the same figures, on the same row" {
-  lines = "{side};4;retired hurt;2;bowled;batter: Ames;6"
+  lines = "{town};4;retired hurt;2;bowled;batter: Ames;6"
   expect_rows(screen_after(lines), [
     "Town 12/1 0.4 overs",
     "Khan 0.4-0-12-1",
@@ -120,7 +100,7 @@ test "a batter who resumes carries on with the same figures, on the same row" {
   ])
 
   expect screen_after(lines).lines().count(row => has_row(row, "Ames not out")) == 1
-  expect_rows(page_after(lines, "2"), [
+  expect_rows(screen_after(lines, "2"), [
     "1 Ames & Bell 4 1 hurt",
     "1 Bell & Cole 2 2 6/1",
     "2 Bell & Ames 6 1 unbroken",
@@ -128,7 +108,7 @@ test "a batter who resumes carries on with the same figures, on the same row" {
 }
 
 test "a promotion is shown with the wicket, and whoever is passed over is next" {
-  var desk = Desk("{side};bowled;batter: Dean;1;bowled")
+  var desk = Desk("{town};bowled;batter: Dean;1;bowled")
   before = desk.press(right)
   expect has_row(before, "To bat: Cole, Dean")
   expect_rows(desk.press(right), [
@@ -142,16 +122,16 @@ test "a promotion is shown with the wicket, and whoever is passed over is next" 
 
 test "a batter who's out or already batting doesn't come in" {
   name = each("Ames", "Bell")
-  lines = "{side};bowled;batter: {name};1"
+  lines = "{town};bowled;batter: {name};1"
   expect has_row(screen_after(lines), "Cole not out 1 1")
-  expect has_row(page_after(lines, "3"), "not counted {name} comes in")
+  expect has_row(screen_after(lines, "3"), "not counted {name} comes in")
 }
 
 test "of several batter lines, the last that can apply decides" {
-  hurt = "{side};4;retired hurt;bowled"
+  hurt = "{town};4;retired hurt;bowled"
   expect screen_after("{hurt};batter: Ames;batter: Dean;batter: Cole") == screen_after(hurt)
   expect screen_after("{hurt};batter: Dean;batter: Ames") == screen_after("{hurt};batter: Ames")
-  expect not page_after("{hurt};batter: Dean;batter: Ames;batter: Ames", "3")
+  expect not screen_after("{hurt};batter: Dean;batter: Ames;batter: Ames", "3")
     .contains("not counted")
 }
 
@@ -162,20 +142,20 @@ fn expect_uncounted(before: Str, line: Str) {
 }
 
 test "a batter line needs someone to have just left, and an injury on an earlier ball" {
-  expect_uncounted(side + each("", ";0", ";bowled;dead"), "batter: Dean")
-  expect_uncounted("{side};retired hurt", "batter: Ames")
-  expect_uncounted("{city};{side};retired hurt;bowled;bowled;{each("0", "lbw")}", "batter: Ames")
+  expect_uncounted(town + each("", ";0", ";bowled;dead"), "batter: Dean")
+  expect_uncounted("{town};retired hurt", "batter: Ames")
+  expect_uncounted("{city};{town};retired hurt;bowled;bowled;{each("0", "lbw")}", "batter: Ames")
 }
 
 test "nobody comes in to an innings that its overs, its target or an end line has closed" {
-  expect_uncounted("overs: 1;{side};0;0;0;0;0;bowled", "batter: Dean")
-  expect_uncounted("{city};{side};6;1 run out", "batter: Dean")
-  expect_uncounted("{side};bowled;end", "batter: Dean")
-  expect_uncounted("{city};{side};retired hurt;bowled;bowled;end", "batter: Ames")
+  expect_uncounted("overs: 1;{town};0;0;0;0;0;bowled", "batter: Dean")
+  expect_uncounted("{city};{town};6;1 run out", "batter: Dean")
+  expect_uncounted("{town};bowled;end", "batter: Dean")
+  expect_uncounted("{city};{town};retired hurt;bowled;bowled;end", "batter: Ames")
 }
 
 test "an injured batter who comes back keeps the match alive, for the bowler named before" {
-  var desk = Desk("{city};{side};4;retired hurt;bowled;bowled;bowler: Reid;batter: Ames;4")
+  var desk = Desk("{city};{town};4;retired hurt;bowled;bowled;bowler: Reid;batter: Ames;4")
   screen = desk.press(right.repeat(8))
   expect_rows(screen, ["Town 4/2", "Need 3 runs", "▸ Ames 4 (1)"])
   expect not screen.contains("won")
@@ -183,7 +163,7 @@ test "an injured batter who comes back keeps the match alive, for the bowler nam
 }
 
 test "a batter line acts before the overs and target lines above it" {
-  last_wicket = "overs: 9;{city};{side};4;retired hurt;0;0;0;bowled;bowled"
+  last_wicket = "overs: 9;{city};{town};4;retired hurt;0;0;0;bowled;bowled"
   (terms, top) = each(
     ("overs: 1", "City won by 2 runs"),
     ("overs: 2", "Need 3 from 6 balls"),
@@ -196,7 +176,7 @@ test "a batter line acts before the overs and target lines above it" {
 }
 
 test "an absent player is passed over, and is last on the scorecard" {
-  lines = side + each(";absent: Cole;bowled", ";bowled;absent: Cole") + ";2;lbw"
+  lines = town + each(";absent: Cole;bowled", ";bowled;absent: Cole") + ";2;lbw"
   expect_rows(screen_after(lines), [
     "Town 2 all out 0.3 overs",
     "Ames b Khan",
@@ -206,12 +186,13 @@ test "an absent player is passed over, and is last on the scorecard" {
     "Total (2 wkt, 0.3 overs) 2",
   ])
 
-  expect not screen_after(lines).contains("To bat") and not page_after(lines, "2").contains("Cole")
-  expect has_row(page_after(lines, "3"), "│Cole is absent")
+  expect not screen_after(lines).contains("To bat")
+    and not screen_after(lines, "2").contains("Cole")
+  expect has_row(screen_after(lines, "3"), "│Cole is absent")
 }
 
 test "the next takes the end of an absent opener" {
-  expect_rows(screen_after("{side};absent: Ames"), [
+  expect_rows(screen_after("{town};absent: Ames"), [
     "▸ Cole 0 (0) Bell 0 (0)",
     "Bell not out",
     "▸ Cole not out",
@@ -219,28 +200,28 @@ test "the next takes the end of an absent opener" {
     "To bat: Dean",
   ])
 
-  expect has_row(screen_after("{side};absent: Bell"), "▸ Ames 0 (0) Cole 0 (0)")
-  expect has_row(screen_after("{side};absent: Bell;absent: Ames"), "▸ Dean 0 (0) Cole 0 (0)")
-  expect has_row(screen_after("{side};absent: Ames;absent: Cole"), "▸ Dean 0 (0) Bell 0 (0)")
+  expect has_row(screen_after("{town};absent: Bell"), "▸ Ames 0 (0) Cole 0 (0)")
+  expect has_row(screen_after("{town};absent: Bell;absent: Ames"), "▸ Dean 0 (0) Cole 0 (0)")
+  expect has_row(screen_after("{town};absent: Ames;absent: Cole"), "▸ Dean 0 (0) Bell 0 (0)")
 }
 
 test "an absence isn't given away before its ball" {
-  var desk = Desk("{side};4;absent: Cole")
+  var desk = Desk("{town};4;absent: Cole")
   before = desk.press(right)
   expect has_row(before, "To bat: Cole, Dean") and not before.contains("absent")
   expect has_row(desk.press(right), "To bat: Dean") and desk.press(left) == before
 }
 
 test "the last to come in may be absent, and then an injured batter may come back" {
-  lines = "{city};{side};4;retired hurt;bowled;absent: Dean"
+  lines = "{city};{town};4;retired hurt;bowled;absent: Dean"
   expect_rows(screen_after(lines), ["Town 4 all out", "City won by 2 runs", "Total (1 wkt"])
-  expect screen_after(lines) == screen_after("{city};{side};absent: Dean;4;retired hurt;bowled")
+  expect screen_after(lines) == screen_after("{city};{town};absent: Dean;4;retired hurt;bowled")
   expect screen_after("{lines};batter: Ames;4").contains("Town won by 2 wickets")
 }
 
 test "the next in the list replaces a promoted batter who's absent" {
-  lines = "{side};bowled;batter: Dean;absent: Dean"
-  expect screen_after(lines) == screen_after("{side};absent: Dean;bowled")
+  lines = "{town};bowled;batter: Dean;absent: Dean"
+  expect screen_after(lines) == screen_after("{town};absent: Dean;bowled")
 }
 
 test "a side without two batters is all out before it has a partnership" {
@@ -249,29 +230,29 @@ test "a side without two batters is all out before it has a partnership" {
   expect_rows(screen_after("{one};absent: Bell;4"), [
     "Town 0 all out", "Ames absent", "Bell absent",
   ])
-  expect not page_after(one, "2").contains("unbroken")
+  expect not screen_after(one, "2").contains("unbroken")
 }
 
 test "nobody is absent after batting, or twice, and nobody absent comes in" {
   expect_uncounted(
-    side + each(";dead", ";bowled", ";retired hurt"),
+    town + each(";dead", ";bowled", ";retired hurt"),
     "absent: {each("Ames", "Bell")}",
   )
-  expect_uncounted("{side};bowled;dead", "absent: Cole")
-  expect_uncounted("{side};retired hurt;bowled;batter: Ames", "absent: Ames")
-  expect_uncounted("{side};absent: Dean;bowled", "{each("absent", "batter")}: Dean")
-  expect_uncounted("{side};absent: Ames", "batter: Dean")
+  expect_uncounted("{town};bowled;dead", "absent: Cole")
+  expect_uncounted("{town};retired hurt;bowled;batter: Ames", "absent: Ames")
+  expect_uncounted("{town};absent: Dean;bowled", "{each("absent", "batter")}: Dean")
+  expect_uncounted("{town};absent: Ames", "batter: Dean")
 }
 
 test "nobody is absent from an innings that has closed, or one that never began" {
-  expect_uncounted("overs: 1;{side};0;0;0;0;0;bowled", "absent: {each("Cole", "Dean")}")
-  expect_uncounted("{city};{side};6;1", "absent: Dean")
-  expect_uncounted("{side};end", "absent: {each("Ames", "Dean")}")
-  expect_uncounted("{side};end;innings: City = Lowe, Dean", "absent: {each("Lowe", "Dean")}")
+  expect_uncounted("overs: 1;{town};0;0;0;0;0;bowled", "absent: {each("Cole", "Dean")}")
+  expect_uncounted("{city};{town};6;1", "absent: Dean")
+  expect_uncounted("{town};end", "absent: {each("Ames", "Dean")}")
+  expect_uncounted("{town};end;innings: City = Lowe, Dean", "absent: {each("Lowe", "Dean")}")
 }
 
 test "each innings starts afresh" {
-  screen = screen_after("two innings;{side};absent: Dean;4;retired hurt;{city};{side}")
+  screen = screen_after("two innings;{town};absent: Dean;4;retired hurt;{city};{town}")
   expect_rows(screen, ["▸ Ames not out 0 0", "Bell not out", "To bat: Cole, Dean"])
 }
 
@@ -285,7 +266,7 @@ test "a batter's later injuries aren't put in the same words" {
   ]
 }
 
-const promotion = "{side};bowled;batter: Dean;1"
+const promotion = "{town};bowled;batter: Dean;1"
 
 test "a batter line stops counting if its wicket is corrected away, and can count again" {
   var desk = Desk.at_end(promotion)
@@ -302,32 +283,32 @@ test "a batter line stops counting if its wicket is corrected away, and can coun
 test "a batter line can be corrected, but not to a name that isn't in the list" {
   var desk = Desk.at_end(promotion)
   expect desk.press("3{up}e{clear}batter: Deen\r").contains(`"Deen" isn't in the list for Town`)
-  expect desk.state.replay.whole_text() == promotion.replace(";", "\n")
+  expect desk.has_notes(promotion)
   expect_rows(desk.press("{clear}batter: Cole\r1"), ["Cole not out 1 1", "To bat: Dean"])
   expect desk.state.replay.whole_text().lines()[3] == "batter: Cole"
 }
 
 test "batter and absent lines can be inserted and removed" {
-  var desk = Desk.at_end("{side};bowled")
+  var desk = Desk.at_end("{town};bowled")
   expect has_row(desk.press("3i{each("batter: Dean", "absent: Cole")}\r"), "▸ Dean 0 (0)")
   expect has_row(desk.press("{down}x\r"), "▸ Cole 0 (0)")
 }
 
 test "the dialog goes by the list of the innings that the line is in" {
   label = each("batter", "absent")
-  var desk = Desk.at_end("{city};{side};4")
+  var desk = Desk.at_end("{city};{town};4")
   expect desk.press("3i{label}: Lowe\r").contains("isn't in the list for Town")
   _ = desk.press(escape)
   expect desk.press("vi{label}: Dean\r").contains("isn't in the list for City")
   expect desk.press("{clear}{label}: Lowe\r").contains("Corrected.")
 
   // An innings that comes after the end is listed under the one before.
-  var late = Desk.at_end("{side};end;{city}")
+  var late = Desk.at_end("{town};end;{city}")
   expect late.press("3i{label}: Dean\r").contains("isn't in the list for City")
 }
 
 test "a wicket or an injury says who is resuming" {
-  hurt = "{side};4;retired hurt;2"
+  hurt = "{town};4;retired hurt;2"
   expect points("{hurt};bowled;batter: Ames;6").last()
     == "Cole is out for 2 from 2 balls. Ames resumes on 4."
   expect points("{hurt};retired hurt;batter: Ames").last()
@@ -337,13 +318,13 @@ test "a wicket or an injury says who is resuming" {
 }
 
 test "a fifty isn't news again because its batter has resumed" {
-  lines = "{side};50;retired hurt;bowled;batter: Ames;0;0;2"
+  lines = "{town};50;retired hurt;bowled;batter: Ames;0;0;2"
   expect points(lines).count(point => point.contains("fifty")) == 1
   expect_rows(screen_after(lines), ["Town 52/1 0.5 overs", "Ames not out 52 4"])
 }
 
 test "nor is one that came on the ball of the injury, but a later milestone is" {
-  expect points("{side};50 retired hurt;bowled;batter: Ames;2;48")
+  expect points("{town};50 retired hurt;bowled;batter: Ames;2;48")
       .filter(point => point.contains("Ames") and not point.contains("Bell"))
     == [
       "Ames has retired hurt on 50. That ends a stand of 50.",

@@ -1,8 +1,7 @@
 // Runs the screen for a test, with no terminal.
 import extra/term_ui as ui
 import ./app { App }
-import ./notes
-import ./replay { Replay }
+import ./samples
 import ./view
 
 pub const up = "\x1b[A"
@@ -18,8 +17,7 @@ pub data Desk { state: App, session: ui.Session }
 
 // `lines` has a semicolon between each line of notes and the next.
 pub fn Desk.new(lines: Str, size: (Int, Int) = (80, 24)) -> Desk {
-  replay = Replay.new(notes.parse(lines.replace(";", "\n")))
-  Desk { state: App { replay, pace: 2s }, session: ui.Session.new(size) }
+  Desk { state: App { replay: samples.replay_of(lines), pace: 2s }, session: ui.Session.new(size) }
 }
 
 // Types the keys, and returns what's then on the screen.
@@ -42,12 +40,34 @@ pub fn Desk.at_end(lines: Str, size: (Int, Int) = (80, 24)) -> Desk {
   desk
 }
 
+// Whether the notes, with any corrections, are now these.
+pub fn Desk.has_notes(self, lines: Str) -> Bool {
+  @state.replay.whole_text() == samples.text_of(lines)
+}
+
+// The screen once all of the notes have been shown, and then these keys typed.
+pub fn screen_after(lines: Str, keys: Str = "") -> Text {
+  var desk = Desk.at_end(lines)
+  desk.press(keys)
+}
+
+// The rows of the main panel, without its border.
+pub fn main_panel(screen: Str) -> List<Str> {
+  screen.lines().filter_map(line => line.strip_prefix("│")?.cut_text("│").0)
+}
+
+pub fn bottom_row(screen: Str) -> Str { screen.lines()[23].trim() }
+
 // Whether some row has these words in order, whatever the spacing.
 pub fn has_row(screen: Str, row: Str) -> Bool {
   screen.lines().any(line => line.words().list().join(" ").contains(row))
 }
 
-pub fn screen_after(lines: Str) -> Text {
-  var desk = Desk.at_end(lines)
-  desk.press("")
+// The screen has each of these, with each below the one before.
+pub fn expect_rows(screen: Str, rows: [Str]) {
+  var rest = screen.lines()[..]
+  for row in rows {
+    expect has_row(rest.join("\n"), row)
+    rest = rest[(rest.find_where(line => has_row(line, row)) else 0) + 1..]
+  }
 }

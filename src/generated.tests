@@ -1,6 +1,7 @@
 // Matches for tests to generate, with every kind of line that the notes can have.
 import random
 import ./notes { Line }
+import ./samples
 
 pub type Few = Int where 0 <= it <= 6
 
@@ -132,7 +133,7 @@ pub fn Match.written(self) -> Text {
   first + @allowed().map(note => ";{@write(note)}").join("")
 }
 
-pub fn Match.lines(self) -> List<Line> { notes.parse(@written().replace(";", "\n")) }
+pub fn Match.lines(self) -> List<Line> { samples.parse(@written()) }
 
 // Generated lists are too short and too even for a fifty, a streak or a close finish. This has
 // whole innings, made of spells in which one kind of ball is likely.

@@ -6,6 +6,7 @@ import tasks
 import unix { FakeTerminal }
 import extra/tui
 import ./desk { clear, down, right, up }
+import ./samples { text_of, town }
 
 const match_notes = "innings: Town = Ames, Bell\n2\n4\n6\n"
 
@@ -59,8 +60,7 @@ test "a mistake in the notes is reported before the screen opens" {
 
 test "so is a batter who isn't in the list" {
   run_as_written()
-  town = "innings: Town = Ames, Bell, Cole, Dean\nbowler: Khan\nbowled\nbatter: Deen\n1\n"
-  Fs.files["match.txt"] = copy town.bytes
+  Fs.files["match.txt"] = text_of("{town};bowled;batter: Deen;1;").into_bytes()
   expect main() == 1
   expect Log.lines == [`scoreboard: line 4: "Deen" isn't in the list for Town`]
 }
@@ -99,27 +99,28 @@ test "corrections that can't be saved are printed at the end" {
   expect Stdout.out.contains("Corrections not saved") and Stdout.out.contains(corrected_notes)
 }
 
-const archived_notes = "innings: Town = Ames, Bell, Cole\nbowler: Khan\n4\n1\n"
+const three_balls = text_of("{town};4;1;2;")
 
-fn archive_notes(is_root: Bool) {
-  Fs.files["match.txt"] = copy archived_notes.bytes
+// The test runs both as root and as another user.
+fn read_only_three_balls() {
+  Fs.files["match.txt"] = copy three_balls.bytes
   file_details.chmod("match.txt", 0o444)
-  Fs.ignores_modes = is_root
+  Fs.ignores_modes = each(true, false)
 }
 
 test "a correction to a read-only file is shown and printed, and isn't saved" {
   run_as_written()
-  archive_notes(is_root: each(true, false))
+  read_only_three_balls()
   Stdin.after(1s, "n\x1b[Ce\x156\r")
   Stdin.after(2s, "q")
-  expect main() == 1 and Fs.files["match.txt"] == archived_notes
+  expect main() == 1 and Fs.files["match.txt"] == three_balls
   expect Stdout.out.contains("Town 6/0") and Stdout.out.contains("the notes file is read-only")
-  expect Stdout.out.contains(archived_notes.replace("4", "6"))
+  expect Stdout.out.contains(three_balls.replace("4", "6"))
 }
 
 test "a read-only file plays like any other" {
   run_as_written()
-  archive_notes(is_root: each(true, false))
+  read_only_three_balls()
   Stdin.after(1s, "n\x1b[C")
   Stdin.after(2s, "q")
   expect main() == 0 and Stdout.out.contains("Town 4/0") and Log.lines.is_empty()
@@ -152,8 +153,6 @@ test "corrections that can't be saved are printed even if the terminal can't be 
   expect main() == 1 and Stdout.out.contains(corrected_notes)
 }
 
-const three_balls = "innings: Town = Ames, Bell, Cole, Dean\nbowler: Khan\n4\n1\n2\n"
-
 // Shows the three balls, and corrects the 1 to a 6.
 const slip = "nn3{up}e{clear}6\r"
 
@@ -180,7 +179,7 @@ fn next_screen() -> Text {
 
 test "undoing every correction saves the bytes that were opened, at once" {
   run_as_written()
-  opened = "innings: Town = Ames, Bell, Cole, Dean\r\nbowler: Khan\r\n  4\r\n1\r\n2"
+  opened = "{town};  4;1;2".replace(";", "\r\n")
   Fs.files["match.txt"] = copy opened.bytes
   Stdin.after(1s, "nn3{up}{up}e{clear}0\r{down}x\r{down}iwd\r")
   Stdin.after(2s, "uuu")
@@ -196,17 +195,11 @@ test "undoing every correction saves the bytes that were opened, at once" {
 
 test "typing after a refused e leaves a saved correction in the file" {
   run_as_written()
-  opened = "innings: Town = Ames, Bell, Cole, Dean\nbowler: Khan\n4\n1\nbowled\ninnings: City\n1\n"
+  opened = text_of("{town};4;1;bowled;innings: City;1;")
   Fs.files["match.txt"] = copy opened.bytes
   Stdin.after(1s, "{right.repeat(3)}e{clear}6\r{right}{right}ecaught Reid\r")
   Stdin.after(2s, "\x03")
   expect main() == 130 and Fs.files["match.txt"] == opened.replace("4\n1", "4\n6")
-}
-
-fn read_only_three_balls() {
-  Fs.files["match.txt"] = copy three_balls.bytes
-  file_details.chmod("match.txt", 0o444)
-  Fs.ignores_modes = each(true, false)
 }
 
 test "a read-only file has nothing left to save once every correction is undone" {

@@ -1,5 +1,4 @@
-// `lines` has a semicolon between each line of notes and the next.
-fn replay_of(lines: Str) -> Replay { Replay.new(notes.parse(lines.replace(";", "\n"))) }
+import ./samples { replay_of }
 
 fn Replay.play_to_end(edit self) {
   while @forward() {}

@@ -3,17 +3,16 @@ import random
 import ./app { App }
 import ./board { Board }
 import ./delivery { Extras }
-import ./desk { Desk, clear, escape, left, right, up }
+import ./desk { Desk, clear, escape, left, main_panel, right, up }
 import ./game { Game }
 import ./generated { Ball, Bowler, Few, Match, Note, Place, Play, batters }
 import ./innings { Innings }
 import ./notes { Line }
 import ./replay { Replay }
+import ./samples { board_of, points }
 import ./scorer { Card, Scorer, acting_order, runs_in, valid_in }
 
 fn written(balls: [Ball]) -> Text { balls.map(ball => ";{ball.written()}").join("") }
-
-fn board_of(lines: Str) -> Board { Board.of(notes.parse(lines.replace(";", "\n"))) }
 
 fn expect_same_innings(side: Innings, card: Card) {
   balls = card.balls[..]
@@ -176,8 +175,7 @@ fn match_of(first: [Ball], second: [Ball]) -> Text {
 }
 
 test "no two talking points of an innings have the same words" (balls: List<Ball>) {
-  said = board_of("innings: Town;bowler: Khan{written(balls)}").panel.points
-    .map(point => point.fact.words)
+  said = points("innings: Town;bowler: Khan{written(balls)}")
   expect Set.of(said).size == said.size
 }
 
@@ -455,10 +453,6 @@ test "nothing that's typed after e, i or x is a command, and play waits" (seed: 
   expect desk.session.has_quit()
 }
 
-fn main_panel(screen: Str) -> List<Str> {
-  screen.lines().filter_map(line => line.strip_prefix("│")?.cut_text("│").0)
-}
-
 // The last `count` numbers on the row of the scorecard that begins with `label`.
 fn figures_on(screen: Str, label: Str, count: Int) -> List<Int> {
   card = main_panel(screen)
@@ -490,9 +484,10 @@ test "the list of balls describes each as the summary does" (balls: List<Ball>, 
   var desk = Desk(chase, (160, 24))
   desk.show_events(2)
   while desk.state.replay.board.game.is_in_play() and desk.state.next_ball() {
-    rows = desk.press("3").lines().map(row => Text(row))
+    screen = desk.press("3")
+    rows = screen.lines()
     summary = rows.first_where(row => row.contains("This over")) else panic("a ball was bowled")
-    listed = rows.filter_map(row => row.strip_prefix("│")?.cut_text("│").0.cut_text(": ").1)
+    listed = main_panel(screen).filter_map(row => row.cut_text(": ").1)
     expect listed.last()?.trim_suffix("┃").trim() == summary.cut_text(": ").1?.trim()
   }
 }

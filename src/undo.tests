@@ -1,21 +1,14 @@
 // Undoing corrections, as the commentator sees it. main.tests has what's then saved.
-import ./desk { Desk, clear, down, escape, has_row, left, right, up }
-
-const side = "innings: Town = Ames, Bell, Cole, Dean;bowler: Khan"
-
-fn bottom_row(screen: Str) -> Str { screen.lines()[23].trim() }
-
-fn Desk.has_notes(self, lines: Str) -> Bool {
-  @state.replay.whole_text() == lines.replace(";", "\n")
-}
+import ./desk { Desk, bottom_row, clear, down, escape, has_row, left, right, up }
+import ./samples { city, town }
 
 test "u undoes a correction, on any page, and then there's nothing to undo" {
-  var desk = Desk.at_end("{side};4;1;2")
+  var desk = Desk.at_end("{town};4;1;2")
   corrected = desk.press("3{up}e{clear}6\r")
   expect corrected.contains("Town 12/0") and bottom_row(corrected) == "Corrected. Press u to undo."
 
   screen = desk.press("{each("1", "2", "3")}u")
-  expect has_row(screen, "Town 7/0 0.3 overs") and desk.has_notes("{side};4;1;2")
+  expect has_row(screen, "Town 7/0 0.3 overs") and desk.has_notes("{town};4;1;2")
   expect screen.contains("Ames 5 (2)") and screen.contains("Bell 2 (1)")
   expect bottom_row(screen) == `Undone: "6" is "1" again.`
 
@@ -26,7 +19,7 @@ test "u undoes a correction, on any page, and then there's nothing to undo" {
 }
 
 test "each u undoes the correction before" {
-  var desk = Desk.at_end("{side};4;1;2")
+  var desk = Desk.at_end("{town};4;1;2")
   _ = desk.press("3{up}{up}iwd\r") + desk.press("{down}{down}x\r")
   expect has_row(desk.press("{up}{up}e{clear}0\r"), "Town 2/0 0.2 overs")
   for (score, message) in [
@@ -38,12 +31,12 @@ test "each u undoes the correction before" {
     expect has_row(screen, score) and bottom_row(screen) == message
   }
 
-  expect desk.has_notes("{side};4;1;2")
+  expect desk.has_notes("{town};4;1;2")
 }
 
 test "the replay stays where it is, and keeps playing if it was" {
   is_playing = each(false, true)
-  var desk = Desk("{side};4;1;2;3")
+  var desk = Desk("{town};4;1;2;3")
   _ = desk.press("{right}{right}e{clear}bowled\r")
   before = desk.press(right + if is_playing { " " } else { right })
   expect has_row(before, "Town 3/1 0.3 overs") and before.contains("is out")
@@ -56,7 +49,7 @@ test "the replay stays where it is, and keeps playing if it was" {
 }
 
 test "an undo in another innings changes the result" {
-  var desk = Desk.at_end("innings: City = Lowe, Moss;6;bowled;{side};4;2;1")
+  var desk = Desk.at_end("{city};{town};4;2;1")
   expect desk.press("3v{up}e{clear}6 nb\r").contains("Need 1 run to win")
   screen = desk.press("v2u")
   expect screen.contains("Town won by 3 wickets") and has_row(screen, "1 Ames & Bell")
@@ -64,7 +57,7 @@ test "an undo in another innings changes the result" {
 }
 
 test "u undoes nothing in a dialog, and a refused or canceled correction doesn't count" {
-  var desk = Desk.at_end("{side};bowled;batter: Dean;1")
+  var desk = Desk.at_end("{town};bowled;batter: Dean;1")
   expect desk.press("3{up}x\r").contains("Cole 1 (1)")
   refused = desk.press("1eu\r")
   expect refused.contains(`"1u" isn't runs`) and refused.contains("Cole 1 (1)")
@@ -85,7 +78,7 @@ test "the message about balls that aren't counted doesn't mention u" {
 }
 
 test "an undo puts a comment back as it was, and doesn't show it" {
-  lines = "{side}; 4  # bowled next ball\r;bowled"
+  lines = "{town}; 4  # bowled next ball\r;bowled"
   (keys, message) = each(
     ("e{clear}6 # checked\r", `Undone: "6" is "4" again.`),
     ("e\r", `Undone: "4" is "4" again.`),
@@ -98,7 +91,7 @@ test "an undo puts a comment back as it was, and doesn't show it" {
 }
 
 test "an undo doesn't give away a line that the replay has gone back past" {
-  lines = "{side};4;1;bowled;batter: Dean"
+  lines = "{town};4;1;bowled;batter: Dean"
   var desk = Desk.at_end(lines), plain = Desk(lines)
   _ = desk.press("3{each("", down)}{each("e{clear}6", "iwd", "x")}\r1")
   while not has_row(desk.press(left), "Town 4/0 0.1 overs") {}
@@ -109,13 +102,13 @@ test "an undo doesn't give away a line that the replay has gone back past" {
 }
 
 test "stepping back takes an undo's message away with its ball" {
-  var desk = Desk.at_end("{side};4;bowled")
+  var desk = Desk.at_end("{town};4;bowled")
   expect bottom_row(desk.press("x\ru")) == `Undone: "bowled" is back.`
   expect not desk.press(each(left, "p")).contains("bowled")
 }
 
 test "a removed ball comes back as shown if the ball before it is" {
-  var desk = Desk.at_end("{side};4;1;2")
+  var desk = Desk.at_end("{town};4;1;2")
   expect has_row(desk.press("3{up}x\r{left}"), "Town 4/0 0.1 overs")
   expect has_row(desk.press("u"), "Town 5/0 0.2 overs")
   expect has_row(desk.press(right), "Town 7/0 0.3 overs")
@@ -123,13 +116,13 @@ test "a removed ball comes back as shown if the ball before it is" {
 
 test "the selection stays on its ball, or goes to the one before if that's taken out" {
   (keys, selected) = each((up, "4"), ("", "4"), (down, "1"), (down + down, "2"))
-  var desk = Desk.at_end("{side};4;1;2;3")
+  var desk = Desk.at_end("{town};4;1;2;3")
   _ = desk.press("3{up.repeat(3)}iwd\r{keys}ue")
   expect desk.state.correction?.typed == selected
 }
 
 test "typing after a refused e or x undoes nothing, and starts no play" {
-  var desk = Desk("{side};4;1;bowled;innings: City;1")
+  var desk = Desk("{town};4;1;bowled;innings: City;1")
   _ = desk.press("{right.repeat(3)}e{clear}6\r{right}{right}")
   opened = desk.press(each("e", "x"))
   expect desk.press("caught Reid") == opened and opened.contains("Only a ball or a bowler")
@@ -137,16 +130,16 @@ test "typing after a refused e or x undoes nothing, and starts no play" {
   screen = desk.press(each("\r", escape))
   expect not screen.contains("Only a ball") and screen.contains("Paused")
   expect screen.contains("Town 10/1") and screen.contains("City 0/0")
-  expect desk.has_notes("{side};4;6;bowled;innings: City;1")
+  expect desk.has_notes("{town};4;6;bowled;innings: City;1")
   expect desk.press("u").contains("Town 5/1")
-  expect desk.has_notes("{side};4;1;bowled;innings: City;1")
+  expect desk.has_notes("{town};4;1;bowled;innings: City;1")
 }
 
 test "e, i and x open a dialog even if nothing is shown, and u and q do nothing in it" {
-  var desk = Desk.at_end("{side};4;1")
+  var desk = Desk.at_end("{town};4;1")
   before = desk.press("e{clear}6\rpp")
   opened = desk.press(each("e", "i", "x"))
   expect desk.press("uq") == opened and opened.contains("No line has been shown yet.")
-  expect desk.has_notes("{side};4;6") and not desk.session.has_quit()
+  expect desk.has_notes("{town};4;6") and not desk.session.has_quit()
   expect desk.press(each("\r", escape)) == before
 }

@@ -1,13 +1,5 @@
-import ./desk { Desk, clear, down, escape, has_row, left, right, screen_after, up }
-
-const short_match = """
-  match: Cup final; overs: 2
-  innings: Town = Ames, Bell, Cole; bowler: Khan; 4; 1; wd; 0; 0; 2; 0
-  bowler: Reid; caught Khan; 6; 1 run out
-  innings: City = Khan, Reid, Shaw; bowler: Cole; 1; 4 nb; 6; 4
-  """
-
-const short_notes = "innings: Town = Ames, Bell, Cole;bowler: Khan"
+import ./desk { Desk, clear, down, escape, has_row, left, main_panel, right, screen_after, up }
+import ./samples { short_match, town }
 
 test "balls are played at the chosen pace, until the pause" {
   var desk = Desk(short_match)
@@ -52,12 +44,10 @@ test "a chase has its required rate, and then its result" {
 }
 
 // Town have made 24, and City are 12/0 after the first of their two overs.
-fn chase_then(lines: Str) -> Desk {
-  town = "overs: 2;innings: Town = Ames, Bell, Cole{";2".repeat(12)}"
-  var desk = Desk("{town};innings: City = Lowe, Moss, Nair{";2".repeat(6)};{lines}")
-  while desk.state.next_ball() {}
-  desk
-}
+const half_a_chase = """
+  overs: 2;innings: Town = Ames, Bell, Cole{";2".repeat(12)}
+  innings: City = Lowe, Moss, Nair{";2".repeat(6)}
+  """
 
 // It's at the top of the screen, and in the side panel.
 fn has_result(screen: Str, result: Str) -> Bool {
@@ -65,20 +55,19 @@ fn has_result(screen: Str, result: Str) -> Bool {
 }
 
 test "a side that a revised target puts ahead wins by runs" {
-  var desk = chase_then(each("overs: 1;target: 10", "target: 10;overs: 1", "target: 10"))
+  revision = each("overs: 1;target: 10", "target: 10;overs: 1", "target: 10")
+  var desk = Desk.at_end("{half_a_chase};{revision}")
   expect has_result(desk.press(""), "City won by 3 runs")
   expect has_result(desk.press("e{clear}0\r"), "City won by 1 run")
 }
 
 test "a chase that rain has ended is won, tied or lost by its revised target" {
   (target, result) = each((12, "City won by 1 run"), (13, "Match tied"), (15, "Town won by 2 runs"))
-  var desk = chase_then("overs: 1;target: {target}")
-  expect has_result(desk.press(""), result)
+  expect has_result(screen_after("{half_a_chase};overs: 1;target: {target}"), result)
 }
 
 test "a side that reaches a revised target on a later ball wins by wickets" {
-  var desk = chase_then("target: 14;2")
-  expect has_result(desk.press(""), "City won by 2 wickets")
+  expect has_result(screen_after("{half_a_chase};target: 14;2"), "City won by 2 wickets")
 }
 
 test "a match of two innings each has a lead, and may be drawn" {
@@ -111,23 +100,23 @@ test "the scorecard has each batter, the extras, the total and each bowler" {
 }
 
 test "a retirement is no ball of the over, unless runs or extras come before it" {
-  screen = screen_after("{short_notes};4;retired")
+  screen = screen_after("{town};4;retired")
   for row in ["Town 4/1 0.1 overs", "Ames retired 4 1 1 0", "Khan 0.1-0-4-0", "▸ Cole 0 (0)"] {
     expect has_row(screen, row)
   }
 
-  other_end = screen_after("{short_notes};4;retired non-striker")
+  other_end = screen_after("{town};4;retired non-striker")
   for row in ["Town 4/1 0.1 overs", "Bell retired 0 0 0 0", "▸ Ames 4 (1)"] {
     expect has_row(other_end, row)
   }
 
-  expect has_row(screen_after("{short_notes};4;0 retired"), "Town 4/1 0.2 overs")
-  expect has_row(screen_after("{short_notes};4;1 retired"), "Town 5/1 0.2 overs")
+  expect has_row(screen_after("{town};4;0 retired"), "Town 4/1 0.2 overs")
+  expect has_row(screen_after("{town};4;1 retired"), "Town 5/1 0.2 overs")
 }
 
 test "at 80 columns, the scorecard has the fielder and the bowler in full" {
-  town = "innings: Town = Jayawardene, Sangakkara, Muralitharan"
-  screen = screen_after("{town};bowler: Harbhajan;4;caught Tendulkar")
+  side = "innings: Town = Jayawardene, Sangakkara, Muralitharan"
+  screen = screen_after("{side};bowler: Harbhajan;4;caught Tendulkar")
   expect has_row(screen, "c Tendulkar b Harbhajan") and has_row(screen, "│ Jayawardene 4 2 1 0")
 }
 
@@ -161,7 +150,7 @@ test "names of up to 16 letters are never cut, and what fits is on one row" (
 
 test "a dismissal that's longer than a row is wrapped" {
   fielder = "sub (Warnakulasuriya Patabendige Ushantha Joseph Chaminda Vaas)"
-  screen = screen_after("{short_notes};caught {fielder}")
+  screen = screen_after("{town};caught {fielder}")
   expect has_row(screen, "│ c sub (Warnakulasuriya Patabendige │")
   expect has_row(screen, "│ Ushantha Joseph Chaminda Vaas) b Khan │")
 }
@@ -180,7 +169,7 @@ test "the last to bat is reached by scrolling" {
 }
 
 test "every kind of extra is given in full" {
-  screen = screen_after("{short_notes};12b;10lb;3wd;11nb;dead pen")
+  screen = screen_after("{town};12b;10lb;3wd;11nb;dead pen")
   expect has_row(screen, "│ Extras 41 │") and has_row(screen, "│ (12b 10lb 3wd 11nb 5pen) │")
 }
 
@@ -210,7 +199,8 @@ test "the scorecard cuts nothing, and has each kind of extra and each name to ba
   }
 
   var desk = Desk.at_end(lines, (each(80, 80 + Int(spare_columns)), 40))
-  rows = desk.press("").lines().filter_map(row => row.strip_prefix("│")?.cut_text("│").0.trim())
+  screen = desk.press("")
+  rows = main_panel(screen).map(row => row.trim())
   expect not rows.any(row => row.contains("…"))
   expect kinds.is_empty() or rows.any(row => row.contains("({kinds.join(" ")})"))
 
@@ -285,7 +275,7 @@ test "a ball can be inserted or removed" {
 fn Desk.line(self, at: Size) -> Text { @state.replay.whole_text().lines()[at] }
 
 test "a correction hides the line's comment, and keeps it" {
-  var desk = Desk("{short_notes};4  # bowled next ball;bowled")
+  var desk = Desk("{town};4  # bowled next ball;bowled")
   screen = desk.press("{right}{right}e")
   expect desk.state.correction?.typed == "4" and not screen.contains("next ball")
   expect desk.press("{clear}6\r").contains("Town 6/0") and desk.line(2) == "6  # bowled next ball"
