@@ -40,6 +40,18 @@ pub fn Desk.at_end(lines: Str, size: (Int, Int) = (80, 24)) -> Desk {
   desk
 }
 
+// It's quicker than a key for each, as it draws nothing.
+pub fn Desk.show_events(edit self, count: Int) {
+  for _ in 0..count { _ = @state.next_ball() }
+}
+
+// Each page of each innings.
+pub fn Desk.screens(edit self) -> List<Text> {
+  var screens = List<Text>()
+  for key in ["1", "2", "3", "v", "2", "1", "v"] { screens.push(@press(key)) }
+  screens
+}
+
 // Whether the notes, with any corrections, are now these.
 pub fn Desk.has_notes(self, lines: Str) -> Bool {
   @state.replay.whole_text() == samples.text_of(lines)

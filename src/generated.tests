@@ -86,6 +86,9 @@ pub fn Ball.written(self) -> Text {
   }
 }
 
+// Each ball has a semicolon before it, to follow other notes.
+pub fn written(balls: [Ball]) -> Text { balls.map(ball => ";{ball.written()}").join("") }
+
 pub fn Match.write(self, note: Note) -> Text {
   match note {
     :ball(ball) => ball.written()
@@ -247,4 +250,9 @@ fn draw_play(edit rng: random.Rng) -> Play {
     5 => :dead
     else => :hit(runs)
   }
+}
+
+// Two innings of up to four overs.
+pub fn match_of(first: [Ball], second: [Ball]) -> Text {
+  "overs: 4;innings: Town;bowler: Khan{written(first)};innings: City;bowler: Ames{written(second)}"
 }

@@ -1,6 +1,7 @@
 // Checks the talking points of generated matches against a plain count of the balls shown.
-import ./generated { Match, batters }
+import ./generated { Ball, Match, batters, written }
 import ./replay { Replay }
+import ./samples
 import ./scorer { Card, Counted, Scorer, runs_in, valid_in }
 import ./talk { Point, Topic }
 
@@ -326,4 +327,9 @@ test "whole matches bring every kind of point" {
   }
 
   expect talk.Kind.all.filter(kind => not kinds.has(kind)) == []
+}
+
+test "no two talking points of an innings have the same words" (balls: List<Ball>) {
+  said = samples.points("innings: Town;bowler: Khan{written(balls)}")
+  expect Set.of(said).size == said.size
 }

@@ -1,6 +1,9 @@
 // Undoing corrections, as the commentator sees it. main.tests has what's then saved.
+import random
 import ./desk { Desk, bottom_row, clear, down, escape, has_row, left, right, up }
+import ./generated { Match }
 import ./samples { city, town }
+import ./steps { Step }
 
 test "u undoes a correction, on any page, and then there's nothing to undo" {
   var desk = Desk.at_end("{town};4;1;2")
@@ -142,4 +145,33 @@ test "e, i and x open a dialog even if nothing is shown, and u and q do nothing 
   expect desk.press("uq") == opened and opened.contains("No line has been shown yet.")
   expect desk.has_notes("{town};4;6") and not desk.session.has_quit()
   expect desk.press(each("\r", escape)) == before
+}
+
+// The model keeps a whole copy of the notes from before each correction.
+test "each undo brings back the notes from before a correction" (seed: u64, steps: List<Step>) {
+  set_time_limit(120s)
+  var rng = random.new(seed), earlier = List<Text>()
+  ending = if rng.below(2) == 0 { "\n" } else { "  # seen\r\n " }
+  opened = Match.eventful(seed).written().replace(";", ending)
+  var desk = Desk(opened)
+  desk.show_events(rng.below(20))
+  for step in steps {
+    for key in step.strokes() {
+      (before, was_open) = (desk.state.replay.whole_text(), desk.state.correction is not none)
+      _ = desk.press(key)
+      if key == "\r" and was_open and desk.state.correction is none {
+        earlier.push(before)
+      } else {
+        undone = if key == "u" and step is :undo { earlier.pop() } else { none }
+        expect desk.state.replay.whole_text() == (undone else before)
+      }
+    }
+  }
+
+  for text in reverse earlier {
+    expect desk.press("u").contains("Undone: ") and desk.state.replay.whole_text() == text
+    _ = desk.press([left, right, "p", "v"][rng.below(4)])
+  }
+
+  expect desk.press("u").contains("Nothing to undo.") and desk.state.replay.whole_text() == opened
 }
