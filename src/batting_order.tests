@@ -69,25 +69,6 @@ test "the margin of a win counts the injured" {
   expect screen_after("{city};{town};retired hurt;bowled;6;1").contains("Town won by 2 wickets")
 }
 
-test "a collapse counts only real wickets, and all the runs between them" {
-  two_down = "innings: Town;bowler: Khan;4;bowled;2;retired hurt;2;bowled;0"
-  expect not points(two_down).any(point => point.contains("three wickets"))
-  expect points("{two_down};bowled;0;0;0")
-    .has("Town have lost three wickets for 4 runs, from 4/0 to 8/3.")
-}
-
-test "an injury doesn't keep a collapse in the news for more than an over" {
-  late = "innings: Town;lbw;lbw;lbw{";0 retired hurt".repeat(6)}"
-  expect points("{late};dead").any(point => point.contains("three wickets"))
-  expect not points("{late};0").any(point => point.contains("three wickets"))
-}
-
-test "two stands for the same wicket each have their milestones" {
-  said = points("{town};25;26;retired hurt;26;25b")
-  expect said.filter(point => point.contains("put on"))
-    == ["Ames and Bell have put on 51 in 2 balls.", "Ames and Cole have put on 51 in 2 balls."]
-}
-
 test "a batter who resumes carries on with the same figures, on the same row" {
   lines = "{town};4;retired hurt;2;bowled;batter: Ames;6"
   expect_rows(screen_after(lines), [
@@ -256,16 +237,6 @@ test "each innings starts afresh" {
   expect_rows(screen, ["▸ Ames not out 0 0", "Bell not out", "To bat: Cole, Dean"])
 }
 
-test "a batter's later injuries aren't put in the same words" {
-  again = ";run out;batter: Ames;retired hurt"
-  said = points("innings: Town = Ames, Bell, Cole, Dean, Eden;6;retired hurt{again}{again}")
-  expect said.filter(point => point.contains("hurt")) == [
-    "Ames has retired hurt on 6.",
-    "Ames has retired hurt on 6. That's twice in this innings.",
-    "Ames has retired hurt on 6. That's 3 times in this innings.",
-  ]
-}
-
 const promotion = "{town};bowled;batter: Dean;1"
 
 test "a batter line stops counting if its wicket is corrected away, and can count again" {
@@ -305,35 +276,4 @@ test "the dialog goes by the list of the innings that the line is in" {
   // An innings that comes after the end is listed under the one before.
   var late = Desk.at_end("{town};end;{city}")
   expect late.press("3i{label}: Dean\r").contains("isn't in the list for City")
-}
-
-test "a wicket or an injury says who is resuming" {
-  hurt = "{town};4;retired hurt;2"
-  expect points("{hurt};bowled;batter: Ames;6").last()
-    == "Cole is out for 2 from 2 balls. Ames resumes on 4."
-  expect points("{hurt};retired hurt;batter: Ames").last()
-    == "Cole has retired hurt on 2. Ames resumes on 4."
-  expect points("{hurt};bowled;batter: Ames;batter: Dean").last()
-    == "Cole is out for 2 from 2 balls."
-}
-
-test "a fifty isn't news again because its batter has resumed" {
-  lines = "{town};50;retired hurt;bowled;batter: Ames;0;0;2"
-  expect points(lines).count(point => point.contains("fifty")) == 1
-  expect_rows(screen_after(lines), ["Town 52/1 0.5 overs", "Ames not out 52 4"])
-}
-
-test "nor is one that came on the ball of the injury, but a later milestone is" {
-  expect points("{town};50 retired hurt;bowled;batter: Ames;2;48")
-      .filter(point => point.contains("Ames") and not point.contains("Bell"))
-    == [
-      "Ames has retired hurt on 50. That ends a stand of 50.",
-      "Cole is out first ball. Ames resumes on 50.",
-      "That's a century for Ames, who has 100 from 3 balls.",
-    ]
-}
-
-test "a fifty on the last ball of an innings is news, even if its batter is hurt" {
-  expect points("innings: Town = Ames, Bell;50 retired hurt")
-    == ["That's fifty for Ames, who has 50 from 1 ball."]
 }

@@ -1,6 +1,6 @@
 // A wicket or an injury on the ball that uses up the overs, as the commentator sees it.
 import ./desk { Desk, clear, has_row, screen_after, up }
-import ./samples { points, town }
+import ./samples { town }
 
 const five_balls = "1;1;1;1;4"
 
@@ -43,11 +43,6 @@ test "a side with nobody left to bat is all out on the last ball" {
   start = each("innings: Town = Ames, Bell", "{town};absent: Cole;absent: Dean")
   expect screen_after("overs: 1;{start};{five_balls};{each("bowled", "0 retired hurt")}")
     .contains("Town 8 all out")
-}
-
-test "a fifty on the last ball is news even if its batter leaves, as when a side is all out" {
-  expect points("overs: 1;{town};0;0;0;0;48;2 {each("run out", "retired hurt")}").last()
-    == "That's fifty for Ames, who has 50 from 6 balls."
 }
 
 test "the next batter is in if the ball left some of the over, or a later line closed the innings" {

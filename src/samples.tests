@@ -5,6 +5,9 @@ import ./replay { Replay }
 
 pub const town = "innings: Town = Ames, Bell, Cole, Dean;bowler: Khan"
 
+// A side with the wickets for a bowler to take five.
+pub const seven_a_side = "innings: Town = Ames, Bell, Cole, Dean, Eden, Ford, Gray; bowler: Khan"
+
 // A first innings that leaves a target of 7.
 pub const city = "innings: City = Lowe, Moss;6;bowled"
 
