@@ -1,5 +1,13 @@
-import ./desk { Desk, main_panel }
+import ./desk { Desk, has_row, main_panel, screen_after }
 import ./generated { Ball, Few, Play, written }
+
+test "a row that's too long for an injury keeps the word hurt" {
+  (batter, bowler) = each(("Jayawardene", "Harbhajan"), ("Sivaramakrishnan", "Venkataraghavans"))
+  lines = "innings: Town = {batter}, Bell, Cole;bowler: {bowler};0;0;2;0;4;retired hurt"
+  rows = screen_after(lines, "3").lines().map(row => Text(row))
+  expect rows[4].ends_with(" retired hurt")
+  expect has_row(rows[14], "0.6 6/0 {batter}") and has_row(rows[14], " retired hurt")
+}
 
 test "the list of balls describes each as the summary does" (balls: List<Ball>, target: Few) {
   set_time_limit(120s)

@@ -38,20 +38,6 @@ test "nothing marks an injury as a wicket" {
   expect look.of_ball(shorthand.parse(injury)) != look.alarm
 }
 
-test "a row that's too long for an injury keeps the word hurt" {
-  (batter, bowler) = each(("Jayawardene", "Harbhajan"), ("Sivaramakrishnan", "Venkataraghavans"))
-  lines = "innings: Town = {batter}, Bell, Cole;bowler: {bowler};0;0;2;0;4;retired hurt"
-  rows = screen_after(lines, "3").lines().map(row => Text(row))
-  expect rows[4].ends_with(" retired hurt")
-  expect has_row(rows[14], "0.6 6/0 {batter}") and has_row(rows[14], " retired hurt")
-}
-
-test "so does the message of an undo" {
-  var desk = Desk.at_end("{town};1 nb pen retired hurt")
-  screen = desk.press("e{clear}1 run out non-striker crossed Sivaramakrishnan\ru")
-  expect screen.words().list().join(" ").ends_with(`is "1 nb pen retired hurt" again.`)
-}
-
 test "an injury on the winning ball doesn't count" {
   screen = screen_after("{city};{town};6;1 retired hurt")
   expect screen.contains("Town won by 3 wickets") and not screen.contains("hurt")

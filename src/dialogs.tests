@@ -1,8 +1,48 @@
 // The dialogs that e, i and x open, which take every key and hold up play.
 import random
 import ./app { App }
-import ./desk { Desk, escape, left, right, up }
+import ./desk { Desk, clear, escape, left, right, up }
 import ./generated { Match }
+import ./samples { short_match, town }
+
+test "play waits while a correction is being typed" {
+  var desk = Desk(short_match)
+  _ = desk.press("n e")
+  expect desk.wait(1m).contains("Town 4/0")
+  _ = desk.press(escape)
+  expect desk.wait(2s).contains("Town 5/0")
+}
+
+test "play waits while a dialog says why there's nothing to correct" {
+  var desk = Desk("innings: Town;4;1")
+  _ = desk.press(" e")
+  expect desk.wait(1m).contains("Town 0/0")
+  _ = desk.press(each("\r", escape))
+  expect desk.wait(2s).contains("Town 4/0")
+}
+
+test "typing after a refused e or x undoes nothing, and starts no play" {
+  var desk = Desk("{town};4;1;bowled;innings: City;1")
+  _ = desk.press("{right.repeat(3)}e{clear}6\r{right}{right}")
+  opened = desk.press(each("e", "x"))
+  expect desk.press("caught Reid") == opened and opened.contains("Only a ball or a bowler")
+
+  screen = desk.press(each("\r", escape))
+  expect not screen.contains("Only a ball") and screen.contains("Paused")
+  expect screen.contains("Town 10/1") and screen.contains("City 0/0")
+  expect desk.has_notes("{town};4;6;bowled;innings: City;1")
+  expect desk.press("u").contains("Town 5/1")
+  expect desk.has_notes("{town};4;1;bowled;innings: City;1")
+}
+
+test "e, i and x open a dialog even if nothing is shown, and u and q do nothing in it" {
+  var desk = Desk.at_end("{town};4;1")
+  before = desk.press("e{clear}6\rpp")
+  opened = desk.press(each("e", "i", "x"))
+  expect desk.press("uq") == opened and opened.contains("No line has been shown yet.")
+  expect desk.has_notes("{town};4;6") and not desk.session.has_quit()
+  expect desk.press(each("\r", escape)) == before
+}
 
 test "nothing that's typed after e, i or x is a command, and play waits" (seed: u64, typed: Text) {
   set_time_limit(120s)

@@ -93,6 +93,12 @@ test "an undo puts a comment back as it was, and doesn't show it" {
   expect bottom_row(desk.press("{right}{right}{keys}u")) == message and desk.has_notes(lines)
 }
 
+test "so does the message of an undo" {
+  var desk = Desk.at_end("{town};1 nb pen retired hurt")
+  screen = desk.press("e{clear}1 run out non-striker crossed Sivaramakrishnan\ru")
+  expect screen.words().list().join(" ").ends_with(`is "1 nb pen retired hurt" again.`)
+}
+
 test "an undo doesn't give away a line that the replay has gone back past" {
   lines = "{town};4;1;bowled;batter: Dean"
   var desk = Desk.at_end(lines), plain = Desk(lines)
@@ -122,29 +128,6 @@ test "the selection stays on its ball, or goes to the one before if that's taken
   var desk = Desk.at_end("{town};4;1;2;3")
   _ = desk.press("3{up.repeat(3)}iwd\r{keys}ue")
   expect desk.state.correction?.typed == selected
-}
-
-test "typing after a refused e or x undoes nothing, and starts no play" {
-  var desk = Desk("{town};4;1;bowled;innings: City;1")
-  _ = desk.press("{right.repeat(3)}e{clear}6\r{right}{right}")
-  opened = desk.press(each("e", "x"))
-  expect desk.press("caught Reid") == opened and opened.contains("Only a ball or a bowler")
-
-  screen = desk.press(each("\r", escape))
-  expect not screen.contains("Only a ball") and screen.contains("Paused")
-  expect screen.contains("Town 10/1") and screen.contains("City 0/0")
-  expect desk.has_notes("{town};4;6;bowled;innings: City;1")
-  expect desk.press("u").contains("Town 5/1")
-  expect desk.has_notes("{town};4;1;bowled;innings: City;1")
-}
-
-test "e, i and x open a dialog even if nothing is shown, and u and q do nothing in it" {
-  var desk = Desk.at_end("{town};4;1")
-  before = desk.press("e{clear}6\rpp")
-  opened = desk.press(each("e", "i", "x"))
-  expect desk.press("uq") == opened and opened.contains("No line has been shown yet.")
-  expect desk.has_notes("{town};4;6") and not desk.session.has_quit()
-  expect desk.press(each("\r", escape)) == before
 }
 
 // The model keeps a whole copy of the notes from before each correction.

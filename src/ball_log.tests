@@ -1,0 +1,16 @@
+import ./desk { Desk, has_row }
+import ./samples { short_match }
+
+test "the log lists each ball, with the score after it" {
+  var desk = Desk(short_match)
+  screen = desk.press("3nn")
+  for row in ["Khan bowling", "0.1 4/0 Ames: FOUR", "0.3 6/0 Bell: wide", "0.6 8/0 Bell: no run"] {
+    expect has_row(screen, row)
+  }
+}
+
+test "the log doesn't give a batter out on the ball that wins the match" {
+  var desk = Desk("innings: Town; 0; innings: City = Khan, Reid; wd stumped")
+  screen = desk.press("3nnn")
+  expect has_row(screen, "0.1 1/0 Khan: wide │") and not screen.contains("OUT")
+}
