@@ -96,7 +96,11 @@ test "after any corrections, the saved notes give the same board" (
   expect_same_on_reopening(edit desk, steps)
 }
 
-test "so they do with every kind of line" (played: Match, shown: u8, steps: List<Step>) {
+test "after corrections to a match with every kind of line, the saved notes give the same board" (
+  played: Match,
+  shown: u8,
+  steps: List<Step>,
+) {
   set_time_limit(120s)
   var desk = Desk(played.written())
   desk.show_events(Int(shown))

@@ -87,7 +87,7 @@ test "an innings line isn't one of the three balls that a minor point waits for"
   expect headline(second) is none and headline("{second}; 0") == "18 runs have come from over 1."
 }
 
-test "other unusual spells" {
+test "a drought, a big or wayward over, a slow start and a collapse are each raised" {
   expect headline("{seven_a_side}{"; 1".repeat(24)}") == "Town haven't hit a boundary for 24 balls."
   expect headline("{seven_a_side}; 6; 6; 2; 4") == "18 runs have come from over 1."
   expect headline("{seven_a_side}; wd; nb; 0; wd")

@@ -46,7 +46,7 @@ test "the terminal is put back after SIGTERM" {
   expect Terminal.mode is :normal and Signals.exit_signal == :term
 }
 
-test "it says so if there's no terminal" {
+test "a missing terminal is reported" {
   Terminal.attached = false
   expect main() == 1 and Log.lines.any(line => line.contains("can't use the terminal"))
 }
@@ -58,7 +58,7 @@ test "a mistake in the notes is reported before the screen opens" {
   expect Log.lines == [`scoreboard: line 2: "four" isn't runs, an extra or a dismissal`]
 }
 
-test "so is a batter who isn't in the list" {
+test "a batter who isn't in the list is reported before the screen opens" {
   run_as_written()
   Fs.files["match.txt"] = text_of("{town};bowled;batter: Deen;1;").into_bytes()
   expect main() == 1
@@ -218,7 +218,7 @@ test "a read-only file has nothing left to save once every correction is undone"
   expect Fs.files["match.txt"] == three_balls
 }
 
-test "the corrections that are left are printed" {
+test "corrections to a read-only file that weren't undone are printed" {
   run_as_written()
   read_only_three_balls()
   Stdin.after(1s, "{slip}{down}e{clear}3\ru")

@@ -28,4 +28,6 @@ test "a batter has to be in the list of that innings" {
   expect refusal("{label}: A\ninnings: T = A, B") == "1: an innings line has to come first"
 }
 
-test "any text is either read or refused" (text: Text) { _ = refusal("innings: T\n{text}") }
+test "any text is either read as notes or refused" (text: Text) {
+  _ = refusal("innings: T\n{text}")
+}

@@ -310,12 +310,12 @@ test "each point is true and new, and a minor one waits three balls" (played: Ma
   _ = expect_true_points(played)
 }
 
-test "so is every point of a whole match" (seed: u64) {
+test "each point of a whole match is true and new" (seed: u64) {
   set_time_limit(120s)
   _ = expect_true_points(Match.drawn(seed))
 }
 
-test "so is every point when batters keep coming and going" (seed: u64) {
+test "each point is true and new when batters keep coming and going" (seed: u64) {
   _ = expect_true_points(Match.eventful(seed))
 }
 

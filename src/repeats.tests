@@ -57,7 +57,7 @@ test "a side that was said to need ten or fewer isn't then said to be near victo
     == ["It has come down to the last over: 7 from 6 balls."]
 }
 
-test "a side that needed more is, and so is one with a new target" {
+test "a side that needed more than ten, or has a new target, is said to be near victory" {
   near = "Town are 9 runs from victory, with 3 wickets left."
   expect headline("innings: City = Lowe, Moss;6;6;6;bowled;{town};6;4;0") == near
   expect headline("{need_seven};target: 11;2") == near
@@ -80,7 +80,7 @@ test "a fifty isn't news again because its batter has resumed" {
   expect_rows(screen_after(lines), ["Town 52/1 0.5 overs", "Ames not out 52 4"])
 }
 
-test "nor is one that came on the ball of the injury, but a later milestone is" {
+test "a fifty on the ball of an injury isn't news on resuming, but a later century is" {
   expect points("{town};50 retired hurt;bowled;batter: Ames;2;48")
       .filter(point => point.contains("Ames") and not point.contains("Bell"))
     == [

@@ -6,7 +6,7 @@ fn Replay.play_to_end(edit self) {
 
 fn Replay.total(self) -> Int? { @board.game.turns.last()?.innings.total }
 
-test "it moves one event at a time, in both directions" {
+test "the replay moves one event at a time, in both directions" {
   var replay = replay_of("match: Cup; innings: T; bowler: K; 4; # drinks; bowler: R; 2;")
   expect replay.board.game.title == "Cup" and replay.total() is none and not replay.back()
   for total in [0, 4, 6] { expect replay.forward() and replay.total() == total }

@@ -100,11 +100,14 @@ test "the scores and the result of a whole match agree with a plain scorer" (see
   expect_same_scores(Match.drawn(seed))
 }
 
-test "so they do when batters keep coming and going" (seed: u64) {
+test "the scores agree with a plain scorer when batters keep coming and going" (seed: u64) {
   expect_same_scores(Match.eventful(seed))
 }
 
-test "so they do when rain revises a chase" (balls: List<Ball>, target: Few) {
+test "the result agrees with a plain scorer when rain revises a chase" (
+  balls: List<Ball>,
+  target: Few,
+) {
   start: List<Note> = [:innings(:town), :ball(:played(:hit(6))), :innings(:city), :target(99)]
   so_far = start + (List.filled(6, Ball.played(:hit(1))) + balls).map(ball => Note.ball(ball))
 

@@ -3,7 +3,7 @@ fn mistake_in(line: Str) -> Text {
   "nothing"
 }
 
-test "runs and extras" {
+test "runs and extras are read" {
   expect parse("0") == Delivery {}
   expect parse(" 4 ") == Delivery { runs: 4 }
   expect parse("wd") == Delivery { call: :wide, call_runs: 1 }
@@ -15,7 +15,7 @@ test "runs and extras" {
   expect parse("dead") == Delivery { call: :dead }
 }
 
-test "dismissals" {
+test "a dismissal is read with its details" {
   expect parse("bowled") == Delivery { dismissal: Dismissal { way: :bowled } }
   expect parse("0 Caught de Silva crossed").dismissal
     == Dismissal { way: :caught, has_crossed: true, fielder: "de Silva" }
@@ -101,4 +101,4 @@ test "a delivery that the laws don't allow is refused" {
   expect mistake_in("2 caught") == "no runs count when a batter is out that way"
 }
 
-test "any text is either read or refused" (line: Text) { _ = mistake_in(line) }
+test "any text is either read as a ball or refused" (line: Text) { _ = mistake_in(line) }

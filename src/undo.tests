@@ -93,7 +93,7 @@ test "an undo puts a comment back as it was, and doesn't show it" {
   expect bottom_row(desk.press("{right}{right}{keys}u")) == message and desk.has_notes(lines)
 }
 
-test "so does the message of an undo" {
+test "an undo's message that's too long for an injury keeps the word hurt" {
   var desk = Desk.at_end("{town};1 nb pen retired hurt")
   screen = desk.press("e{clear}1 run out non-striker crossed Sivaramakrishnan\ru")
   expect screen.words().list().join(" ").ends_with(`is "1 nb pen retired hurt" again.`)

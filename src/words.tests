@@ -33,7 +33,7 @@ test "a ball as a mark and in words" {
   expect symbol(shorthand.parse(line)) == mark and description(shorthand.parse(line)) == said
 }
 
-test "results" {
+test "a result is put into words" {
   expect result(:by_innings("Town", 1), 2) == "Town won by an innings and 1 run"
   expect result(:unfinished, 1) == "No result" and result(:unfinished, 2) == "Match drawn"
 }
