@@ -1,4 +1,4 @@
-import ./desk { Desk, down, has_row, left, main_panel, screen_after }
+import ./desk { Desk, down, expect_rows, has_row, left, main_panel, screen_after }
 import ./samples { short_match, town }
 
 test "the scorecard has each batter, the extras, the total and each bowler" {
@@ -16,6 +16,11 @@ test "the scorecard has each batter, the extras, the total and each bowler" {
   ] {
     expect has_row(screen, row)
   }
+}
+
+test "balls before the first bowler line have their own row of bowling figures" {
+  screen = screen_after("innings: Town = Ames, Bell, Cole, Dean;4;1;bowler: Khan;2")
+  expect_rows(screen, ["Not noted 0.2 0 5 0 15.00", "Khan 0.1 0 2 0 12.00"])
 }
 
 test "a retirement is no ball of the over, unless runs or extras come before it" {

@@ -13,6 +13,11 @@ test "a batter approaches a milestone, and then reaches it" {
   expect headline("{seven_a_side}; 98; 4") == "That's a century for Ames, who has 102 from 2 balls."
 }
 
+test "a batter approaches a double century, and then reaches it" {
+  expect headline("{town};98;98") == "Ames needs 4 more for a double century."
+  expect headline("{town};98;98;4") == "That's a double century for Ames, who has 200 from 3 balls."
+}
+
 test "a wicket is put in its context" {
   expect headline("{seven_a_side}; bowled") == "Ames is out first ball."
   expect headline("{seven_a_side}; 0; run out non-striker") == "Bell is out for a duck."

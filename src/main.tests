@@ -268,3 +268,38 @@ test "an undo that can't be saved is reported as a correction is" {
   expect code == 1 and Stdout.out.contains(three_balls)
   expect Fs.files["match.txt"].starts_with(corrected)
 }
+
+test "from a pace that's between two steps, +, = and - go to the nearest" {
+  run_as_written()
+  (key, pace) = each(("=", "500ms"), ("+", "500ms"), ("-", "1s"))
+  Env.arguments = ["match.txt", "--pace", "750ms"]
+  Stdin.after(1s, "1")
+  Stdin.after(2s, key)
+  Stdin.after(3s, "q")
+  code = main_while(() => {
+    expect next_screen().lines()[0].contains("· 750ms a ball")
+    expect next_screen().lines()[0].contains("· {pace} a ball")
+  })
+
+  expect code == 0
+}
+
+test "Ctrl-C in a dialog quits, with earlier corrections saved and not the one being typed" {
+  run_as_written()
+  Fs.files["match.txt"] = copy three_balls.bytes
+  Stdin.after(1s, "nne{clear}6\re{clear}3")
+  Stdin.after(2s, "\x03")
+  code = main_while(() => { expect next_screen().contains("Correct this line") })
+
+  expect code == 130 and Fs.files["match.txt"] == text_of("{town};4;1;6;")
+}
+
+test "Ctrl-C quits from the dialog that says there's nothing to correct" {
+  run_as_written()
+  Fs.files["match.txt"] = copy three_balls.bytes
+  Stdin.after(1s, "e")
+  Stdin.after(2s, "\x03")
+  code = main_while(() => { expect next_screen().contains("No line has been shown yet.") })
+
+  expect code == 130 and Fs.files["match.txt"] == three_balls
+}

@@ -1,5 +1,5 @@
-import ./desk { Desk, clear, right, screen_after }
-import ./samples { short_match }
+import ./desk { Desk, clear, has_row, right, screen_after }
+import ./samples { short_match, town }
 
 test "the summary has the batters, the stand, the bowler and the over" {
   var desk = Desk(short_match)
@@ -50,4 +50,23 @@ test "a match of two innings each has a lead, and may be drawn" {
   expect desk.press(right.repeat(4)).contains("City trail by 3 runs")
   expect desk.press(right).contains("City lead by 3 runs")
   expect desk.press(right).contains("Match drawn")
+}
+
+test "level scores are called level, and leave a target of one more than the next innings" {
+  pair = "innings: Town = Ames, Bell"
+  level = "two innings;{pair};4;bowled;innings: City = Lowe, Moss;4"
+  expect screen_after(level).lines()[2].trim() == "The scores are level"
+  expect screen_after("{level};bowled").lines()[2].trim()
+    == "End of the innings. The scores are level"
+
+  chase = screen_after("{level};bowled;{pair};6;innings: City = Lowe, Moss")
+  expect chase.lines()[2].trim() == "Need 7 runs to win"
+  expect chase.lines()[1].ends_with("Town 6/0, City 4 all out, Town 4 all out")
+}
+
+test "4wd changes ends, and 2nb doesn't" {
+  wides = screen_after("{town};4wd")
+  expect has_row(wides, "Town 4/0 0.0 overs") and has_row(wides, "▸ Bell 0 (0) Ames 0 (0)")
+  no_ball = screen_after("{town};2nb")
+  expect has_row(no_ball, "Town 2/0 0.0 overs") and has_row(no_ball, "▸ Ames 0 (1) Bell 0 (0)")
 }

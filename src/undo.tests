@@ -116,6 +116,28 @@ test "stepping back takes an undo's message away with its ball" {
   expect not desk.press(each(left, "p")).contains("bowled")
 }
 
+test "a correction's message outlasts a step either way, and an undo's only a step forward" {
+  var desk = Desk("{town};4;1;2;3")
+  _ = desk.press("{right.repeat(4)}e{clear}6\r")
+  for key in [left, right] {
+    expect bottom_row(desk.press(key)) == "Corrected. Press u to undo."
+  }
+
+  undone = `Undone: "6" is "2" again.`
+  expect bottom_row(desk.press("u")) == undone
+  forward = desk.press(right)
+  expect bottom_row(forward) == undone and forward.contains("Town 10/0")
+  back = desk.press(left)
+  expect bottom_row(back).starts_with("Space play") and back.contains("Town 7/0")
+}
+
+test "an undo's message that's too long keeps hurt in a name too, and is otherwise cut" {
+  (fielder, ending) = each(("Hurtado", `Hurtado" again.`), ("Hartado", "…"))
+  var desk = Desk.at_end("{town};caught {fielder}")
+  screen = desk.press("e{clear}1 run out non-striker crossed Sivaramakrishnan\ru")
+  expect screen.words().list().join(" ").ends_with(ending)
+}
+
 test "a removed ball comes back as shown if the ball before it is" {
   var desk = Desk.at_end("{town};4;1;2")
   expect has_row(desk.press("3{up}x\r{left}"), "Town 4/0 0.1 overs")
