@@ -17,11 +17,11 @@ pub fn show(edit state: App) {
 }
 
 fn show_row(board: Board, row: Row) {
-  side = board.game.turns[row.turn].innings
+  innings = board.game.turns[row.turn].innings
   text: List<Run> = match (row.entry, row.effect) {
     (_, :scored(score)) => {
       figures = "{words.ball_number(score.number).pad_start(5)} {"{score.total}/{score.wickets}".pad_start(6)}"
-      lead = run("{figures}  {side.batters[score.striker].name}:")
+      lead = run("{figures}  {innings.batters[score.striker].name}:")
       return ball_text.show([lead], score.delivery, look.of_ball(score.delivery))
     }
     (:ball(ball), _) => return ball_text.show([run(" not counted ", look.alarm)], ball, look.muted)
@@ -29,7 +29,7 @@ fn show_row(board: Board, row: Row) {
     (:batter(name), effect) => change_text("{name} comes in", effect)
     (:absent(name), effect) => change_text("{name} is absent", effect)
     (:innings(next), :uncounted) => [run(" not counted  ", look.alarm), run("{next.team} batting")]
-    else => [run("{side.team} batting", look.accent)]
+    else => [run("{innings.team} batting", look.accent)]
   }
 
   ui.styled_text(text, wraps: false)

@@ -34,15 +34,15 @@ test "an injury says hurt wherever it's described, however long the names and th
   set_time_limit(120s)
   (batter, bowler) = ("A".repeat(sizes[0]), "K".repeat(sizes[1]))
   balls = before.map(play => Ball.with_penalty(play)) + [Ball.hurt(injury.0, injury.1)]
-  side = "innings: Town = {batter}, {batter}b, Cole;bowler: {bowler}"
+  start = "innings: Town = {batter}, {batter}b, Cole;bowler: {bowler}"
   said = if injury.1 { " non-striker hurt" } else { " retired hurt" }
-  var desk = Desk.at_end(side + written(balls), (80 + spare_columns, 24))
+  var desk = Desk.at_end(start + written(balls), (80 + spare_columns, 24))
   expect desk.press("").lines()[4].ends_with(said)
   expect main_panel(desk.press("1")).any(row => row.contains(" retired hurt"))
 
   // After an end line, the ball is only in the list, as not counted.
   if each(false, true) {
-    desk = Desk.at_end("{side};end{written(balls)}", (80 + spare_columns, 24))
+    desk = Desk.at_end("{start};end{written(balls)}", (80 + spare_columns, 24))
   }
 
   expect main_panel(desk.press("3")).last_where(row => not row.is_blank())?.contains(said) == true

@@ -108,9 +108,9 @@ fn Board.add_last(edit self, lines: [Line]) -> Bool {
   effect: Effect = if not counts {
     :uncounted
   } else if next is :ball(_) and before is some((number, striker)) {
-    side = turn.innings
-    delivery = side.over[side.over.size - 1].delivery
-    :scored(Score { number, striker, delivery, total: side.total, wickets: side.wickets })
+    innings = turn.innings
+    delivery = innings.over[innings.over.size - 1].delivery
+    :scored(Score { number, striker, delivery, total: innings.total, wickets: innings.wickets })
   } else {
     :noted
   }
@@ -121,14 +121,16 @@ fn Board.add_last(edit self, lines: [Line]) -> Bool {
 
 fn Board.find_talking_point(edit self, latest: Entry) {
   turn = Size.of(@game.turns.size - 1) else return
-  side = @game.turns[turn].innings
+  innings = @game.turns[turn].innings
   if latest is :innings(_) { @streaks.begin_innings() }
-  if latest is :ball(_) and side.over.last() is some(ball) { @streaks.follow(side.team, ball) }
+  if latest is :ball(_) and innings.over.last() is some(ball) {
+    @streaks.follow(innings.team, ball)
+  }
 
   var findings = Findings { turn }
   findings.add_milestones(@game, @panel.points)
-  @streaks.report(side, @game.is_in_play(), edit findings)
-  @panel.update(findings.facts, side.valid_balls, is_ball: latest is :ball(_))
+  @streaks.report(innings, @game.is_in_play(), edit findings)
+  @panel.update(findings.facts, innings.valid_balls, is_ball: latest is :ball(_))
 }
 
 // The next ball's number, and who will face it.

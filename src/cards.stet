@@ -5,26 +5,26 @@ import ./innings { Batter, Innings }
 import ./look { run }
 import ./words
 
-pub fn scorecard(side: Innings, width: Int) -> List<List<Run>> {
-  batting(side, width) + [[]] + bowling(side, width)
+pub fn scorecard(innings: Innings, width: Int) -> List<List<Run>> {
+  batting(innings, width) + [[]] + bowling(innings, width)
 }
 
-fn batting(side: Innings, width: Int) -> List<List<Run>> {
+fn batting(innings: Innings, width: Int) -> List<List<Run>> {
   room = width - 2 - 4 * figure_width
-  longest = longest_name(side)
+  longest = longest_name(innings)
   var rows: List<List<Run>> = [
     [run(cell("  Batter", room + 2) + figures(["R", "B", "4s", "6s"]), look.muted)],
   ]
 
-  var listed = side.batting_order()
-  for at, batter in side.batters {
+  var listed = innings.batting_order()
+  for at, batter in innings.batters {
     if batter.status is :absent { listed.push(at) }
   }
 
   for at in listed {
-    batter = side.batters[at]
+    batter = innings.batters[at]
     is_in = batter.status is :batting
-    has_strike = is_in and at == side.striker and not side.is_all_out()
+    has_strike = is_in and at == innings.striker and not innings.is_all_out()
     style = if is_in { look.strong } else { look.plain }
     how = run(standing(batter), if is_in { look.accent } else { look.plain })
 
@@ -42,25 +42,25 @@ fn batting(side: Innings, width: Int) -> List<List<Run>> {
     if not fits { rows.append(indented(how, width)) }
   }
 
-  rows.append(extras(side, room + 2, width))
-  total = "  Total ({side.wickets} wkt, {words.overs(side.valid_balls)} overs)"
-  rows.push([run(cell(total, room + 2) + counts([side.total]), look.strong)])
-  rows + to_bat(side, width)
+  rows.append(extras(innings, room + 2, width))
+  total = "  Total ({innings.wickets} wkt, {words.overs(innings.valid_balls)} overs)"
+  rows.push([run(cell(total, room + 2) + counts([innings.total]), look.strong)])
+  rows + to_bat(innings, width)
 }
 
 // The kinds go below if they don't fit in the `room` before the figure.
-fn extras(side: Innings, room: Int, width: Int) -> List<List<Run>> {
-  detail = extras_detail(side)
-  total = counts([side.extras.total()])
+fn extras(innings: Innings, room: Int, width: Int) -> List<List<Run>> {
+  detail = extras_detail(innings)
+  total = counts([innings.extras.total()])
   in_full = "  Extras {detail}"
   if detail.is_empty() or in_full.size < room { return [[run(cell(in_full, room) + total)]] }
   [[run(cell("  Extras", room) + total)]] + indented(run(detail), width)
 }
 
 // A row only ends between names, since one may have a space in it.
-fn to_bat(side: Innings, width: Int) -> List<List<Run>> {
+fn to_bat(innings: Innings, width: Int) -> List<List<Run>> {
   label = "  To bat:"
-  waiting = side.batters.filter(batter => batter.status is :waiting)
+  waiting = innings.batters.filter(batter => batter.status is :waiting)
   var rows = List<Text>()
   for at, batter in waiting {
     name = " {batter.name}{if at + 1 < waiting.size { "," } else { "" }}"
@@ -90,44 +90,45 @@ fn standing(batter: Batter) -> Text {
   }
 }
 
-fn extras_detail(side: Innings) -> Text {
+fn extras_detail(innings: Innings) -> Text {
   kinds: [(Str, Int); 5] = [
-    ("b", side.extras.byes),
-    ("lb", side.extras.leg_byes),
-    ("wd", side.extras.wides),
-    ("nb", side.extras.no_balls),
-    ("pen", side.extras.penalties),
+    ("b", innings.extras.byes),
+    ("lb", innings.extras.leg_byes),
+    ("wd", innings.extras.wides),
+    ("nb", innings.extras.no_balls),
+    ("pen", innings.extras.penalties),
   ]
   parts = kinds.filter(kind => kind.1 > 0).map(((name, runs)) => "{runs}{name}")
   if parts.is_empty() { "" } else { "({parts.join(" ")})" }
 }
 
-fn bowling(side: Innings, width: Int) -> List<List<Run>> {
-  if side.bowlers.all(bowler => bowler.name is none) { return [] }
+fn bowling(innings: Innings, width: Int) -> List<List<Run>> {
+  if innings.bowlers.all(bowler => bowler.name is none) { return [] }
   room = width - 13 - 3 * figure_width
   heading = "{cell("  Bowler", room)}     O{figures(["M", "R", "W"])}   Rate"
-  [[run(heading, look.muted)]] + side.bowlers.map(bowler => {
+  [[run(heading, look.muted)]] + innings.bowlers.map(bowler => {
     name = cell("  {bowler.name else "Not noted"}", room)
     overs = words.overs(bowler.balls).pad_start(6)
     rate = words.rate(bowler.runs, bowler.balls).pad_start(7)
-    is_bowling = side.over.last() is some(ball) and ball.bowler == bowler.name
+    is_bowling = innings.over.last() is some(ball) and ball.bowler == bowler.name
     text = "{name}{overs}{counts([bowler.maidens, bowler.runs, bowler.wickets])}{rate}"
     List.filled(1, run(text, if is_bowling { look.strong } else { look.plain }))
   })
 }
 
 // Each has a bar for its runs, and the score at which its wicket fell.
-pub fn partnerships(side: Innings, width: Int) -> List<List<Run>> {
+pub fn partnerships(innings: Innings, width: Int) -> List<List<Run>> {
   room = width - 4 - 2 * figure_width - 10
-  pair_width = min(2 * longest_name(side) + 4, room * 3 / 4)
+  pair_width = min(2 * longest_name(innings) + 4, room * 3 / 4)
   bar_width = room - pair_width
-  best = side.partnerships.map(stand => stand.runs).max() else 0
+  best = innings.partnerships.map(stand => stand.runs).max() else 0
   heading = "{cell("Wkt Batters", pair_width + 4)}{figures(["R", "B"])}  Fell at"
   var rows: List<List<Run>> = [[run(heading, look.muted)]], total = 0
-  for stand in side.partnerships {
+  for stand in innings.partnerships {
     total += stand.runs
     number = "{stand.number}".pad_start(3)
-    pair = cell("{side.batters[stand.first].name} & {side.batters[stand.second].name}", pair_width)
+    pair =
+      cell("{innings.batters[stand.first].name} & {innings.batters[stand.second].name}", pair_width)
     fall: Text = match stand.ending {
       :unbroken => "unbroken"
       :wicket => "{total}/{stand.number}"
@@ -147,8 +148,8 @@ pub fn partnerships(side: Innings, width: Int) -> List<List<Run>> {
   rows
 }
 
-fn longest_name(side: Innings) -> Int {
-  side.batters.map(batter => unicode.display_width(batter.name)).max() else 0
+fn longest_name(innings: Innings) -> Int {
+  innings.batters.map(batter => unicode.display_width(batter.name)).max() else 0
 }
 
 const figure_width = 4

@@ -39,8 +39,8 @@ test "a retirement is no ball of the over, unless runs or extras come before it"
 }
 
 test "at 80 columns, the scorecard has the fielder and the bowler in full" {
-  side = "innings: Town = Jayawardene, Sangakkara, Muralitharan"
-  screen = screen_after("{side};bowler: Harbhajan;4;caught Tendulkar")
+  start = "innings: Town = Jayawardene, Sangakkara, Muralitharan"
+  screen = screen_after("{start};bowler: Harbhajan;4;caught Tendulkar")
   expect has_row(screen, "c Tendulkar b Harbhajan") and has_row(screen, "│ Jayawardene 4 2 1 0")
 }
 

@@ -84,8 +84,8 @@ spec fn is_acceptable(text: Str, above: [Line]) -> Bool {
   not text.has('\n') and match notes.meaning_of(text) {
     some(:ball(_) | :bowler(_)) => true
     some(:batter(name) | :absent(name)) => {
-      innings = above.last_where(line => line.entry is :innings(_))
-      if innings?.entry is some(:innings(side)) { side.order.has(name) }
+      start = above.last_where(line => line.entry is :innings(_))
+      if start?.entry is some(:innings(side)) { side.order.has(name) }
     }
     else => false
   }

@@ -22,17 +22,17 @@ pub fn Findings.add(
 // It leaves out what the points that were `made` have already said on another topic.
 pub fn Findings.add_milestones(edit self, game: Game, made: [Point]) {
   turn = game.turns[@turn]
-  side = turn.innings
+  innings = turn.innings
 
   // A milestone can be reached on the last ball, but none is approaching after that.
   is_in_play = game.is_in_play()
-  @add_batter(side, side.striker, is_in_play)
-  @add_batter(side, side.non_striker, is_in_play)
-  @add_bowler(side, is_in_play)
+  @add_batter(innings, innings.striker, is_in_play)
+  @add_batter(innings, innings.non_striker, is_in_play)
+  @add_bowler(innings, is_in_play)
   if is_in_play {
-    @add_departure(side)
-    @add_stand(side)
-    @add_total(side)
+    @add_departure(innings)
+    @add_stand(innings)
+    @add_total(innings)
     @add_chase(turn, made)
   } else if game.outcome() is some(outcome) {
     was_summed_up =
@@ -40,7 +40,7 @@ pub fn Findings.add_milestones(edit self, game: Game, made: [Point]) {
     closing: Text = if was_summed_up { "." } else { closing_words(turn) }
     @add(:result, 0, 0, words.result(outcome, game.innings_each) + closing)
   } else {
-    @add(:innings_end, 0, 0, "{side.team} finish on {words.score(side)}{closing_words(turn)}")
+    @add(:innings_end, 0, 0, "{innings.team} finish on {words.score(innings)}{closing_words(turn)}")
   }
 }
 
@@ -77,8 +77,8 @@ fn closing_words(turn: Turn) -> Text {
   ". {best.name} has the top score for {turn.innings.team}, {tally(best)}."
 }
 
-fn Findings.add_batter(edit self, side: Innings, at: Size, is_in_play: Bool) {
-  batter = side.batters[at]
+fn Findings.add_batter(edit self, innings: Innings, at: Size, is_in_play: Bool) {
+  batter = innings.batters[at]
   if milestone_just_reached(batter.runs) is some(mark) and mark > (batter.resumed_on() else 0) {
     text = "That's {milestone_name(mark)} for {batter.name}, who has {tally(batter)}."
     @add(:batter_milestone, at, mark, text)
@@ -90,10 +90,10 @@ fn Findings.add_batter(edit self, side: Innings, at: Size, is_in_play: Bool) {
   }
 }
 
-fn Findings.add_bowler(edit self, side: Innings, is_in_play: Bool) {
-  name = side.over.last()?.bowler else return
-  at = side.bowler_position(name)
-  bowler = side.bowlers[at]
+fn Findings.add_bowler(edit self, innings: Innings, is_in_play: Bool) {
+  name = innings.over.last()?.bowler else return
+  at = innings.bowler_position(name)
+  bowler = innings.bowlers[at]
   if bowler.wickets >= 5 {
     text = "{bowler.wickets} wickets for {name}, at a cost of {words.runs(bowler.runs)}."
     @add(:five_wickets, at, bowler.wickets, text)
@@ -102,18 +102,18 @@ fn Findings.add_bowler(edit self, side: Innings, is_in_play: Bool) {
   }
 }
 
-fn Findings.add_departure(edit self, side: Innings) {
-  at = side.just_left else return
-  batter = side.batters[at]
-  broken = side.partnerships[side.partnerships.size - 2]
+fn Findings.add_departure(edit self, innings: Innings) {
+  at = innings.just_left else return
+  batter = innings.batters[at]
+  broken = innings.partnerships[innings.partnerships.size - 2]
   var rest: Text = if broken.runs >= 30 { " That ends a stand of {broken.runs}." } else { "" }
-  newcomer = side.batters[side.partnership().second]
+  newcomer = innings.batters[innings.partnership().second]
   if newcomer.resumed_on() is some(runs) { rest.add(" {newcomer.name} resumes on {runs}.") }
 
   if batter.status is :hurt {
     @add(:injury, at, batter.hurt_on.size, injury_words(batter) + rest)
   } else {
-    @add(:wicket, at, 0, wicket_words(batter, side.over[side.over.size - 1].delivery) + rest)
+    @add(:wicket, at, 0, wicket_words(batter, innings.over[innings.over.size - 1].delivery) + rest)
   }
 }
 
@@ -140,11 +140,11 @@ fn wicket_words(batter: Batter, ball: Delivery) -> Text {
   "{batter.name} is out {score}."
 }
 
-fn Findings.add_stand(edit self, side: Innings) {
-  at = side.partnerships.size - 1
-  stand = side.partnerships[at]
-  first = side.batters[stand.first].name[..]
-  second = side.batters[stand.second].name[..]
+fn Findings.add_stand(edit self, innings: Innings) {
+  at = innings.partnerships.size - 1
+  stand = innings.partnerships[at]
+  first = innings.batters[stand.first].name[..]
+  second = innings.batters[stand.second].name[..]
   if milestone_just_reached(stand.runs) is some(mark) {
     text = "{first} and {second} have put on {stand.runs} in {words.balls(stand.balls)}."
     @add(:stand_milestone, at, mark, text)
@@ -156,30 +156,40 @@ fn Findings.add_stand(edit self, side: Innings) {
   }
 }
 
-fn Findings.add_total(edit self, side: Innings) {
-  if milestone_just_reached(side.total) is some(mark) {
-    rate = words.rate(side.total, side.valid_balls)
-    @add(:team_milestone, 0, mark, "The {mark} is up for {side.team}, going at {rate} an over.")
+fn Findings.add_total(edit self, innings: Innings) {
+  if milestone_just_reached(innings.total) is some(mark) {
+    rate = words.rate(innings.total, innings.valid_balls)
+    @add(:team_milestone, 0, mark, "The {mark} is up for {innings.team}, going at {rate} an over.")
   }
 
-  if milestone_approaching(side.total) is some(mark) and mark % 100 == 0 {
-    @add(:near_team_milestone, 0, mark, "{side.team} are {mark - side.total} short of {mark}.")
+  if milestone_approaching(innings.total) is some(mark) and mark % 100 == 0 {
+    @add(
+      :near_team_milestone,
+      0,
+      mark,
+      "{innings.team} are {mark - innings.total} short of {mark}.",
+    )
   }
 }
 
 fn Findings.add_chase(edit self, turn: Turn, made: [Point]) {
-  side = turn.innings
+  innings = turn.innings
   needed = turn.runs_needed() else return
   is_near = needed <= 10
   near_target = if is_near { turn.target } else { none }
-  if side.over.is_empty() {
-    @add(:target, 0, needed, "{side.team} need {needed} to win.", near_target)
+  if innings.over.is_empty() {
+    @add(:target, 0, needed, "{innings.team} need {needed} to win.", near_target)
   }
 
   is_last_over = turn.balls_left() is some(balls) and balls <= balls_per_over
   if is_near and not is_last_over and not made.any(point => point.fact.near_target == turn.target) {
-    in_hand = words.wickets(side.wickets_left())
-    @add(:near_win, 0, 0, "{side.team} are {words.runs(needed)} from victory, with {in_hand} left.")
+    in_hand = words.wickets(innings.wickets_left())
+    @add(
+      :near_win,
+      0,
+      0,
+      "{innings.team} are {words.runs(needed)} from victory, with {in_hand} left.",
+    )
   }
 
   left = turn.balls_left() else return

@@ -126,13 +126,13 @@ pub fn Game.apply(edit self, entry: Entry) -> Bool {
   }
 
   claim if result and @turns.last() is some(turn) and turn.target is some(target) {
-    spec side = turn.innings
-    if 1 <= target <= side.total and @turns.any(other => other.innings.team != side.team) {
+    spec innings = turn.innings
+    if 1 <= target <= innings.total and @turns.any(other => other.innings.team != innings.team) {
       match entry {
         :ball(_) => @outcome() is some(:by_wickets(_, _))
         :target(_) => @outcome() is some(:by_runs(team, runs))
-          and team == side.team
-          and runs == side.total - (target - 1)
+          and team == innings.team
+          and runs == innings.total - (target - 1)
         else => true
       }
     }
@@ -224,10 +224,10 @@ spec fn Game.is_same_match_as(self, other: Game) -> Bool {
 // There are two batters in, balls to come and runs to get.
 pub spec fn Game.has_open_innings(self) -> Bool {
   turn = @turns.last() else return false
-  side = turn.innings
+  innings = turn.innings
   not @has_ended
-    and side.batters.get(side.striker)?.status is some(:batting)
-    and side.batters.get(side.non_striker)?.status is some(:batting)
+    and innings.batters.get(innings.striker)?.status is some(:batting)
+    and innings.batters.get(innings.non_striker)?.status is some(:batting)
     and has_balls_and_target_left(turn)
 }
 
@@ -352,18 +352,18 @@ pub fn Game.outcome(self) -> Outcome? {
   // the distance from a tie, and a chasing side's takes a new target. A win by an innings is by the
   // difference between the sides.
   claim if @turns.last() is some(turn) {
-    spec side = turn.innings
+    spec innings = turn.innings
     match result {
-      some(:by_wickets(team, _)) => team == side.team
+      some(:by_wickets(team, _)) => team == innings.team
         and not turn.has_new_target
         and turn.target is some(target)
-        and 1 <= target <= side.total
-      some(:by_runs(team, runs)) if team == side.team =>
-        turn.has_new_target and runs > 0 and turn.target == side.total - runs + 1
-      some(:by_runs(_, runs)) => runs > 0 and turn.target == side.total + runs + 1
-      some(:tie) => turn.target == side.total + 1
+        and 1 <= target <= innings.total
+      some(:by_runs(team, runs)) if team == innings.team =>
+        turn.has_new_target and runs > 0 and turn.target == innings.total - runs + 1
+      some(:by_runs(_, runs)) => runs > 0 and turn.target == innings.total + runs + 1
+      some(:tie) => turn.target == innings.total + 1
       some(:by_innings(team, runs)) => runs
-        == runs_behind(@turns, side.team) * if team == side.team { -1 } else { 1 }
+        == runs_behind(@turns, innings.team) * if team == innings.team { -1 } else { 1 }
       else => true
     }
   }

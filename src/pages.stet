@@ -12,14 +12,14 @@ pub fn show(edit state: App) {
     ui.styled_text(tab_line(state.page), wraps: false)
     viewed = state.viewed_turn() else return ui.panel("", height: :fill, () => {})
     ui.panel(title(state, viewed), height: :fill, () => ui.with_size((columns, _) => {
-      side = state.replay.board.game.turns[viewed].innings
+      innings = state.replay.board.game.turns[viewed].innings
 
       // The last column is for the scrollbar.
       width = columns - 1
       name = "{state.page.name} {viewed}"
       match state.page {
-        :scorecard => scrolling(name, cards.scorecard(side, width))
-        :partnerships => scrolling(name, cards.partnerships(side, width))
+        :scorecard => scrolling(name, cards.scorecard(innings, width))
+        :partnerships => scrolling(name, cards.partnerships(innings, width))
         :balls => ball_log.show(edit state)
       }
     }))
@@ -39,8 +39,8 @@ pub fn show(edit state: App) {
 }
 
 fn title(state: App, viewed: Size) -> Text {
-  side = state.replay.board.game.turns[viewed].innings
-  "{side.team} {words.score(side)}"
+  innings = state.replay.board.game.turns[viewed].innings
+  "{innings.team} {words.score(innings)}"
 }
 
 fn tab_line(selected: Page) -> List<Run> {

@@ -9,11 +9,11 @@ import ./replay { Replay }
 import ./samples { board_of }
 import ./scorer { Card, Scorer, acting_order, runs_in, valid_in }
 
-fn expect_same_innings(side: Innings, card: Card) {
+fn expect_same_innings(innings: Innings, card: Card) {
   balls = card.balls[..]
-  expect (side.team, side.total, side.wickets) == (card.team, card.total(), card.wickets())
-  expect side.valid_balls == card.valid()
-  expect side.extras == Extras {
+  expect (innings.team, innings.total, innings.wickets) == (card.team, card.total(), card.wickets())
+  expect innings.valid_balls == card.valid()
+  expect innings.extras == Extras {
     wides: balls.sum(ball => ball.wides),
     no_balls: balls.sum(ball => ball.no_balls),
     byes: balls.sum(ball => ball.byes),
@@ -21,14 +21,14 @@ fn expect_same_innings(side: Innings, card: Card) {
     penalties: balls.sum(ball => ball.penalties),
   }
 
-  expect side.extras.total() == balls.sum(ball => ball.runs() - ball.off_bat)
-  expect side.is_all_out() == card.is_all_out() and side.batting_order() == card.order()
+  expect innings.extras.total() == balls.sum(ball => ball.runs() - ball.off_bat)
+  expect innings.is_all_out() == card.is_all_out() and innings.batting_order() == card.order()
   if card.has_pair() {
-    expect side.striker == card.striker() and side.non_striker == card.partner()
+    expect innings.striker == card.striker() and innings.non_striker == card.partner()
   }
 
-  expect side.batters.size == card.players
-  for at, batter in side.batters {
+  expect innings.batters.size == card.players
+  for at, batter in innings.batters {
     faced = card.faced_by(at)
     expect batter.runs == card.score_of(at) and batter.balls == faced.size
     expect batter.fours == faced.count(ball => ball.off_bat == 4)
@@ -42,16 +42,16 @@ fn expect_same_innings(side: Innings, card: Card) {
     }
   }
 
-  expect side.bowlers.map(bowler => bowler.name) == Set.of(balls.map(ball => ball.bowler)).keys()
-  for bowler in side.bowlers {
+  expect innings.bowlers.map(bowler => bowler.name) == Set.of(balls.map(ball => ball.bowler)).keys()
+  for bowler in innings.bowlers {
     bowled = card.bowled_by(bowler.name)
     expect bowler.balls == valid_in(bowled) and bowler.runs == bowled.sum(ball => ball.conceded())
     expect bowler.wickets == bowled.count(ball => ball.is_bowlers_wicket)
     expect bowler.maidens == card.maidens_of(bowler.name)
   }
 
-  expect side.partnerships.size == card.departures() + if card.has_pair() { 1 } else { 0 }
-  for at, stand in side.partnerships {
+  expect innings.partnerships.size == card.departures() + if card.has_pair() { 1 } else { 0 }
+  for at, stand in innings.partnerships {
     expect stand.runs == runs_in(card.in_stand(at)) and stand.balls == valid_in(card.in_stand(at))
     last = card.in_stand(at).last()
     expect [stand.first, stand.second] == (last?.pair else card.pair)
@@ -144,10 +144,10 @@ test "nobody bats while out, absent or hurt, and a result that's shown stands" (
     game = replay.board.game
     expect before.outcome() is none or game.outcome() == before.outcome()
     was = before.turns.last()?.innings else continue
-    side = game.turns[before.turns.size - 1].innings
-    expect side.wickets == side.batters.count(batter => batter.status is :out(_))
+    innings = game.turns[before.turns.size - 1].innings
+    expect innings.wickets == innings.batters.count(batter => batter.status is :out(_))
     for at, batter in was.batters {
-      now = side.batters[at]
+      now = innings.batters[at]
       if batter.status is :out(_) | :absent { expect now == batter }
       if batter.status is not :batting {
         expect (now.runs, now.balls) == (batter.runs, batter.balls)

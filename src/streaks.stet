@@ -40,8 +40,8 @@ const big_over_runs = 18
 const collapse_runs = 15
 
 // A streak of a given length is only news once in an innings, so the next has to be longer.
-pub fn Streaks.report(self, side: Innings, is_in_play: Bool, edit findings: Findings) {
-  @report_hat_trick(side, is_in_play, edit findings)
+pub fn Streaks.report(self, innings: Innings, is_in_play: Bool, edit findings: Findings) {
+  @report_hat_trick(innings, is_in_play, edit findings)
   if not is_in_play { return }
 
   if @boundaries >= 3 {
@@ -53,14 +53,14 @@ pub fn Streaks.report(self, side: Innings, is_in_play: Bool, edit findings: Find
   }
 
   if @without_boundary >= drought_balls {
-    text = "{side.team} haven't hit a boundary for {@without_boundary} balls."
+    text = "{innings.team} haven't hit a boundary for {@without_boundary} balls."
     findings.add(:boundary_drought, 0, @without_boundary / drought_balls, text)
   }
 
-  report_over(side, edit findings)
-  report_collapse(side, edit findings)
-  for at in [side.striker, side.non_striker] {
-    batter = side.batters[at]
+  report_over(innings, edit findings)
+  report_collapse(innings, edit findings)
+  for at in [innings.striker, innings.non_striker] {
+    batter = innings.batters[at]
     if batter.runs == 0 and batter.balls >= 10 {
       findings.add(
         :slow_start,
@@ -72,17 +72,17 @@ pub fn Streaks.report(self, side: Innings, is_in_play: Bool, edit findings: Find
   }
 }
 
-fn Streaks.report_hat_trick(self, side: Innings, is_in_play: Bool, edit findings: Findings) {
-  name = side.over.last()?.bowler else return
-  in_a_row = @wickets.get((side.team, name)) else return
-  at = side.bowler_position(name)
-  taken = side.bowlers[at].wickets
+fn Streaks.report_hat_trick(self, innings: Innings, is_in_play: Bool, edit findings: Findings) {
+  name = innings.over.last()?.bowler else return
+  in_a_row = @wickets.get((innings.team, name)) else return
+  at = innings.bowler_position(name)
+  taken = innings.bowlers[at].wickets
 
   // A dead ball keeps a spell from an earlier innings alive, but that's no longer news.
   if taken == 0 { return }
 
   // The figures tell a bowler's second such spell from the first.
-  bowler = "{name} ({taken} for {side.bowlers[at].runs})"
+  bowler = "{name} ({taken} for {innings.bowlers[at].runs})"
   if in_a_row > 3 {
     findings.add(:hat_trick, at, taken, "{bowler} has {in_a_row} wickets in {in_a_row} balls!")
   } else if in_a_row == 3 {
@@ -92,15 +92,15 @@ fn Streaks.report_hat_trick(self, side: Innings, is_in_play: Bool, edit findings
   }
 }
 
-fn report_over(side: Innings, edit findings: Findings) {
-  earlier_balls = side.valid_balls - side.over.count(ball => ball.delivery.is_valid())
+fn report_over(innings: Innings, edit findings: Findings) {
+  earlier_balls = innings.valid_balls - innings.over.count(ball => ball.delivery.is_valid())
   number = earlier_balls / balls_per_over + 1
-  runs = side.over.sum(ball => ball.delivery.total())
+  runs = innings.over.sum(ball => ball.delivery.total())
   if runs >= big_over_runs {
     findings.add(:big_over, number, 0, "{runs} runs have come from over {number}.")
   }
 
-  stray = side.over.count(ball => ball.delivery.call is :wide | :no_ball)
+  stray = innings.over.count(ball => ball.delivery.call is :wide | :no_ball)
   if stray >= 3 {
     findings.add(
       :wayward_over,
@@ -112,22 +112,22 @@ fn report_over(side: Innings, edit findings: Findings) {
 }
 
 // This is about the last three wickets, and it's news for an over after the third.
-fn report_collapse(side: Innings, edit findings: Findings) {
-  if side.wickets < 3 { return }
-  since = stands_for(side, side.wickets + 1, side.wickets + 1).sum(stand => stand.balls)
+fn report_collapse(innings: Innings, edit findings: Findings) {
+  if innings.wickets < 3 { return }
+  since = stands_for(innings, innings.wickets + 1, innings.wickets + 1).sum(stand => stand.balls)
   if since > balls_per_over { return }
-  runs = stands_for(side, side.wickets - 1, side.wickets).sum(stand => stand.runs)
+  runs = stands_for(innings, innings.wickets - 1, innings.wickets).sum(stand => stand.runs)
   if runs > collapse_runs { return }
 
-  from = stands_for(side, 1, side.wickets - 2).sum(stand => stand.runs)
-  slide = "from {from}/{side.wickets - 3} to {from + runs}/{side.wickets}"
-  text = "{side.team} have lost three wickets for {words.runs(runs)}, {slide}."
-  findings.add(:collapse, 0, side.wickets, text)
+  from = stands_for(innings, 1, innings.wickets - 2).sum(stand => stand.runs)
+  slide = "from {from}/{innings.wickets - 3} to {from + runs}/{innings.wickets}"
+  text = "{innings.team} have lost three wickets for {words.runs(runs)}, {slide}."
+  findings.add(:collapse, 0, innings.wickets, text)
 }
 
 // The partnerships for these wickets, and for any between them.
-fn stands_for(side: Innings, first: Int, last: Int) -> [Partnership] {
-  stands = side.partnerships[..]
+fn stands_for(innings: Innings, first: Int, last: Int) -> [Partnership] {
+  stands = innings.partnerships[..]
   from = stands.partition_point(stand => stand.number < first)
   stands[from..stands.partition_point(stand => stand.number <= last)]
 }

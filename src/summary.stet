@@ -27,12 +27,12 @@ pub fn show(board: Board) {
 }
 
 fn score_line(turn: Turn) -> List<Run> {
-  side = turn.innings
+  innings = turn.innings
   limit = if turn.overs is some(overs) { " of {overs}" } else { "" }
   [
-    run("{side.team} {words.score(side)}", look.accent),
-    run("   {words.overs(side.valid_balls)}{limit} overs"),
-    run("   Run rate {words.rate(side.total, side.valid_balls)}"),
+    run("{innings.team} {words.score(innings)}", look.accent),
+    run("   {words.overs(innings.valid_balls)}{limit} overs"),
+    run("   Run rate {words.rate(innings.total, innings.valid_balls)}"),
   ]
 }
 
@@ -68,37 +68,37 @@ fn projection(turn: Turn) -> Text {
   "First innings"
 }
 
-fn crease_line(side: Innings) -> List<Run> {
+fn crease_line(innings: Innings) -> List<Run> {
   var line = List<Run>()
-  for at in [side.striker, side.non_striker] {
-    batter = side.batters[at]
+  for at in [innings.striker, innings.non_striker] {
+    batter = innings.batters[at]
     if batter.status is not :batting { continue }
-    (mark, style) = if at == side.striker { ("▸ ", look.strong) } else { ("", look.plain) }
+    (mark, style) = if at == innings.striker { ("▸ ", look.strong) } else { ("", look.plain) }
     line.push(run("{mark}{batter.name} {words.batting_figures(batter)}   ", style))
   }
 
-  if side.partnerships.last() is some(stand) {
+  if innings.partnerships.last() is some(stand) {
     line.push(run("Stand {stand.runs} ({stand.balls})   "))
   }
 
-  if side.over.last()?.bowler is some(name)
-      and side.bowlers.first_where(known => known.name == name) is some(bowler) {
+  if innings.over.last()?.bowler is some(name)
+      and innings.bowlers.first_where(known => known.name == name) is some(bowler) {
     line.push(run("{name} {words.bowling_figures(bowler)}"))
   }
 
   line
 }
 
-fn show_over(board: Board, side: Innings) {
-  latest = side.over.last() else return
-  var line = [run("This over ", look.muted)] + side.over.map(ball => {
+fn show_over(board: Board, innings: Innings) {
+  latest = innings.over.last() else return
+  var line = [run("This over ", look.muted)] + innings.over.map(ball => {
     run(" {words.symbol(ball.delivery)}", look.of_ball(ball.delivery))
   })
 
   row = board.log.last_where(row => row.entry is :ball(_)) else panic("every ball is in the log")
   if row.effect is :scored(score) {
     bowler = if latest.bowler is some(name) { "{name} to " } else { "" }
-    line.push(run("    {bowler}{side.batters[score.striker].name}:"))
+    line.push(run("    {bowler}{innings.batters[score.striker].name}:"))
     ball_text.show(line, latest.delivery, look.of_ball(latest.delivery))
   } else {
     line.push(run("    Not counted: the innings was over", look.alarm))

@@ -23,8 +23,8 @@ pub fn balls(count: Int) -> Text { count.with_noun("ball", "balls") }
 
 pub fn wickets(count: Int) -> Text { count.with_noun("wicket", "wickets") }
 
-pub fn score(side: Innings) -> Text {
-  if side.is_all_out() { "{side.total} all out" } else { "{side.total}/{side.wickets}" }
+pub fn score(innings: Innings) -> Text {
+  if innings.is_all_out() { "{innings.total} all out" } else { "{innings.total}/{innings.wickets}" }
 }
 
 pub fn batting_figures(batter: Batter) -> Text { "{batter.runs} ({batter.balls})" }
