@@ -61,7 +61,7 @@ fn Board.add_step(edit self, lines: [Line], from: Size) {
   spec was_over = (old @game).is_over() and lines[from].entry is :ball(_) | :innings(_) | :end
   claim if was_over { @game.is_over_for_good() }
 
-  counts = @add_last(lines[..from + 1])
+  counts = @log_and_apply(lines[..from + 1])
   for at in from + 1..lines.size {
     invariant identical(after_lines(old @game, lines[from..at], false), some(@game))
     invariant if was_over { @game.is_over_for_good() }
@@ -69,15 +69,14 @@ fn Board.add_step(edit self, lines: [Line], from: Size) {
       is_logged_from(@game, @log, lines[..at])
     }
 
-    _ = @add_last(lines[..at + 1])
+    _ = @log_and_apply(lines[..at + 1])
   }
 
-  apply_terms(edit @game, lines[from..])
+  apply_lines_that_act_last(edit @game, lines[from..])
   if counts { @find_talking_point(lines[from].entry) }
 }
 
-// Applies the lines that act last.
-fn apply_terms(edit game: Game, step: [Line]) {
+fn apply_lines_that_act_last(edit game: Game, step: [Line]) {
   claim identical(after_lines(old game, step, true), some(game))
   claim has_same_innings(game, old game)
 
@@ -88,9 +87,9 @@ fn apply_terms(edit game: Game, step: [Line]) {
   }
 }
 
-// Logs the last of these lines, and applies it unless it acts last. Returns false if it's
-// uncounted.
-fn Board.add_last(edit self, lines: [Line]) -> Bool {
+// The line to log is the one that `lines` ends with. If it acts last, it's left for the end of the
+// step to apply. Returns false if it's uncounted.
+fn Board.log_and_apply(edit self, lines: [Line]) -> Bool {
   require lines.size > 0
 
   claim identical(after_lines(old @game, lines[lines.size - 1..], false), some(@game))

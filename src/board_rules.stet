@@ -3,7 +3,7 @@ part of board
 
 // The match and its log are what these lines say.
 pub spec fn is_scored_from(game: Game, log: [Row], lines: [Line]) -> Bool {
-  identical(played(lines), some(game)) and is_logged_from(game, log, lines)
+  identical(game_after(lines), some(game)) and is_logged_from(game, log, lines)
 }
 
 spec fn is_logged_from(game: Game, log: [Row], lines: [Line]) -> Bool {
@@ -16,27 +16,27 @@ spec fn is_logged_from(game: Game, log: [Row], lines: [Line]) -> Bool {
 
 // The match after each of these lines has been applied once, a step at a time. To a proof, it's
 // none if that would panic.
-spec fn played(lines: [Line]) -> Game? {
+spec fn game_after(lines: [Line]) -> Game? {
   decreases lines.size
 
   if lines.size == 0 { return Game.new() }
   from = lines.find_last_where(line => line.is_event()) else 0
-  after_all(try played(lines[..from]), lines[from..])
+  after_all(try game_after(lines[..from]), lines[from..])
 }
 
-// A step's lines go in order, except that its bowler, overs and target lines go after the others.
+// A step's lines go in order, except that its bowler, overs and target lines act last.
 spec fn after_all(game: Game, step: [Line]) -> Game? {
   after_lines(try after_lines(game, step, false), step, true)
 }
 
-// Applies just the bowler, overs and target lines, or just the others.
-spec fn after_lines(game: Game, lines: [Line], are_terms: Bool) -> Game? {
+// Applies just the lines that act last, or just the others.
+spec fn after_lines(game: Game, lines: [Line], acting_last: Bool) -> Game? {
   decreases lines.size
 
-  last = lines.last() else return game
-  before = try after_lines(game, lines[..lines.size - 1], are_terms)
-  is_term = last.entry is :bowler(_) | :overs(_) | :target(_)
-  if is_term == are_terms { after_line(before, last.entry) } else { before }
+  line = lines.last() else return game
+  before = try after_lines(game, lines[..lines.size - 1], acting_last)
+  acts_last = line.entry is :bowler(_) | :overs(_) | :target(_)
+  if acts_last == acting_last { after_line(before, line.entry) } else { before }
 }
 
 // No innings has changed, and a match that was over for good still is.

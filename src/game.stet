@@ -3,7 +3,7 @@ import ./delivery { Delivery }
 import ./entry { Entry, Overs, Target }
 import ./innings { Innings, Side, balls_per_over }
 
-// An innings, and the terms that it's played on. Only the last of the match has a target.
+// An innings, with its overs and its target. Only the last of the match has a target.
 pub data Turn {
   innings: Innings,
   overs: Overs?,
@@ -196,7 +196,7 @@ pub fn Game.apply(edit self, entry: Entry) -> Bool {
 }
 
 // New overs and a new target are announced together, so it can't matter which is written first.
-pub proof fn revised_terms_go_in_either_order(game: Game, overs: Overs, target: Target) {
+pub proof fn overs_and_target_go_in_either_order(game: Game, overs: Overs, target: Target) {
   claim if outcome_after(game, :overs(overs), :target(target)) returns overs_first {
     if outcome_after(game, :target(target), :overs(overs)) returns target_first {
       overs_first == target_first
@@ -284,9 +284,9 @@ spec fn uses_up_overs(turn: Turn, ball: Delivery) -> Bool {
 }
 
 // These are for claims, which can't call a method that edits.
-fn after_ball(before: Innings, bowler: Text?, delivery: Delivery, is_last: Bool) -> Innings {
+fn after_ball(before: Innings, bowler: Text?, delivery: Delivery, ends_overs: Bool) -> Innings {
   var innings = copy before
-  innings.bowl(bowler, delivery, is_last)
+  innings.bowl(bowler, delivery, ends_overs)
   innings
 }
 
@@ -308,8 +308,8 @@ fn Game.can_change_batters(self) -> Bool {
 
 // `notes.parse` has refused any innings that a side has no right to.
 fn Game.begin(edit self, side: Side) {
-  is_last = @turns.size + 1 == 2 * @innings_each
-  target: Int? = if is_last { 1 - @lead_of(side.team) } else { none }
+  is_chase = @turns.size + 1 == 2 * @innings_each
+  target: Int? = if is_chase { 1 - @lead_of(side.team) } else { none }
   @turns.push(Turn { innings: Innings.new(side), overs: @overs, target })
   @bowler = none
   @has_just_played = true
@@ -322,7 +322,7 @@ fn Game.bowl(edit self, delivery: Delivery) -> Bool {
   // The match is over as soon as the winning run is scored, so nobody can be out after that.
   wins = turn.runs_needed() is some(runs) and delivery.total() >= runs
   counted = if wins { Delivery { ..delivery, dismissal: none } } else { delivery }
-  turn.innings.bowl(@bowler, counted, is_last: delivery.is_valid() and turn.balls_left() == 1)
+  turn.innings.bowl(@bowler, counted, uses_up_overs: delivery.is_valid() and turn.balls_left() == 1)
   turn.has_new_target = false
   @has_just_played = true
   true

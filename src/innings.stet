@@ -164,8 +164,7 @@ pub fn Innings.bowler_position(self, name: Str) -> Size {
   @bowlers.find_where(bowler => bowler.name == name) else panic("that bowler hasn't bowled")
 }
 
-// `is_last` says that the delivery uses up the overs.
-pub fn Innings.bowl(edit self, bowler: Text?, delivery: Delivery, is_last: Bool) {
+pub fn Innings.bowl(edit self, bowler: Text?, delivery: Delivery, uses_up_overs: Bool) {
   require @has_pair()
 
   // Only a fair ball advances the over.
@@ -211,8 +210,8 @@ pub fn Innings.bowl(edit self, bowler: Text?, delivery: Delivery, is_last: Bool)
   })
 
   // The batter whom the dismissal names is out or hurt, and nobody else is. The next comes in,
-  // unless that was the last ball.
-  spec next = if is_last {
+  // unless the overs have run out.
+  spec next = if uses_up_overs {
     none
   } else {
     (old @batters).find_where(batter => batter.status is :waiting)
@@ -269,7 +268,9 @@ pub fn Innings.bowl(edit self, bowler: Text?, delivery: Delivery, is_last: Bool)
   }
 
   if delivery.swaps_ends() != ends_over { (@striker, @non_striker) = (@non_striker, @striker) }
-  if @just_left is not none and not is_last and @next_in() is some(arriving) { @send_in(arriving) }
+  if @just_left is not none and not uses_up_overs and @next_in() is some(arriving) {
+    @send_in(arriving)
+  }
 }
 
 // The named batter comes in for the one who has just left, in place of whoever else was going to.

@@ -6,7 +6,7 @@ fn four_a_side() -> Innings {
 
 // `balls` has the shorthand for each delivery, with commas between.
 fn Innings.bowl_all(edit self, bowler: Text, balls: Str) {
-  for line in balls.split(',') { @bowl(bowler, shorthand.parse(line), is_last: false) }
+  for line in balls.split(',') { @bowl(bowler, shorthand.parse(line), uses_up_overs: false) }
 }
 
 fn after(balls: Str) -> Innings {

@@ -23,16 +23,16 @@ pub type Replay {
   claim board.stepped_through(@lines[..@shown]) is some(stepped)
     and identical(@board, Frozen.of(stepped))
   // It never stops between an event and the lines that are shown with it.
-  claim @shown == @lines.size or is_play(@lines[@shown])
+  claim @shown == @lines.size or is_event_line(@lines[@shown])
   // Nothing loses the notes as they were opened.
   claim every method { @versions()[0] == (old self).versions()[0] }
 
 // A ball, the start of an innings or the end of play. To show one early would give the match away.
-spec fn is_play(line: Line) -> Bool { line.entry is :ball(_) | :innings(_) | :end }
+spec fn is_event_line(line: Line) -> Bool { line.entry is :ball(_) | :innings(_) | :end }
 
 pub fn Replay.new(take lines: List<Line>) -> Replay {
   claim result.lines[..] == lines[..] and result.versions() == [lines[..]]
-  claim result.lines[..result.shown].all(line => not is_play(line))
+  claim result.lines[..result.shown].all(line => not is_event_line(line))
 
   first_event = lines.find_where(line => line.is_event()) else lines.size
   showing(Frozen.of(lines), Frozen.of([]), first_event)
@@ -44,7 +44,7 @@ fn showing(
   shown: Size,
 ) -> Replay {
   require shown <= lines.size
-  proved require shown == lines.size or is_play(lines[shown])
+  proved require shown == lines.size or is_event_line(lines[shown])
 
   board = Frozen.of(Board.of(lines[..shown]))
   Replay { lines, changes, shown, board }
@@ -57,7 +57,7 @@ pub fn Replay.forward(edit self) -> Bool {
   claim if result { @shown > old @shown } else { @shown == old @shown }
 
   // It shows one ball, one innings line or one end line, and never a second.
-  claim if result { @lines[old @shown..@shown].count(is_play) == 1 }
+  claim if result { @lines[old @shown..@shown].count(is_event_line) == 1 }
 
   // A ball brings at most one talking point, whatever lines are shown with it.
   claim old @board.panel.points.size <= @board.panel.points.size <= old @board.panel.points.size + 1
@@ -70,9 +70,9 @@ pub fn Replay.forward(edit self) -> Bool {
 // Takes back the latest event. Returns false if there's none.
 pub fn Replay.back(edit self) -> Bool {
   claim identical(@lines, old @lines) and @versions() == (old self).versions()
-  claim result == @lines[..old @shown].any(is_play)
+  claim result == @lines[..old @shown].any(is_event_line)
   claim if result { @shown < old @shown } else { @shown == old @shown }
-  claim if result { @lines[@shown..old @shown].count(is_play) == 1 }
+  claim if result { @lines[@shown..old @shown].count(is_event_line) == 1 }
 
   latest = @lines[..@shown].find_last_where(line => line.is_event()) else return false
   self = showing(@lines, @changes, latest)
@@ -139,11 +139,11 @@ pub fn Replay.undo(edit self) -> Undone? {
     @lines[..] == (old @lines)[..undone.line] + restored + (old @lines)[undone.line + 1..]
   }
 
-  // No line that was shown is hidden, and no play that was still to come is shown.
+  // No line that was shown is hidden, and no event that was still to come is shown.
   claim if result is some(undone) {
     spec kept = old @shown - if undone.was_inserted and undone.line < old @shown { 1 } else { 0 }
     kept <= @shown
-      and @lines[kept..@shown].all(line => not is_play(line))
+      and @lines[kept..@shown].all(line => not is_event_line(line))
       and (@shown == kept or undone.line == old @shown)
   }
 

@@ -241,7 +241,7 @@ pub fn Scorer.outcome(self) -> Outcome? {
   if @has_ended { :unfinished } else { none }
 }
 
-// The positions of the notes, with each batter or absent line moved up to the play before it.
+// The positions of the notes, with each batter or absent line moved up to the event before it.
 pub fn acting_order(notes: [Note]) -> List<Int> {
   var order = List<Int>(), next_change = 0
   for at, note in notes {

@@ -112,8 +112,8 @@ test "the result agrees with a plain scorer when rain revises a chase" (
   so_far = start + (List.filled(6, Ball.played(:hit(1))) + balls).map(ball => Note.ball(ball))
 
   // The chase is cut to the over that it has had, or to two.
-  terms: List<Note> = [:overs(each(0, 1)), :target(u8(3 * target))]
-  for rain in [terms, terms.reversed()] {
+  revision: List<Note> = [:overs(each(0, 1)), :target(u8(3 * target))]
+  for rain in [revision, revision.reversed()] {
     expect_same_scores(Match { has_two_innings: false, players: 11, notes: so_far + rain })
   }
 }

@@ -91,7 +91,7 @@ const punctuation = ascii_set("(),.;")
 fn fielder_from(name: [Str]) -> Text {
   plain = name.map(word => word.trim_chars(punctuation).lower_ascii())
   for at, word in name {
-    if is_initials(word.trim_chars(punctuation), is_last: at + 1 == name.size) { continue }
+    if is_initials(word.trim_chars(punctuation), ends_name: at + 1 == name.size) { continue }
     if looks_like_score(plain[at]) or (plain[at] == "ball" and plain.has("no")) {
       fail Mistake { message: "put \"{word}\" before the dismissal" }
     }
@@ -105,8 +105,8 @@ fn fielder_from(name: [Str]) -> Text {
 }
 
 // As in "WD Parnell" or "Lee B".
-fn is_initials(word: Str, is_last: Bool) -> Bool {
-  word == "B" or (word is "WD" | "NB" | "LB" and not is_last)
+fn is_initials(word: Str, ends_name: Bool) -> Bool {
+  word == "B" or (word is "WD" | "NB" | "LB" and not ends_name)
 }
 
 fn looks_like_score(word: Str) -> Bool {
