@@ -84,7 +84,7 @@ pub fn App.previous_over(edit self) {
 fn App.is_between_overs(self) -> Bool {
   turn = @replay.board.game.turns.last() else return true
   latest = turn.innings.over.last() else return true
-  turn.is_complete()
+  turn.is_finished()
     or (latest.delivery.is_valid() and turn.innings.valid_balls % balls_per_over == 0)
 }
 

@@ -14,7 +14,7 @@ test "the list of balls describes each as the summary does" (balls: List<Ball>, 
   chase = "innings: Town;innings: City;target: {target + 1}{written(balls)}"
   var desk = Desk(chase, (160, 24))
   desk.show_events(2)
-  while desk.state.replay.board.game.is_in_play() and desk.state.next_ball() {
+  while desk.state.replay.board.game.can_bowl() and desk.state.next_ball() {
     screen = desk.press("3")
     rows = screen.lines()
     summary = rows.first_where(row => row.contains("This over")) else panic("a ball was bowled")

@@ -58,13 +58,13 @@ fn Board.add_step(edit self, lines: [Line], from: Size) {
   claim old @panel.points.size <= @panel.points.size <= old @panel.points.size + 1
 
   // Once there has been a result on the screen, no later step brings the match back to life.
-  spec was_over = (old @game).is_over() and lines[from].entry is :ball(_) | :innings(_) | :end
-  claim if was_over { @game.is_over_for_good() }
+  spec had_result = (old @game).has_result() and lines[from].entry is :ball(_) | :innings(_) | :end
+  claim if had_result { @game.can_never_resume() }
 
   counts = @log_and_apply(lines[..from + 1])
   for at in from + 1..lines.size {
     invariant identical(after_lines(old @game, lines[from..at], false), some(@game))
-    invariant if was_over { @game.is_over_for_good() }
+    invariant if had_result { @game.can_never_resume() }
     invariant if is_logged_from(old @game, old @log, lines[..from]) {
       is_logged_from(@game, @log, lines[..at])
     }
@@ -128,7 +128,7 @@ fn Board.find_talking_point(edit self, latest: Entry) {
 
   var findings = Findings { turn }
   findings.add_milestones(@game, @panel.points)
-  @streaks.report(innings, @game.is_in_play(), edit findings)
+  @streaks.report(innings, @game.can_bowl(), edit findings)
   @panel.update(findings.facts, innings.valid_balls, is_ball: latest is :ball(_))
 }
 

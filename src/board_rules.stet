@@ -39,18 +39,18 @@ spec fn after_lines(game: Game, lines: [Line], acting_last: Bool) -> Game? {
   if acts_last == acting_last { after_line(before, line.entry) } else { before }
 }
 
-// No innings has changed, and a match that was over for good still is.
+// No innings has changed, and a match that could never resume still can't.
 spec fn has_same_innings(game: Game, before: Game) -> Bool {
   game.turns.size == before.turns.size
     and (every at, turn in game.turns { turn.innings == before.turns[at].innings })
-    and if before.is_over_for_good() { game.is_over_for_good() }
+    and if before.can_never_resume() { game.can_never_resume() }
 }
 
 spec fn innings_in(lines: [Line]) -> Int { lines.count(line => line.entry is :innings(_)) }
 
 // Each innings line begins an innings, unless the match is over.
 spec fn has_each_innings(game: Game, lines: [Line]) -> Bool {
-  game.turns.size == innings_in(lines) or game.is_over_for_good()
+  game.turns.size == innings_in(lines) or game.can_never_resume()
 }
 
 // The log has lines as they were written, in order and once each.

@@ -25,11 +25,11 @@ pub fn Findings.add_milestones(edit self, game: Game, made: [Point]) {
   innings = turn.innings
 
   // A milestone can be reached on the last ball, but none is approaching after that.
-  is_in_play = game.is_in_play()
-  @add_batter(innings, innings.striker, is_in_play)
-  @add_batter(innings, innings.non_striker, is_in_play)
-  @add_bowler(innings, is_in_play)
-  if is_in_play {
+  can_bowl = game.can_bowl()
+  @add_batter(innings, innings.striker, can_bowl)
+  @add_batter(innings, innings.non_striker, can_bowl)
+  @add_bowler(innings, can_bowl)
+  if can_bowl {
     @add_departure(innings)
     @add_stand(innings)
     @add_total(innings)
@@ -77,27 +77,27 @@ fn closing_words(turn: Turn) -> Text {
   ". {best.name} has the top score for {turn.innings.team}, {tally(best)}."
 }
 
-fn Findings.add_batter(edit self, innings: Innings, at: Size, is_in_play: Bool) {
+fn Findings.add_batter(edit self, innings: Innings, at: Size, can_bowl: Bool) {
   batter = innings.batters[at]
   if milestone_just_reached(batter.runs) is some(mark) and mark > (batter.resumed_on() else 0) {
     text = "That's {milestone_name(mark)} for {batter.name}, who has {tally(batter)}."
     @add(:batter_milestone, at, mark, text)
   }
 
-  if is_in_play and milestone_approaching(batter.runs) is some(mark) {
+  if can_bowl and milestone_approaching(batter.runs) is some(mark) {
     text = "{batter.name} needs {mark - batter.runs} more for {milestone_name(mark)}."
     @add(:near_batter_milestone, at, mark, text)
   }
 }
 
-fn Findings.add_bowler(edit self, innings: Innings, is_in_play: Bool) {
+fn Findings.add_bowler(edit self, innings: Innings, can_bowl: Bool) {
   name = innings.over.last()?.bowler else return
   at = innings.bowler_position(name)
   bowler = innings.bowlers[at]
   if bowler.wickets >= 5 {
     text = "{bowler.wickets} wickets for {name}, at a cost of {words.runs(bowler.runs)}."
     @add(:five_wickets, at, bowler.wickets, text)
-  } else if is_in_play and bowler.wickets == 4 {
+  } else if can_bowl and bowler.wickets == 4 {
     @add(:near_five_wickets, at, 5, "{name} has 4 for {bowler.runs}, and needs one more for five.")
   }
 }

@@ -20,10 +20,11 @@ pub fn Turn.balls_left(self) -> Int? {
 
 pub fn Turn.runs_needed(self) -> Int? { @target.map(target => target - @innings.total) }
 
-pub fn Turn.is_complete(self) -> Bool { not @innings.has_pair() or @is_closed() }
+// The innings is finished, though the match may not be.
+pub fn Turn.is_finished(self) -> Bool { not @innings.has_pair() or @has_reached_overs_or_target() }
 
-// Its overs or its target have ended it, whoever is left to bat.
-fn Turn.is_closed(self) -> Bool {
+// This finishes an innings whoever is left to bat, so no change of batters can save it.
+fn Turn.has_reached_overs_or_target(self) -> Bool {
   @balls_left() == 0 or (@runs_needed() is some(runs) and runs <= 0)
 }
 
@@ -67,14 +68,15 @@ pub fn Game.apply(edit self, entry: Entry) -> Bool {
         and (old @turns).last() is some(turn)
         and after_change(turn.innings, entry) is not none)
     :target(_) => result
-      == ((was_cut_short or not (old self).is_over()) and (old @turns).last()?.target is not none)
-    else => result == not (old self).is_over()
+      == ((was_cut_short or not (old self).has_result())
+        and (old @turns).last()?.target is not none)
+    else => result == not (old self).has_result()
   }
 
   // A match that's over stays over, and only such a target can change it. The exception is a change
   // of batters that goes with the ball which ended it.
-  claim if (old self).is_over() and not is_in_time {
-    @is_over() and (@is_same_match_as(old self) or (was_cut_short and entry is :target(_)))
+  claim if (old self).has_result() and not is_in_time {
+    @has_result() and (@is_same_match_as(old self) or (was_cut_short and entry is :target(_)))
   }
 
   // Only an innings line begins an innings, and that closes the ones before it for good.
@@ -141,7 +143,7 @@ pub fn Game.apply(edit self, entry: Entry) -> Bool {
   }
 
   // These change only by their own lines.
-  claim @has_ended == if (old self).is_over() { old @has_ended } else { entry is :end }
+  claim @has_ended == if (old self).has_result() { old @has_ended } else { entry is :end }
   claim @innings_each == if result and entry is :two_innings { 2 } else { old @innings_each }
   claim @has_new_overs == match entry {
     :ball(_) | :innings(_) | :end => false
@@ -184,7 +186,7 @@ pub fn Game.apply(edit self, entry: Entry) -> Bool {
     :overs(overs) => {
       @overs = overs
       @has_new_overs = true
-      if edit @turns.last() is some(turn) and not turn.is_complete() { turn.overs = overs }
+      if edit @turns.last() is some(turn) and not turn.is_finished() { turn.overs = overs }
     }
     :target(runs) => {
       edit turn = @turns.last() else return false
@@ -198,7 +200,7 @@ pub fn Game.apply(edit self, entry: Entry) -> Bool {
 }
 
 fn Game.can_change_batters(self) -> Bool {
-  @has_just_played and @turns.last() is some(turn) and not turn.is_closed()
+  @has_just_played and @turns.last() is some(turn) and not turn.has_reached_overs_or_target()
 }
 
 // `notes.parse` has refused any innings that a side has no right to.
@@ -212,7 +214,7 @@ fn Game.begin(edit self, side: Side) {
 
 fn Game.bowl(edit self, delivery: Delivery) -> Bool {
   edit turn = @turns.last() else return false
-  if turn.is_complete() { return false }
+  if turn.is_finished() { return false }
 
   // The match is over as soon as the winning run is scored, so nobody can be out after that.
   wins = turn.runs_needed() is some(runs) and delivery.total() >= runs
@@ -234,14 +236,14 @@ pub fn Game.lead_of(self, team: Str) -> Int {
   })
 }
 
-// Whether there's an innings in which another ball can be bowled.
-pub fn Game.is_in_play(self) -> Bool {
-  not @has_ended and @turns.last() is some(turn) and not turn.is_complete()
+// Whether another ball would count. It's false between innings, when there's no outcome yet either.
+pub fn Game.can_bowl(self) -> Bool {
+  not @has_ended and @turns.last() is some(turn) and not turn.is_finished()
 }
 
 // It's none while the match is still being played.
 pub fn Game.outcome(self) -> Outcome? {
-  claim (result is not none) == @is_over()
+  claim (result is not none) == @has_result()
 
   // A win by wickets takes a chase that needed runs, and got them on a ball. A win by runs is by
   // the distance from a tie, and a chasing side's takes a new target. A win by an innings is by the
@@ -268,7 +270,7 @@ pub fn Game.outcome(self) -> Outcome? {
 
 fn Game.decision(self) -> Outcome? {
   turn = try @turns.last()
-  if not turn.is_complete() { return none }
+  if not turn.is_finished() { return none }
   team = turn.innings.team[..]
   rival = (try @turns.first_where(other => other.innings.team != team)).innings.team[..]
 

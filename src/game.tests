@@ -40,7 +40,7 @@ test "a ball after the end of the innings doesn't count" {
 
 test "rain can shorten a chase and change its target" {
   game = game_after("{first_innings}; overs: 3; innings: City; 1; overs: 2; target: 3")
-  expect game.turns[0].is_complete()
+  expect game.turns[0].is_finished()
   expect game.turns[1].balls_left() == 11 and game.turns[1].runs_needed() == 2
 }
 

@@ -17,7 +17,7 @@ spec fn has_balls_and_target_left(turn: Turn) -> Bool {
 }
 
 // Play has ended, or the chase has, or a side is still behind after its second innings.
-pub spec fn Game.is_over(self) -> Bool {
+pub spec fn Game.has_result(self) -> Bool {
   if @has_ended { return true }
   turn = @turns.last() else return false
   team = turn.innings.team
@@ -28,7 +28,7 @@ pub spec fn Game.is_over(self) -> Bool {
 }
 
 // No batter line can bring the match back to life.
-pub spec fn Game.is_over_for_good(self) -> Bool { @is_over() and not @has_just_played }
+pub spec fn Game.can_never_resume(self) -> Bool { @has_result() and not @has_just_played }
 
 spec fn Game.is_open_to_changes(self) -> Bool {
   @has_just_played and @turns.last() is some(turn) and has_balls_and_target_left(turn)

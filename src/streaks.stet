@@ -40,9 +40,9 @@ const big_over_runs = 18
 const collapse_runs = 15
 
 // A streak of a given length is only news once in an innings, so the next has to be longer.
-pub fn Streaks.report(self, innings: Innings, is_in_play: Bool, edit findings: Findings) {
-  @report_hat_trick(innings, is_in_play, edit findings)
-  if not is_in_play { return }
+pub fn Streaks.report(self, innings: Innings, can_bowl: Bool, edit findings: Findings) {
+  @report_hat_trick(innings, can_bowl, edit findings)
+  if not can_bowl { return }
 
   if @boundaries >= 3 {
     findings.add(:boundary_streak, 0, @boundaries, "That's {@boundaries} boundaries in a row.")
@@ -72,7 +72,7 @@ pub fn Streaks.report(self, innings: Innings, is_in_play: Bool, edit findings: F
   }
 }
 
-fn Streaks.report_hat_trick(self, innings: Innings, is_in_play: Bool, edit findings: Findings) {
+fn Streaks.report_hat_trick(self, innings: Innings, can_bowl: Bool, edit findings: Findings) {
   name = innings.over.last()?.bowler else return
   in_a_row = @wickets.get((innings.team, name)) else return
   at = innings.bowler_position(name)
@@ -87,7 +87,7 @@ fn Streaks.report_hat_trick(self, innings: Innings, is_in_play: Bool, edit findi
     findings.add(:hat_trick, at, taken, "{bowler} has {in_a_row} wickets in {in_a_row} balls!")
   } else if in_a_row == 3 {
     findings.add(:hat_trick, at, taken, "A hat-trick for {bowler}!")
-  } else if in_a_row == 2 and is_in_play {
+  } else if in_a_row == 2 and can_bowl {
     findings.add(:on_hat_trick, at, taken, "Two wickets in two balls: {bowler} is on a hat-trick.")
   }
 }

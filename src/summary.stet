@@ -48,9 +48,9 @@ fn situation(game: Game, turn: Turn) -> Text {
     return "Need {needed} from {words.balls(left)}   Required rate {words.rate(needed, left)}"
   }
 
-  stage: Text = if turn.is_complete() { "End of the innings. " } else { "" }
+  stage: Text = if turn.is_finished() { "End of the innings. " } else { "" }
   if game.turns.size == 1 {
-    return if turn.is_complete() { stage } else { projection(turn) }
+    return if turn.is_finished() { stage } else { projection(turn) }
   }
 
   lead = game.lead_of(turn.innings.team)
