@@ -21,6 +21,10 @@ pub type Entry =
   | ball(Delivery)
   | end
 
+// The replay moves one event at a time. Other lines, such as a change of bowler, are shown along
+// with the event before them, and together they make a step.
+pub fn Entry.is_event(self) -> Bool { self is :ball(_) | :innings(_) | :end }
+
 pub fn parse(line: Str) -> Entry {
   claim if line.starts_with("#") { succeeds and result is :remark }
 

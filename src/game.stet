@@ -10,8 +10,9 @@ pub data Turn {
   innings: Innings,
   overs: Overs?,
   target: Int? = none,
-  // Whether a target line has counted since the last ball.
-  has_new_target: Bool = false,
+  // A side that's at its target when this is true was put there by a target line, and not by a
+  // ball, so it wins by runs.
+  is_revised_since_ball: Bool = false,
 }
 
 pub fn Turn.balls_left(self) -> Int? {
@@ -28,6 +29,11 @@ fn Turn.has_reached_overs_or_target(self) -> Bool {
   @balls_left() == 0 or (@runs_needed() is some(runs) and runs <= 0)
 }
 
+fn Turn.revise_target(edit self, runs: Target) {
+  @target = runs
+  @is_revised_since_ball = true
+}
+
 pub type Outcome =
   | by_wickets(team: Text, wickets: Int)
   | by_runs(team: Text, runs: Int)
@@ -35,17 +41,23 @@ pub type Outcome =
   | tie
   | unfinished
 
+// The kinds of line that have counted since the latest event began a step. The screen shows a whole
+// step at once, so until it ends, two kinds of line can still overturn a result:
+// - A batter or absent line settles who's batting after the step's ball or innings line. A side
+//   that has just run out of batters hasn't lost if an injured one comes back.
+// - When rain ends a chase, the target that's announced with the new overs decides it.
+// Nothing else can, and the next event ends both chances.
+data Step { has_ball_or_innings: Bool = false, has_overs: Bool = false }
+
 pub type Game {
   pub readonly title: Text = "",
   pub readonly turns: List<Turn> = [],
   pub readonly bowler: Text? = none,
   pub readonly innings_each: Int = 1,
   overs: Overs? = none,
+  // Whether an end line stopped play before anyone had won.
   has_ended: Bool = false,
-  // Whether an overs line has counted since the last ball, innings line or end line.
-  has_new_overs: Bool = false,
-  // Whether the last ball or innings line counted, and there has been no end line since.
-  has_just_played: Bool = false,
+  step: Step = Step {},
 }
 
 pub fn Game.new() -> Game { Game {} }
@@ -58,7 +70,7 @@ pub fn Game.apply(edit self, entry: Entry) -> Bool {
   // A ball counts just when the latest innings is open, and other lines do until the match is over.
   // A target needs a chase, which may be one that new overs have just ended. A change of batters
   // has to go with a ball or an innings line, and be one that the innings allows.
-  spec was_cut_short = old @has_new_overs and (old @turns).last()?.balls_left() == 0
+  spec was_cut_short = old @step.has_overs and (old @turns).last()?.balls_left() == 0
   spec is_in_time = entry is :batter(_) | :absent(_) and (old self).is_open_to_changes()
   claim match entry {
     :ball(_) => result == (old self).has_open_innings()
@@ -145,16 +157,16 @@ pub fn Game.apply(edit self, entry: Entry) -> Bool {
   // These change only by their own lines.
   claim @has_ended == if (old self).has_result() { old @has_ended } else { entry is :end }
   claim @innings_each == if result and entry is :two_innings { 2 } else { old @innings_each }
-  claim @has_new_overs == match entry {
+  claim @step.has_overs == match entry {
     :ball(_) | :innings(_) | :end => false
     :overs(_) if result => true
-    else => old @has_new_overs
+    else => old @step.has_overs
   }
 
-  claim @has_just_played == match entry {
+  claim @step.has_ball_or_innings == match entry {
     :ball(_) | :innings(_) => result
     :end => false
-    else => old @has_just_played
+    else => old @step.has_ball_or_innings
   }
 
   claim @bowler == match entry {
@@ -163,14 +175,8 @@ pub fn Game.apply(edit self, entry: Entry) -> Bool {
     else => old @bowler
   }
 
-  if entry is :ball(_) | :innings(_) | :end { (@has_new_overs, @has_just_played) = (false, false) }
-
-  // When rain ends a chase, the target that's announced with the new overs decides it.
-  is_cut_short = @has_new_overs and @turns.last()?.balls_left() == 0
-
-  // A side that has just run out of batters hasn't lost if an injured one comes back.
-  ignores_result = (is_cut_short and entry is :target(_)) or entry is :batter(_) | :absent(_)
-  if @outcome() is not none and not ignores_result { return entry is :remark | :end }
+  if entry.is_event() { @step = Step {} }
+  if not @allows(entry) { return false }
 
   match entry {
     :remark => {}
@@ -178,30 +184,33 @@ pub fn Game.apply(edit self, entry: Entry) -> Bool {
     :two_innings => @innings_each = 2
     :innings(side) => @begin(side)
     :bowler(name) => @bowler = name
-    :batter(name) => return @can_change_batters() and @turns[@turns.size - 1].innings.bring_in(name)
-    :absent(name) =>
-      return @can_change_batters() and @turns[@turns.size - 1].innings.mark_absent(name)
-    :ball(delivery) => return @bowl(delivery)
-    :end => @has_ended = true
-    :overs(overs) => {
-      @overs = overs
-      @has_new_overs = true
-      if edit @turns.last() is some(turn) and not turn.is_finished() { turn.overs = overs }
-    }
-    :target(runs) => {
-      edit turn = @turns.last() else return false
-      if turn.target is none { return false }
-      turn.target = runs
-      turn.has_new_target = true
-    }
+    :batter(name) => return @latest().innings.bring_in(name)
+    :absent(name) => return @latest().innings.mark_absent(name)
+    :ball(delivery) => @bowl(delivery)
+    :overs(overs) => @limit_overs(overs)
+    :target(runs) => @latest().revise_target(runs)
+    :end => if @outcome() is none { @has_ended = true }
   }
 
   true
 }
 
-fn Game.can_change_batters(self) -> Bool {
-  @has_just_played and @turns.last() is some(turn) and not turn.has_reached_overs_or_target()
+// Whether the entry can count now. The innings may still refuse a change of batters.
+fn Game.allows(self, entry: Entry) -> Bool {
+  match entry {
+    :remark | :end => true
+    :ball(_) => @can_bowl()
+    :title(_) | :two_innings | :innings(_) | :bowler(_) | :overs(_) => @outcome() is none
+    :batter(_) | :absent(_) => @step.has_ball_or_innings
+      and @turns.last() is some(turn)
+      and not turn.has_reached_overs_or_target()
+    :target(_) => @turns.last() is some(turn)
+      and turn.target is not none
+      and (@outcome() is none or (@step.has_overs and turn.balls_left() == 0))
+  }
 }
+
+fn Game.latest(self) -> edit Turn { @turns[@turns.size - 1] }
 
 // `notes.parse` has refused any innings that a side has no right to.
 fn Game.begin(edit self, side: Side) {
@@ -209,20 +218,25 @@ fn Game.begin(edit self, side: Side) {
   target: Int? = if is_chase { 1 - @lead_of(side.team) } else { none }
   @turns.push(Turn { innings: Innings.new(side), overs: @overs, target })
   @bowler = none
-  @has_just_played = true
+  @step.has_ball_or_innings = true
 }
 
-fn Game.bowl(edit self, delivery: Delivery) -> Bool {
-  edit turn = @turns.last() else return false
-  if turn.is_finished() { return false }
+fn Game.bowl(edit self, delivery: Delivery) {
+  edit turn = @turns[@turns.size - 1]
 
   // The match is over as soon as the winning run is scored, so nobody can be out after that.
   wins = turn.runs_needed() is some(runs) and delivery.total() >= runs
   counted = if wins { Delivery { ..delivery, dismissal: none } } else { delivery }
   turn.innings.bowl(@bowler, counted, uses_up_overs: delivery.is_valid() and turn.balls_left() == 1)
-  turn.has_new_target = false
-  @has_just_played = true
-  true
+  turn.is_revised_since_ball = false
+  @step.has_ball_or_innings = true
+}
+
+// An innings that has finished keeps the overs that it had.
+fn Game.limit_overs(edit self, overs: Overs) {
+  @overs = overs
+  if edit @turns.last() is some(turn) and not turn.is_finished() { turn.overs = overs }
+  @step.has_overs = true
 }
 
 // It's negative if the team is behind.
@@ -252,11 +266,11 @@ pub fn Game.outcome(self) -> Outcome? {
     spec innings = turn.innings
     match result {
       some(:by_wickets(team, _)) => team == innings.team
-        and not turn.has_new_target
+        and not turn.is_revised_since_ball
         and turn.target is some(target)
         and 1 <= target <= innings.total
       some(:by_runs(team, runs)) if team == innings.team =>
-        turn.has_new_target and runs > 0 and turn.target == innings.total - runs + 1
+        turn.is_revised_since_ball and runs > 0 and turn.target == innings.total - runs + 1
       some(:by_runs(_, runs)) => runs > 0 and turn.target == innings.total + runs + 1
       some(:tie) => turn.target == innings.total + 1
       some(:by_innings(team, runs)) => runs
@@ -278,7 +292,7 @@ fn Game.decision(self) -> Outcome? {
   if turn.target is some(target) and target <= 0 { return :by_innings(team, @lead_of(team)) }
 
   if turn.runs_needed() is some(needed) {
-    if needed <= 0 and turn.has_new_target { return :by_runs(team, 1 - needed) }
+    if needed <= 0 and turn.is_revised_since_ball { return :by_runs(team, 1 - needed) }
     if needed <= 0 { return :by_wickets(team, turn.innings.wickets_left()) }
     return if needed == 1 { :tie } else { :by_runs(rival, needed - 1) }
   }

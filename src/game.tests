@@ -35,7 +35,7 @@ test "a ball after the end of the innings doesn't count" {
   )
   var game = copy before
   expect not game.apply(:ball(Delivery { runs: 4 }))
-  expect game == Game { ..before, has_just_played: false }
+  expect game == Game { ..before, step: Step {} }
 }
 
 test "rain can shorten a chase and change its target" {

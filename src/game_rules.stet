@@ -28,19 +28,15 @@ pub spec fn Game.has_result(self) -> Bool {
 }
 
 // No batter line can bring the match back to life.
-pub spec fn Game.can_never_resume(self) -> Bool { @has_result() and not @has_just_played }
+pub spec fn Game.can_never_resume(self) -> Bool { @has_result() and not @step.has_ball_or_innings }
 
 spec fn Game.is_open_to_changes(self) -> Bool {
-  @has_just_played and @turns.last() is some(turn) and has_balls_and_target_left(turn)
+  @step.has_ball_or_innings and @turns.last() is some(turn) and has_balls_and_target_left(turn)
 }
 
 // Nothing that the screen could show is different.
 spec fn Game.is_same_match_as(self, other: Game) -> Bool {
-  identical(self, Game {
-    ..other,
-    has_new_overs: @has_new_overs,
-    has_just_played: @has_just_played,
-  })
+  identical(self, Game { ..other, step: @step })
 }
 
 spec fn nobody_came_in(before: Innings, after: Innings) -> Bool {
@@ -78,6 +74,9 @@ pub proof fn overs_and_target_go_in_either_order(game: Game, overs: Overs, targe
     if outcome_after(game, :target(target), :overs(overs)) returns target_first {
       overs_first == target_first
     }
+  } by {
+    cases game.has_result()
+    cases game.turns.last()?.target is none
   }
 }
 

@@ -20,9 +20,7 @@ pub fn Line.parse(text: Str) -> Line {
   Line { text, entry: entry.parse(text.trim_prefix(byte_order_mark)) }
 }
 
-// The replay moves one event at a time. Other lines, such as a change of bowler, are shown along
-// with the event before them.
-pub fn Line.is_event(self) -> Bool { @entry is :ball(_) | :innings(_) | :end }
+pub fn Line.is_event(self) -> Bool { @entry.is_event() }
 
 // These are about the balls to come. They act after the other lines that they're shown with, which
 // settle who's batting, and so whether the innings goes on.
