@@ -65,115 +65,40 @@ pub fn Game.new() -> Game { Game {} }
 // Returns false, and leaves the match as it was, if the entry can't count. A correction can end an
 // innings early, or take a wicket away, so notes may well have lines like that.
 pub fn Game.apply(edit self, entry: Entry) -> Bool {
-  claim result or @is_same_match_as(old self)
+  spec before = old self
 
-  // A ball counts just when the latest innings is open, and other lines do until the match is over.
-  // A target needs a chase, which may be one that new overs have just ended. A change of batters
-  // has to go with a ball or an innings line, and be one that the innings allows.
-  spec was_cut_short = old @step.has_overs and (old @turns).last()?.balls_left() == 0
-  spec is_in_time = entry is :batter(_) | :absent(_) and (old self).is_open_to_changes()
-  claim match entry {
-    :ball(_) => result == (old self).has_open_innings()
-    :remark | :end => result
-    :batter(_) | :absent(_) => result
-      == (is_in_time
-        and (old @turns).last() is some(turn)
-        and after_change(turn.innings, entry) is not none)
-    :target(_) => result
-      == ((was_cut_short or not (old self).has_result())
-        and (old @turns).last()?.target is not none)
-    else => result == not (old self).has_result()
-  }
-
-  // A match that's over stays over, and only such a target can change it. The exception is a change
-  // of batters that goes with the ball which ended it.
-  claim if (old self).has_result() and not is_in_time {
-    @has_result() and (@is_same_match_as(old self) or (was_cut_short and entry is :target(_)))
-  }
-
-  // Only an innings line begins an innings, and that closes the ones before it for good.
-  claim if result and entry is :innings(side) {
-    @turns.size == old @turns.size + 1 and @turns[@turns.size - 1].innings == Innings.new(side)
+  // The latest innings after a change of batters, or none if the entry makes no such change.
+  spec changed = if is_timely_change(before, entry) and before.turns.last() is some(turn) {
+    after_change(turn.innings, entry)
   } else {
-    @turns.size == old @turns.size
+    none
   }
 
-  claim every at in 0..@turns.size - 1 { @turns[at] == (old @turns)[at] }
+  claim result == should_count(before, entry, is_change_made: changed is not none)
+  claim result or @is_same_match_as(before)
+  claim result_stands(before, self, entry)
+  claim has_right_turns(before, self, entry, result)
+  claim has_right_target(before, self, entry, result)
+  claim has_right_settings(before, self, entry, result)
+  claim nobody_comes_in_after_overs(before, self, entry)
+  claim if result and entry is :innings(side) { @turns.last()?.innings == Innings.new(side) }
 
   // A ball is bowled once, in the latest innings, by the bowler last named. No other line scores.
-  claim if entry is not :innings(_) and (old @turns).last() is some(turn) {
+  claim if entry is not :innings(_) and before.turns.last() is some(turn) {
     @turns[@turns.size - 1].innings
-      == if result and entry is :ball(delivery) {
-        after_ball(
-          turn.innings,
-          old @bowler,
-          as_counted(turn, delivery),
-          uses_up_overs(turn, delivery),
-        )
-      } else if is_in_time {
-        after_change(turn.innings, entry) else turn.innings
+      == if result and entry is :ball(ball) {
+        after_ball(turn.innings, before.bowler, as_counted(turn, ball), uses_up_overs(turn, ball))
       } else {
-        turn.innings
+        changed else turn.innings
       }
   }
 
-  // Nobody comes in once the overs have run out, and no partnership begins.
-  claim if entry is not :innings(_)
-      and (old @turns).last() is some(before)
-      and @turns.last() is some(turn)
-      and turn.overs is some(overs)
-      and turn.innings.valid_balls >= 6 * overs {
-    nobody_came_in(before.innings, turn.innings)
-  }
-
-  // The last innings chases one more than the side is behind, until a target line says otherwise.
-  claim if @turns.last() is some(turn) {
-    turn.target == match entry {
-      :innings(side) if result => first_target(old @turns, side.team, @innings_each)
-      :target(runs) if result => runs
-      else => (old @turns).last()?.target
-    }
-  }
-
-  // Only a ball brings a win by wickets. A side that a target line puts at or past its target wins
-  // by its total, less the score that would have tied.
+  // Only a ball brings a win by wickets, and a side that reaches its target wins.
   claim if @outcome() is some(:by_wickets(_, _)) {
-    (result and entry is :ball(_)) or (old self).outcome() is some(:by_wickets(_, _))
+    (result and entry is :ball(_)) or before.outcome() is some(:by_wickets(_, _))
   }
 
-  claim if result and @turns.last() is some(turn) and turn.target is some(target) {
-    spec innings = turn.innings
-    if 1 <= target <= innings.total and @turns.any(other => other.innings.team != innings.team) {
-      match entry {
-        :ball(_) => @outcome() is some(:by_wickets(_, _))
-        :target(_) => @outcome() is some(:by_runs(team, runs))
-          and team == innings.team
-          and runs == innings.total - (target - 1)
-        else => true
-      }
-    }
-  }
-
-  // These change only by their own lines.
-  claim @has_ended == if (old self).has_result() { old @has_ended } else { entry is :end }
-  claim @innings_each == if result and entry is :two_innings { 2 } else { old @innings_each }
-  claim @step.has_overs == match entry {
-    :ball(_) | :innings(_) | :end => false
-    :overs(_) if result => true
-    else => old @step.has_overs
-  }
-
-  claim @step.has_ball_or_innings == match entry {
-    :ball(_) | :innings(_) => result
-    :end => false
-    else => old @step.has_ball_or_innings
-  }
-
-  claim @bowler == match entry {
-    :bowler(name) if result => name
-    :innings(_) if result => none
-    else => old @bowler
-  }
+  claim if result and @winning_chase() is some(turn) { is_right_win(turn, entry, @outcome()) }
 
   if entry.is_event() { @step = Step {} }
   if not @allows(entry) { return false }

@@ -12,8 +12,11 @@ pub spec fn Game.has_open_innings(self) -> Bool {
 }
 
 spec fn has_balls_and_target_left(turn: Turn) -> Bool {
-  (if turn.overs is some(overs) { turn.innings.valid_balls < 6 * overs } else { true })
-    and (if turn.target is some(target) { turn.innings.total < target } else { true })
+  not is_out_of_overs(turn) and if turn.target is some(target) { turn.innings.total < target }
+}
+
+spec fn is_out_of_overs(turn: Turn) -> Bool {
+  turn.overs is some(overs) and turn.innings.valid_balls >= 6 * overs
 }
 
 // Play has ended, or the chase has, or a side is still behind after its second innings.
@@ -30,13 +33,114 @@ pub spec fn Game.has_result(self) -> Bool {
 // No batter line can bring the match back to life.
 pub spec fn Game.can_never_resume(self) -> Bool { @has_result() and not @step.has_ball_or_innings }
 
-spec fn Game.is_open_to_changes(self) -> Bool {
-  @step.has_ball_or_innings and @turns.last() is some(turn) and has_balls_and_target_left(turn)
+// A change of batters has to go with a ball or an innings line, in an innings that could go on.
+spec fn is_timely_change(game: Game, entry: Entry) -> Bool {
+  entry is :batter(_) | :absent(_)
+    and game.step.has_ball_or_innings
+    and game.turns.last() is some(turn)
+    and has_balls_and_target_left(turn)
+}
+
+// A target line comes with the overs line that has just ended the innings.
+spec fn is_timely_target(game: Game, entry: Entry) -> Bool {
+  entry is :target(_)
+    and game.step.has_overs
+    and game.turns.last() is some(turn)
+    and is_out_of_overs(turn)
+}
+
+// A ball counts just when the latest innings is open, and other lines do until there's a result. A
+// target needs a chase, and a change of batters has to be timely and one that the innings allows.
+spec fn should_count(game: Game, entry: Entry, is_change_made: Bool) -> Bool {
+  match entry {
+    :ball(_) => game.has_open_innings()
+    :remark | :end => true
+    :batter(_) | :absent(_) => is_change_made
+    :target(_) => (is_timely_target(game, entry) or not game.has_result())
+      and game.turns.last()?.target is not none
+    else => not game.has_result()
+  }
+}
+
+// Only a timely change of batters can take a result away, and only a timely target can alter it.
+spec fn result_stands(before: Game, after: Game, entry: Entry) -> Bool {
+  if before.has_result() and not is_timely_change(before, entry) {
+    after.has_result() and (after.is_same_match_as(before) or is_timely_target(before, entry))
+  }
+}
+
+// Only an innings line begins an innings, and that closes the ones before it for good.
+spec fn has_right_turns(before: Game, after: Game, entry: Entry, counted: Bool) -> Bool {
+  added = if counted and entry is :innings(_) { 1 } else { 0 }
+  after.turns.size == before.turns.size + added
+    and every at in 0..after.turns.size - 1 { after.turns[at] == before.turns[at] }
+}
+
+// The last innings chases one more than the side is behind, until a target line says otherwise.
+spec fn has_right_target(before: Game, after: Game, entry: Entry, counted: Bool) -> Bool {
+  if after.turns.last() is some(turn) {
+    turn.target == match entry {
+      :innings(side) if counted => first_target(before.turns, side.team, after.innings_each)
+      :target(runs) if counted => runs
+      else => before.turns.last()?.target
+    }
+  }
+}
+
+// Each of these changes only by its own lines.
+spec fn has_right_settings(before: Game, after: Game, entry: Entry, counted: Bool) -> Bool {
+  has_ended = if before.has_result() { before.has_ended } else { entry is :end }
+  innings_each = if counted and entry is :two_innings { 2 } else { before.innings_each }
+  bowler: Text? = match entry {
+    :bowler(name) if counted => name
+    :innings(_) if counted => none
+    else => before.bowler
+  }
+
+  step = match entry {
+    :ball(_) | :innings(_) => Step { has_ball_or_innings: counted }
+    :end => Step {}
+    :overs(_) if counted => Step { ..before.step, has_overs: true }
+    else => before.step
+  }
+
+  (after.has_ended, after.innings_each, after.bowler, after.step)
+    == (has_ended, innings_each, bowler, step)
+}
+
+// The latest innings, if it has made the runs that it needed against another team.
+spec fn Game.winning_chase(self) -> Turn? {
+  turn = try @turns.last()
+  has_rival = @turns.any(other => other.innings.team != turn.innings.team)
+  if has_rival and 1 <= (try turn.target) <= turn.innings.total { turn } else { none }
+}
+
+// A ball wins by wickets. A side that a target line puts at or past its target wins by its total,
+// less the score that would have tied.
+spec fn is_right_win(turn: Turn, entry: Entry, outcome: Outcome?) -> Bool {
+  match entry {
+    :ball(_) => outcome is some(:by_wickets(_, _))
+    :target(_) => outcome is some(:by_runs(team, runs))
+      and team == turn.innings.team
+      and turn.target is some(target)
+      and runs == turn.innings.total - (target - 1)
+    else => true
+  }
 }
 
 // Nothing that the screen could show is different.
 spec fn Game.is_same_match_as(self, other: Game) -> Bool {
   identical(self, Game { ..other, step: @step })
+}
+
+// Nobody comes in once the overs have run out, and no partnership begins.
+spec fn nobody_comes_in_after_overs(before: Game, after: Game, entry: Entry) -> Bool {
+  if entry is not :innings(_)
+      and before.turns.last() is some(earlier)
+      and after.turns.last() is some(turn)
+      and is_out_of_overs(turn) {
+    nobody_came_in(earlier.innings, turn.innings)
+  }
 }
 
 spec fn nobody_came_in(before: Innings, after: Innings) -> Bool {
