@@ -129,7 +129,7 @@ fn Board.find_talking_point(edit self, latest: Entry) {
   var findings = Findings { turn }
   findings.add_milestones(@game, @panel.points)
   @streaks.report(innings, @game.can_bowl(), edit findings)
-  @panel.update(findings.facts, innings.valid_balls, is_ball: latest is :ball(_))
+  @panel.update(findings.facts, turn, innings.valid_balls, is_ball: latest is :ball(_))
 }
 
 // The next ball's number, and who will face it.

@@ -2,21 +2,14 @@
 import ./delivery { Delivery }
 import ./game { Game, Turn }
 import ./innings { Batter, Innings, balls_per_over }
-import ./talk { Fact, Kind, Point, Topic }
+import ./talk { Fact, Point, Topic }
 import ./words
 
 // Collects the facts about one innings.
 pub data Findings { turn: Size, facts: List<Fact> = [] }
 
-pub fn Findings.add(
-  edit self,
-  kind: Kind,
-  subject: Int,
-  mark: Int,
-  take text: Text,
-  near_target: Int? = none,
-) {
-  @facts.push(Fact { topic: Topic { kind, turn: @turn, subject, mark }, words: text, near_target })
+pub fn Findings.add(edit self, topic: Topic, take text: Text, near_target: Int? = none) {
+  @facts.push(Fact { topic, words: text, near_target })
 }
 
 // It leaves out what the points that were `made` have already said on another topic.
@@ -35,12 +28,11 @@ pub fn Findings.add_milestones(edit self, game: Game, made: [Point]) {
     @add_total(innings)
     @add_chase(turn, made)
   } else if game.outcome() is some(outcome) {
-    was_summed_up =
-      made.any(point => point.fact.topic.kind is :innings_end and point.fact.topic.turn == @turn)
+    was_summed_up = made.any(point => point.fact.topic is :innings_end and point.turn == @turn)
     closing: Text = if was_summed_up { "." } else { closing_words(turn) }
-    @add(:result, 0, 0, words.result(outcome, game.innings_each) + closing)
+    @add(:result, words.result(outcome, game.innings_each) + closing)
   } else {
-    @add(:innings_end, 0, 0, "{innings.team} finish on {words.score(innings)}{closing_words(turn)}")
+    @add(:innings_end, "{innings.team} finish on {words.score(innings)}{closing_words(turn)}")
   }
 }
 
@@ -81,12 +73,12 @@ fn Findings.add_batter(edit self, innings: Innings, at: Size, can_bowl: Bool) {
   batter = innings.batters[at]
   if milestone_just_reached(batter.runs) is some(mark) and mark > (batter.resumed_on() else 0) {
     text = "That's {milestone_name(mark)} for {batter.name}, who has {tally(batter)}."
-    @add(:batter_milestone, at, mark, text)
+    @add(:batter_milestone(at, mark), text)
   }
 
   if can_bowl and milestone_approaching(batter.runs) is some(mark) {
     text = "{batter.name} needs {mark - batter.runs} more for {milestone_name(mark)}."
-    @add(:near_batter_milestone, at, mark, text)
+    @add(:near_batter_milestone(at, mark), text)
   }
 }
 
@@ -96,9 +88,9 @@ fn Findings.add_bowler(edit self, innings: Innings, can_bowl: Bool) {
   bowler = innings.bowlers[at]
   if bowler.wickets >= 5 {
     text = "{bowler.wickets} wickets for {name}, at a cost of {words.runs(bowler.runs)}."
-    @add(:five_wickets, at, bowler.wickets, text)
+    @add(:five_wickets(at, bowler.wickets), text)
   } else if can_bowl and bowler.wickets == 4 {
-    @add(:near_five_wickets, at, 5, "{name} has 4 for {bowler.runs}, and needs one more for five.")
+    @add(:near_five_wickets(at), "{name} has 4 for {bowler.runs}, and needs one more for five.")
   }
 }
 
@@ -111,9 +103,9 @@ fn Findings.add_departure(edit self, innings: Innings) {
   if newcomer.resumed_on() is some(runs) { rest.add(" {newcomer.name} resumes on {runs}.") }
 
   if batter.status is :hurt {
-    @add(:injury, at, batter.hurt_on.size, injury_words(batter) + rest)
+    @add(:injury(at, batter.hurt_on.size), injury_words(batter) + rest)
   } else {
-    @add(:wicket, at, 0, wicket_words(batter, innings.over[innings.over.size - 1].delivery) + rest)
+    @add(:wicket(at), wicket_words(batter, innings.over[innings.over.size - 1].delivery) + rest)
   }
 }
 
@@ -147,28 +139,23 @@ fn Findings.add_stand(edit self, innings: Innings) {
   second = innings.batters[stand.second].name[..]
   if milestone_just_reached(stand.runs) is some(mark) {
     text = "{first} and {second} have put on {stand.runs} in {words.balls(stand.balls)}."
-    @add(:stand_milestone, at, mark, text)
+    @add(:stand_milestone(at, mark), text)
   }
 
   if milestone_approaching(stand.runs) is some(mark) {
     text = "{first} and {second} are {mark - stand.runs} away from a stand of {mark}."
-    @add(:near_stand_milestone, at, mark, text)
+    @add(:near_stand_milestone(at, mark), text)
   }
 }
 
 fn Findings.add_total(edit self, innings: Innings) {
   if milestone_just_reached(innings.total) is some(mark) {
     rate = words.rate(innings.total, innings.valid_balls)
-    @add(:team_milestone, 0, mark, "The {mark} is up for {innings.team}, going at {rate} an over.")
+    @add(:team_milestone(mark), "The {mark} is up for {innings.team}, going at {rate} an over.")
   }
 
   if milestone_approaching(innings.total) is some(mark) and mark % 100 == 0 {
-    @add(
-      :near_team_milestone,
-      0,
-      mark,
-      "{innings.team} are {mark - innings.total} short of {mark}.",
-    )
+    @add(:near_team_milestone(mark), "{innings.team} are {mark - innings.total} short of {mark}.")
   }
 }
 
@@ -178,27 +165,22 @@ fn Findings.add_chase(edit self, turn: Turn, made: [Point]) {
   is_near = needed <= 10
   near_target = if is_near { turn.target } else { none }
   if innings.over.is_empty() {
-    @add(:target, 0, needed, "{innings.team} need {needed} to win.", near_target)
+    @add(:target(needed), "{innings.team} need {needed} to win.", near_target)
   }
 
   is_last_over = turn.balls_left() is some(balls) and balls <= balls_per_over
   if is_near and not is_last_over and not made.any(point => point.fact.near_target == turn.target) {
     in_hand = words.wickets(innings.wickets_left())
-    @add(
-      :near_win,
-      0,
-      0,
-      "{innings.team} are {words.runs(needed)} from victory, with {in_hand} left.",
-    )
+    @add(:near_win, "{innings.team} are {words.runs(needed)} from victory, with {in_hand} left.")
   }
 
   left = turn.balls_left() else return
   if is_last_over {
     text = "It has come down to the last over: {needed} from {words.balls(left)}."
-    @add(:last_over, 0, 0, text, near_target)
+    @add(:last_over, text, near_target)
   } else if needed * balls_per_over >= 10 * left {
     // It's worth saying at 10 an over, and again at 15.
     mark = if needed * balls_per_over >= 15 * left { 15 } else { 10 }
-    @add(:steep_rate, 0, mark, "The required rate stands at {words.rate(needed, left)} an over.")
+    @add(:steep_rate(mark), "The required rate stands at {words.rate(needed, left)} an over.")
   }
 }

@@ -123,7 +123,7 @@ fn of_result(plain: Scorer, card: Card, earlier: [Point]) -> Text? {
   }
 
   was_given = earlier.any(point => {
-    point.fact.topic.turn == plain.cards.size - 1 and point.fact.words.contains("top score")
+    point.turn == plain.cards.size - 1 and point.fact.words.contains("top score")
   })
 
   (margin + if was_given { "" } else { top_score(card) }).trim()
@@ -138,36 +138,37 @@ fn figures_for(topic: Topic, plain: Scorer, earlier: [Point]) -> Text? {
   card = try plain.cards.last()
   is_in_play = not card.is_over() and not plain.has_ended
   (team, total) = (card.team, card.total())
-  match topic.kind {
+  match topic {
     :result => of_result(plain, card, earlier)
     :innings_end => {
       wickets: Text = if card.is_all_out() { "" } else { " {card.wickets()}" }
       only_if(card.is_over(), "{team} {total}{wickets}{top_score(card)}")
     }
-    :batter_milestone => {
-      (runs, faced) = (card.score_of(topic.subject), card.faced_by(topic.subject).size)
-      is_news = runs / 50 > before_resuming(card, topic.subject) / 50
-      only_if(is_news, "{runs / 50 * 50} {batters[topic.subject]} {runs} {faced}")
+    :batter_milestone(batter, _) => {
+      (runs, faced) = (card.score_of(batter), card.faced_by(batter).size)
+      is_news = runs / 50 > before_resuming(card, batter) / 50
+      only_if(is_news, "{runs / 50 * 50} {batters[batter]} {runs} {faced}")
     }
-    :hat_trick | :five_wickets => of_bowler(topic, plain, card)
+    :hat_trick(_, _) | :five_wickets(_, _) => of_bowler(topic, plain, card)
     _ if not is_in_play => none
-    :on_hat_trick | :near_five_wickets => of_bowler(topic, plain, card)
-    :wicket => of_wicket(card)
-    :injury => of_injury(card)
-    :collapse => of_collapse(card)
-    :near_batter_milestone | :slow_start => of_batter(topic, card)
-    :stand_milestone | :near_stand_milestone => of_stand(topic, card)
-    :team_milestone => only_if(total >= 50, "{total / 50 * 50} {team} {rate(total, card.valid())}")
-    :near_team_milestone =>
+    :on_hat_trick(_, _) | :near_five_wickets(_) => of_bowler(topic, plain, card)
+    :wicket(_) => of_wicket(card)
+    :injury(_, _) => of_injury(card)
+    :collapse(_) => of_collapse(card)
+    :near_batter_milestone(batter, _) | :slow_start(batter) => of_batter(topic, batter, card)
+    :stand_milestone(_, _) | :near_stand_milestone(_, _) => of_stand(topic, card)
+    :team_milestone(_) =>
+      only_if(total >= 50, "{total / 50 * 50} {team} {rate(total, card.valid())}")
+    :near_team_milestone(_) =>
       only_if(total % 100 >= 90, "{team} {100 - total % 100} {next_fifty(total)}")
-    :target | :near_win | :last_over | :steep_rate => of_chase(topic, card)
-    :boundary_streak => only_if(boundaries(card) >= 3, "{boundaries(card)}")
-    :dot_streak => only_if(dots(card) >= 6, "{dots(card)}")
-    :boundary_drought => {
+    :target(_) | :near_win | :last_over | :steep_rate(_) => of_chase(topic, card)
+    :boundary_streak(_) => only_if(boundaries(card) >= 3, "{boundaries(card)}")
+    :dot_streak(_) => only_if(dots(card) >= 6, "{dots(card)}")
+    :boundary_drought(_) => {
       balls = valid_in(last_run_of(card.balls, ball => not is_boundary(ball)))
       only_if(balls >= 24, "{team} {balls}")
     }
-    :big_over | :wayward_over => of_over(topic, card)
+    :big_over(_) | :wayward_over(_) => of_over(topic, card)
   }
 }
 
@@ -176,20 +177,20 @@ fn of_bowler(topic: Topic, plain: Scorer, card: Card) -> Text? {
   taken = card.bowled_by(name).count(ball => ball.is_bowlers_wicket)
   cost = card.bowled_by(name).sum(ball => ball.conceded())
   in_a_row = wickets_in_a_row(plain, card)
-  match topic.kind {
-    :five_wickets => only_if(taken >= 5, "{taken} {name} {cost}")
-    :near_five_wickets => only_if(taken == 4, "{name} 4 {cost}")
-    :on_hat_trick => only_if(in_a_row == 2, "{name} {taken} {cost}")
+  match topic {
+    :five_wickets(_, _) => only_if(taken >= 5, "{taken} {name} {cost}")
+    :near_five_wickets(_) => only_if(taken == 4, "{name} 4 {cost}")
+    :on_hat_trick(_, _) => only_if(in_a_row == 2, "{name} {taken} {cost}")
     _ if in_a_row > 3 => only_if(taken > 0, "{name} {taken} {cost} {in_a_row} {in_a_row}")
     else => only_if(in_a_row == 3 and taken > 0, "{name} {taken} {cost}")
   }
 }
 
-fn of_batter(topic: Topic, card: Card) -> Text? {
-  if not card.ends.has(topic.subject) { return none }
-  (runs, faced) = (card.score_of(topic.subject), card.faced_by(topic.subject).size)
-  name = batters[topic.subject]
-  if topic.kind is :slow_start { return only_if(runs == 0 and faced >= 10, "{name} {faced}") }
+fn of_batter(topic: Topic, batter: Int, card: Card) -> Text? {
+  if not card.ends.has(batter) { return none }
+  (runs, faced) = (card.score_of(batter), card.faced_by(batter).size)
+  name = batters[batter]
+  if topic is :slow_start(_) { return only_if(runs == 0 and faced >= 10, "{name} {faced}") }
   only_if(is_near(runs), "{name} {next_fifty(runs) - runs} {next_fifty(runs)}")
 }
 
@@ -197,7 +198,7 @@ fn of_stand(topic: Topic, card: Card) -> Text? {
   pair = card.pair.map(batter => batters[batter][..]).join(" ")
   balls = card.in_stand(card.departures())
   runs = runs_in(balls)
-  if topic.kind is :stand_milestone {
+  if topic is :stand_milestone(_, _) {
     return only_if(runs >= 50, "{pair} {runs} {valid_in(balls)}")
   }
 
@@ -206,16 +207,16 @@ fn of_stand(topic: Topic, card: Card) -> Text? {
 
 fn of_chase(topic: Topic, card: Card) -> Text? {
   needed = (try card.target) - card.total()
-  if topic.kind is :target {
+  if topic is :target(_) {
     return only_if(card.balls.is_empty(), "{card.team} {needed}")
   }
 
-  if topic.kind is :near_win {
+  if topic is :near_win {
     return only_if(needed <= 10, "{card.team} {needed} {card.in_hand()}")
   }
 
   left = 6 * (try card.overs) - card.valid()
-  if topic.kind is :last_over { return only_if(left <= 6, "{needed} {left}") }
+  if topic is :last_over { return only_if(left <= 6, "{needed} {left}") }
   only_if(6 * needed >= 10 * left, rate(needed, left))
 }
 
@@ -223,7 +224,7 @@ fn of_over(topic: Topic, card: Card) -> Text? {
   over = (try card.balls.last()).over
   runs = runs_in(card.in_over(over))
   stray = card.in_over(over).count(ball => ball.wides + ball.no_balls > 0)
-  if topic.kind is :big_over { return only_if(runs >= 18, "{runs} {over + 1}") }
+  if topic is :big_over(_) { return only_if(runs >= 18, "{runs} {over + 1}") }
   only_if(stray >= 3, "{stray} {over + 1}")
 }
 
@@ -231,11 +232,11 @@ fn of_over(topic: Topic, card: Card) -> Text? {
 fn expect_no_repeats(points: [Point]) {
   for at, point in points {
     for earlier in points[..at] {
-      if earlier.fact.topic.turn != point.fact.topic.turn { continue }
+      if earlier.turn != point.turn { continue }
       expect earlier.fact.words != point.fact.words
 
       // Two departures can have something in common, such as the size of the stand that they end.
-      if point.fact.topic.kind is not :wicket | :injury {
+      if point.fact.topic is not :wicket(_) | :injury(_, _) {
         expect not sentences(point).any(sentence => sentences(earlier).has(sentence))
       }
 
@@ -283,7 +284,7 @@ fn expect_true_points(played: Match) -> List<Point> {
 
     panel = replay.board.panel
     if panel.is_current and panel.points.last() is some(point) {
-      expect point.fact.topic.turn == plain.cards.size - 1
+      expect point.turn == plain.cards.size - 1
       expect point.valid_balls == plain.cards[plain.cards.size - 1].valid()
       earlier = panel.points[..panel.points.size - 1]
       expect some(figures_in(point.fact.words)) == figures_for(point.fact.topic, plain, earlier)
@@ -295,7 +296,7 @@ fn expect_true_points(played: Match) -> List<Point> {
 
     if panel.points.size > made {
       balls = plain.cards.sum(card => card.balls.size)
-      expect panel.points[made].fact.topic.kind.weight >= 50 or balls >= last_made_at + 3
+      expect panel.points[made].fact.topic.weight >= 50 or balls >= last_made_at + 3
       (made, last_made_at) = (made + 1, balls)
     }
 
@@ -321,12 +322,14 @@ test "each point is true and new when batters keep coming and going" (seed: u64)
 
 test "whole matches bring every kind of point" {
   set_time_limit(120s)
-  var kinds = Set<talk.Kind>()
+  var kinds = Set<Text>()
   for seed in 0..100 {
-    kinds.extend(expect_true_points(Match.drawn(u64(seed))).map(point => point.fact.topic.kind))
+    kinds.extend(
+      expect_true_points(Match.drawn(u64(seed))).map(point => Text(point.fact.topic.name))
+    )
   }
 
-  expect talk.Kind.all.filter(kind => not kinds.has(kind)) == []
+  expect kinds.size == 25  // one for each case of Topic
 }
 
 test "no two talking points of an innings have the same words" (balls: List<Ball>) {

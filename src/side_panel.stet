@@ -19,8 +19,8 @@ fn draw(board: Board, edit frame: Frame) {
     is_newest = at + 1 == board.panel.points.size
     is_current = is_newest and board.panel.is_current
     var runs = List<Run>()
-    if point.fact.topic.turn != turn {
-      turn = point.fact.topic.turn
+    if point.turn != turn {
+      turn = point.turn
       runs.push(run("{board.game.turns[turn].innings.team} innings\n", look.accent))
     }
 

@@ -45,16 +45,20 @@ pub fn Streaks.report(self, innings: Innings, can_bowl: Bool, edit findings: Fin
   if not can_bowl { return }
 
   if @boundaries >= 3 {
-    findings.add(:boundary_streak, 0, @boundaries, "That's {@boundaries} boundaries in a row.")
+    findings.add(:boundary_streak(@boundaries), "That's {@boundaries} boundaries in a row.")
   }
 
   if @dots >= balls_per_over {
-    findings.add(:dot_streak, 0, @dots / balls_per_over, "{@dots} balls in a row without a run.")
+    // It only counts as longer with each further over's worth.
+    findings.add(
+      :dot_streak(@dots - @dots % balls_per_over),
+      "{@dots} balls in a row without a run.",
+    )
   }
 
   if @without_boundary >= drought_balls {
     text = "{innings.team} haven't hit a boundary for {@without_boundary} balls."
-    findings.add(:boundary_drought, 0, @without_boundary / drought_balls, text)
+    findings.add(:boundary_drought(@without_boundary - @without_boundary % drought_balls), text)
   }
 
   report_over(innings, edit findings)
@@ -62,12 +66,7 @@ pub fn Streaks.report(self, innings: Innings, can_bowl: Bool, edit findings: Fin
   for at in [innings.striker, innings.non_striker] {
     batter = innings.batters[at]
     if batter.runs == 0 and batter.balls >= 10 {
-      findings.add(
-        :slow_start,
-        at,
-        0,
-        "{batter.name} has yet to score, after {batter.balls} balls.",
-      )
+      findings.add(:slow_start(at), "{batter.name} has yet to score, after {batter.balls} balls.")
     }
   }
 }
@@ -84,11 +83,11 @@ fn Streaks.report_hat_trick(self, innings: Innings, can_bowl: Bool, edit finding
   // The figures tell a bowler's second such spell from the first.
   bowler = "{name} ({taken} for {innings.bowlers[at].runs})"
   if in_a_row > 3 {
-    findings.add(:hat_trick, at, taken, "{bowler} has {in_a_row} wickets in {in_a_row} balls!")
+    findings.add(:hat_trick(at, taken), "{bowler} has {in_a_row} wickets in {in_a_row} balls!")
   } else if in_a_row == 3 {
-    findings.add(:hat_trick, at, taken, "A hat-trick for {bowler}!")
+    findings.add(:hat_trick(at, taken), "A hat-trick for {bowler}!")
   } else if in_a_row == 2 and can_bowl {
-    findings.add(:on_hat_trick, at, taken, "Two wickets in two balls: {bowler} is on a hat-trick.")
+    findings.add(:on_hat_trick(at, taken), "Two wickets in two balls: {bowler} is on a hat-trick.")
   }
 }
 
@@ -97,15 +96,13 @@ fn report_over(innings: Innings, edit findings: Findings) {
   number = earlier_balls / balls_per_over + 1
   runs = innings.over.sum(ball => ball.delivery.total())
   if runs >= big_over_runs {
-    findings.add(:big_over, number, 0, "{runs} runs have come from over {number}.")
+    findings.add(:big_over(number), "{runs} runs have come from over {number}.")
   }
 
   stray = innings.over.count(ball => ball.delivery.call is :wide | :no_ball)
   if stray >= 3 {
     findings.add(
-      :wayward_over,
-      number,
-      0,
+      :wayward_over(number),
       "{stray} balls of over {number} have been wides or no-balls.",
     )
   }
@@ -122,7 +119,7 @@ fn report_collapse(innings: Innings, edit findings: Findings) {
   from = stands_for(innings, 1, innings.wickets - 2).sum(stand => stand.runs)
   slide = "from {from}/{innings.wickets - 3} to {from + runs}/{innings.wickets}"
   text = "{innings.team} have lost three wickets for {words.runs(runs)}, {slide}."
-  findings.add(:collapse, 0, innings.wickets, text)
+  findings.add(:collapse(innings.wickets), text)
 }
 
 // The partnerships for these wickets, and for any between them.
