@@ -127,7 +127,7 @@ fn Board.find_talking_point(edit self, latest: Entry) {
   }
 
   var findings = Findings { turn }
-  findings.add_milestones(@game, @panel.points)
+  findings.add_milestones(@game)
   @streaks.report(innings, @game.can_bowl(), edit findings)
   @panel.update(findings.facts, turn, innings.valid_balls, is_ball: latest is :ball(_))
 }

@@ -2,18 +2,17 @@
 import ./delivery { Delivery }
 import ./game { Game, Turn }
 import ./innings { Batter, Innings, balls_per_over }
-import ./talk { Fact, Point, Topic }
+import ./talk { Detail, Fact, Topic }
 import ./words
 
 // Collects the facts about one innings.
 pub data Findings { turn: Size, facts: List<Fact> = [] }
 
-pub fn Findings.add(edit self, topic: Topic, take text: Text, near_target: Int? = none) {
-  @facts.push(Fact { topic, words: text, near_target })
+pub fn Findings.add(edit self, topic: Topic, take text: Text, detail: Detail? = none) {
+  @facts.push(Fact { topic, words: text, detail })
 }
 
-// It leaves out what the points that were `made` have already said on another topic.
-pub fn Findings.add_milestones(edit self, game: Game, made: [Point]) {
+pub fn Findings.add_milestones(edit self, game: Game) {
   turn = game.turns[@turn]
   innings = turn.innings
 
@@ -26,13 +25,18 @@ pub fn Findings.add_milestones(edit self, game: Game, made: [Point]) {
     @add_departure(innings)
     @add_stand(innings)
     @add_total(innings)
-    @add_chase(turn, made)
+    @add_chase(turn)
   } else if game.outcome() is some(outcome) {
-    was_summed_up = made.any(point => point.fact.topic is :innings_end and point.turn == @turn)
-    closing: Text = if was_summed_up { "." } else { closing_words(turn) }
-    @add(:result, words.result(outcome, game.innings_each) + closing)
+    // The panel takes the first of these, unless the top score has been given.
+    result = words.result(outcome, game.innings_each)
+    @add(:result, result + closing_words(turn), :top_score)
+    @add(:result, "{result}.")
   } else {
-    @add(:innings_end, "{innings.team} finish on {words.score(innings)}{closing_words(turn)}")
+    @add(
+      :innings_end,
+      "{innings.team} finish on {words.score(innings)}{closing_words(turn)}",
+      :top_score,
+    )
   }
 }
 
@@ -159,19 +163,24 @@ fn Findings.add_total(edit self, innings: Innings) {
   }
 }
 
-fn Findings.add_chase(edit self, turn: Turn, made: [Point]) {
+fn Findings.add_chase(edit self, turn: Turn) {
   innings = turn.innings
-  needed = turn.runs_needed() else return
+  target = turn.target else return
+  needed = target - innings.total
   is_near = needed <= 10
-  near_target = if is_near { turn.target } else { none }
+  near_target: Detail? = if is_near { :near_target(target) } else { none }
   if innings.over.is_empty() {
     @add(:target(needed), "{innings.team} need {needed} to win.", near_target)
   }
 
   is_last_over = turn.balls_left() is some(balls) and balls <= balls_per_over
-  if is_near and not is_last_over and not made.any(point => point.fact.near_target == turn.target) {
+  if is_near and not is_last_over {
     in_hand = words.wickets(innings.wickets_left())
-    @add(:near_win, "{innings.team} are {words.runs(needed)} from victory, with {in_hand} left.")
+    @add(
+      :near_win,
+      "{innings.team} are {words.runs(needed)} from victory, with {in_hand} left.",
+      near_target,
+    )
   }
 
   left = turn.balls_left() else return

@@ -35,61 +35,68 @@ pub table Topic                                  | weight: Int {
 const urgent_weight = 50
 const breathing_space = 3
 
-// It has a `near_target` if its words, on another topic, say that the side is near to victory.
-pub data Fact { topic: Topic, words: Text, near_target: Int? = none }
+// Something that facts on different topics can both say: that a side needs only a few runs for this
+// target, or who has the top score.
+pub type Detail = near_target(Int) | top_score
+
+pub data Fact { topic: Topic, words: Text, detail: Detail? = none }
 
 // `turn` and `valid_balls` say in which innings the fact was worded, and when.
 pub data Point { fact: Fact, turn: Size, valid_balls: Int }
-
-// Whether it's a streak that's no longer than the earlier one, or a collapse without three further
-// wickets.
-fn Topic.is_within(self, earlier: Topic) -> Bool {
-  match (self, earlier) {
-    (:boundary_streak(balls), :boundary_streak(said))
-      | (:dot_streak(balls), :dot_streak(said))
-      | (:boundary_drought(balls), :boundary_drought(said)) => balls <= said
-    (:collapse(last_wicket), :collapse(said)) => last_wicket < said + 3
-    else => false
-  }
-}
-
-spec fn repeats(fact: Fact, turn: Int, point: Point) -> Bool {
-  (later, earlier) = (fact.topic, point.fact.topic)
-  is_same_streak = later.name == earlier.name
-    and later is :boundary_streak(length) | :dot_streak(length) | :boundary_drought(length)
-    and earlier is :boundary_streak(before) | :dot_streak(before) | :boundary_drought(before)
-    and length <= before
-  shares_a_wicket = later is :collapse(last) and earlier is :collapse(fallen) and last - 2 <= fallen
-  turn == point.turn and (later == earlier or is_same_streak or shares_a_wicket)
-}
 
 pub type Panel {
   // The oldest is first.
   pub readonly points: List<Point> = [],
   // Whether the last point is true as of the latest ball.
   pub readonly is_current: Bool = false,
+  // An index of the points, by innings and topic. It only saves time: searching them for every fact
+  // makes a very long innings twice as slow.
   said: Set<(Size, Topic)> = Set(),
   balls_since_point: Int = breathing_space,
 }
-  // No point is made twice, a streak has to be longer than the last, and no two collapses overlap.
+  // No point repeats an earlier one.
   claim every later in 0..@points.size {
     every earlier in 0..later {
       not repeats(@points[later].fact, @points[later].turn, @points[earlier])
     }
   }
   claim every point in @points { @said.has((point.turn, point.fact.topic)) }
-  claim every topic in @said {
-    any point in @points { (point.turn, point.fact.topic) == topic }
+  claim every key in @said {
+    any point in @points { (point.turn, point.fact.topic) == key }
   }
 
 pub fn Panel.new() -> Panel { Panel {} }
 
+// This is the whole rule against repeats. No topic comes up twice in an innings, and some topics
+// are also covered by an earlier point that overlaps them.
 fn Panel.has_covered(self, fact: Fact, turn: Size) -> Bool {
   claim result == @points.any(point => repeats(fact, turn, point))
 
-  @said.has((turn, fact.topic))
-    or (fact.topic is :boundary_streak(_) | :dot_streak(_) | :boundary_drought(_) | :collapse(_)
-      and @points.any(point => point.turn == turn and fact.topic.is_within(point.fact.topic)))
+  @said.has((turn, fact.topic)) or match fact.topic {
+    // A streak has to be longer than the last.
+    :boundary_streak(balls) =>
+      @has_said(turn, earlier => earlier.topic is :boundary_streak(longer) and longer > balls)
+    :dot_streak(balls) =>
+      @has_said(turn, earlier => earlier.topic is :dot_streak(longer) and longer > balls)
+    :boundary_drought(balls) =>
+      @has_said(turn, earlier => earlier.topic is :boundary_drought(longer) and longer > balls)
+    // A collapse needs three further wickets.
+    :collapse(wicket) =>
+      @has_said(turn, earlier => earlier.topic is :collapse(fallen) and fallen > wicket - 3)
+    else => @has_given_detail(fact, turn)
+  }
+}
+
+// Being near victory isn't news if the point for the target or the last over said so. Nor is the
+// top score with the result, if the point for the innings' end gave it.
+fn Panel.has_given_detail(self, fact: Fact, turn: Size) -> Bool {
+  fact.topic is :near_win | :result
+    and fact.detail is some(detail)
+    and @has_said(turn, earlier => earlier.detail == detail and earlier.topic != fact.topic)
+}
+
+fn Panel.has_said(self, turn: Size, is_match: fn(Fact) -> Bool) -> Bool {
+  @points.any(point => is_match(point.fact) and point.turn == turn)
 }
 
 // Takes all the facts that are true after a step, which is usually a ball. If none is brought
@@ -130,9 +137,12 @@ pub fn Panel.update(edit self, facts: [Fact], turn: Size, valid_balls: Int, is_b
   }
 
   if is_ball { @balls_since_point += 1 }
-  unsaid = facts.filter(fact => not @has_covered(fact, turn))
-  if unsaid.max_by(fact => fact.topic.weight) is some(best)
-      and (best.topic.weight >= urgent_weight or @balls_since_point >= breathing_space) {
+  has_waited = @balls_since_point >= breathing_space
+  news = facts.filter(fact => {
+    (has_waited or fact.topic.weight >= urgent_weight) and not @has_covered(fact, turn)
+  })
+
+  if news.max_by(fact => fact.topic.weight) is some(best) {
     @said.add((turn, best.topic))
     @points.push(Point { fact: best, turn, valid_balls })
     @balls_since_point = 0
@@ -140,12 +150,29 @@ pub fn Panel.update(edit self, facts: [Fact], turn: Size, valid_balls: Int, is_b
     return
   }
 
-  if not @is_current { return }
-  @is_current = false
-  edit latest = @points.last() else return
-  if latest.turn == turn
-      and facts.first_where(fact => fact.topic == latest.fact.topic) is some(fact) {
-    latest = Point { fact, turn, valid_balls }
-    @is_current = true
-  }
+  @is_current = @is_current and @refresh(facts, turn, valid_balls)
+}
+
+// Words the latest point afresh. Returns false if it's no longer true, or would now be a repeat.
+fn Panel.refresh(edit self, facts: [Fact], turn: Size, valid_balls: Int) -> Bool {
+  latest = @points.last() else return false
+  fact = facts.first_where(fact => {
+    turn == latest.turn and fact.topic == latest.fact.topic and not @has_given_detail(fact, turn)
+  }) else return false
+
+  @points[@points.size - 1] = Point { fact, turn, valid_balls }
+  true
+}
+
+// What the claims mean by a repeat. It's kept apart from `has_covered`, which it checks.
+spec fn repeats(fact: Fact, turn: Int, point: Point) -> Bool {
+  (later, earlier) = (fact.topic, point.fact.topic)
+  is_same_streak = later.name == earlier.name
+    and later is :boundary_streak(length) | :dot_streak(length) | :boundary_drought(length)
+    and earlier is :boundary_streak(before) | :dot_streak(before) | :boundary_drought(before)
+    and length <= before
+  shares_a_wicket = later is :collapse(last) and earlier is :collapse(fallen) and last - 2 <= fallen
+  shares_a_detail =
+    fact.detail is some(detail) and point.fact.detail == detail and later is :near_win | :result
+  turn == point.turn and (later == earlier or is_same_streak or shares_a_wicket or shares_a_detail)
 }
