@@ -1,7 +1,7 @@
 // All that the screen may say about the match, worked out from the lines that have been shown.
 import ./delivery { Delivery }
 import ./entry { Entry }
-import ./facts { Findings }
+import ./facts
 import ./game { Game }
 import ./notes { Line }
 import ./streaks { Streaks }
@@ -126,10 +126,8 @@ fn Board.find_talking_point(edit self, latest: Entry) {
     @streaks.follow(innings.team, ball)
   }
 
-  var findings = Findings { turn }
-  findings.add_milestones(@game)
-  @streaks.report(innings, @game.can_bowl(), edit findings)
-  @panel.update(findings.facts, turn, innings.valid_balls, is_ball: latest is :ball(_))
+  found = facts.find(@game, @streaks)
+  @panel.update(found, turn, innings.valid_balls, is_ball: latest is :ball(_))
 }
 
 // The next ball's number, and who will face it.
