@@ -22,6 +22,9 @@ pub table Page | title: Str {
 
 pub type Saving = saved | due | failed
 
+// A refusal says why a correction couldn't begin.
+pub type Dialog = correction(Correction) | refusal(Text)
+
 pub data App {
   replay: Replay,
   pace: Pace,
@@ -31,9 +34,8 @@ pub data App {
   earlier_turn: Size? = none,
   // The line of the notes that's selected in the log. With none, it's the latest ball.
   selected_line: Size? = none,
-  correction: Correction? = none,
-  // Why a correction couldn't begin, while a dialog is saying so.
-  refusal: Text? = none,
+  // While one is open, it takes every key, and play waits.
+  dialog: Dialog? = none,
   // Whether the notes are as the file has them. `due` asks main to save them.
   saving: Saving = :saved,
   notice: Text = "",
@@ -113,39 +115,36 @@ fn latest_ball(rows: [Row]) -> Size {
   rows.find_last_where(row => row.entry is :ball(_)) else max(rows.size - 1, 0)
 }
 
-// A dialog takes every key, and play waits for it.
-pub fn App.has_dialog(self) -> Bool { @correction is not none or @refusal is not none }
-
 // Opens the dialog for the selected line. On the other pages, that's the latest ball.
 pub fn App.begin_correction(edit self, action: Action) {
   // The commentator may already be typing, and without a dialog those keys would be commands.
-  claim @has_dialog()
+  claim @dialog is not none
 
   if @page is not :balls { @selected_line = none }
   rows = @log_rows()
   row = rows.get(@selected_row(rows)) else {
-    @refusal = "No line has been shown yet."
+    @dialog = :refusal("No line has been shown yet.")
     return
   }
 
   line = @replay.shown_line(row.line)
   if action is not :insert and not can_change(line) {
-    @refusal = "Only a ball or a bowler, batter or absent line can be changed."
+    @dialog = :refusal("Only a ball or a bowler, batter or absent line can be changed.")
     return
   }
 
   typed = if action is :correct { line.without_comment() } else { "" }
-  @correction = Correction { action, line: row.line, typed }
+  @dialog = :correction(Correction { action, line: row.line, typed })
 }
 
+// The dialog closes, unless what was typed is refused.
 pub fn App.finish_correction(edit self) {
   // No correction is left out of the file.
   claim identical(@replay, old @replay) or @saving is :due
 
-  var correction = @correction.take() else return
+  some(:correction(correction)) = @dialog.take() else return
   correction.apply(edit @replay) catch mistake {
-    correction.mistake = mistake.message
-    @correction = correction
+    @dialog = :correction(Correction { ..correction, mistake: mistake.message })
     return
   }
 

@@ -37,12 +37,12 @@ fn Desk.line(self, at: Size) -> Text { @state.replay.whole_text().lines()[at] }
 test "a correction hides the line's comment, and keeps it" {
   var desk = Desk("{town};4  # bowled next ball;bowled")
   screen = desk.press("{right}{right}e")
-  expect desk.state.correction?.typed == "4" and not screen.contains("next ball")
+  expect desk.correction()?.typed == "4" and not screen.contains("next ball")
   expect desk.press("{clear}6\r").contains("Town 6/0") and desk.line(2) == "6  # bowled next ball"
 
   _ = desk.press("e{clear}2 # checked\r")
   expect desk.line(2) == "2 # checked  # bowled next ball"
-  expect not desk.press("e").contains("#") and desk.state.correction?.typed == "2"
+  expect not desk.press("e").contains("#") and desk.correction()?.typed == "2"
 }
 
 test "balls that a correction leaves after the innings are marked, and can count again" {

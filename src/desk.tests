@@ -1,6 +1,7 @@
 // Runs the screen for a test, with no terminal.
 import extra/term_ui as ui
 import ./app { App }
+import ./correction { Correction }
 import ./samples
 import ./view
 
@@ -50,6 +51,11 @@ pub fn Desk.screens(edit self) -> List<Text> {
   var screens = List<Text>()
   for key in ["1", "2", "3", "v", "2", "1", "v"] { screens.push(@press(key)) }
   screens
+}
+
+// The correction that's in the dialog, if there is one.
+pub fn Desk.correction(self) -> Correction? {
+  if @state.dialog is some(:correction(correction)) { correction } else { none }
 }
 
 // Whether the notes, with any corrections, are now these.

@@ -1,6 +1,5 @@
 // The dialogs that e, i and x open, which take every key and hold up play.
 import random
-import ./app { App }
 import ./desk { Desk, clear, escape, left, right, up }
 import ./generated { Match }
 import ./samples { short_match, town }
@@ -62,7 +61,9 @@ test "nothing that's typed after e, i or x is a command, and play waits" (seed: 
   letters = typed.char_list().filter(key => not key.is_unsafe_to_print()).map(key => "{key}")
   for key in letters + moves + ["+", "-", "e", "i", "x", "u", "q", "\t", "u"] {
     _ = desk.press(key) + desk.wait(2s)
-    expect App { ..desk.state, correction: before.correction, notice: before.notice } == before
+    expect App { ..desk.state, dialog: before.dialog, notice: before.notice } == before
+    is_typing = before.dialog is some(:correction(_)) and desk.correction() is not none
+    expect is_typing or desk.state.dialog == before.dialog
     expect not desk.session.has_quit()
   }
 

@@ -30,12 +30,6 @@ pub fn show(edit state: App) {
   }
 
   if ui.is_pressed(:char('v')) { state.view_other_innings() }
-  if ui.is_pressed(:char('e')) { state.begin_correction(:correct) }
-  if ui.is_pressed(:char('i')) { state.begin_correction(:insert) }
-  if ui.is_pressed(:char('x')) { state.begin_correction(:remove) }
-  if ui.is_pressed(:char('u')) { state.undo() }
-  ball_log.correction_dialog(edit state)
-  ball_log.refusal_dialog(edit state)
 }
 
 fn title(state: App, viewed: Size) -> Text {

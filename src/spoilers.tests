@@ -82,11 +82,11 @@ test "comments never show, and corrections keep each on its line" (seed: u64, st
 
   for step in steps + [:correct(:bowled)] {
     for key in step.strokes() {
-      opened = copy bare.state.correction
+      opened = copy bare.correction()
       expect bare.press(key) == commented.press(key)
 
       // The dialog stays open if it refuses a name.
-      if key == "\r" and opened is some(correction) and bare.state.correction is none {
+      if key == "\r" and opened is some(correction) and bare.correction() is none {
         earlier.push(added)
         if correction.action is :insert { added.insert(correction.line + 1, "") }
       }

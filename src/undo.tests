@@ -149,7 +149,7 @@ test "the selection stays on its ball, or goes to the one before if that's taken
   (keys, selected) = each((up, "4"), ("", "4"), (down, "1"), (down + down, "2"))
   var desk = Desk.at_end("{town};4;1;2;3")
   _ = desk.press("3{up.repeat(3)}iwd\r{keys}ue")
-  expect desk.state.correction?.typed == selected
+  expect desk.correction()?.typed == selected
 }
 
 // The model keeps a whole copy of the notes from before each correction.
@@ -162,9 +162,9 @@ test "each undo brings back the notes from before a correction" (seed: u64, step
   desk.show_events(rng.below(20))
   for step in steps {
     for key in step.strokes() {
-      (before, was_open) = (desk.state.replay.whole_text(), desk.state.correction is not none)
+      (before, was_open) = (desk.state.replay.whole_text(), desk.correction() is not none)
       _ = desk.press(key)
-      if key == "\r" and was_open and desk.state.correction is none {
+      if key == "\r" and was_open and desk.correction() is none {
         earlier.push(before)
       } else {
         undone = if key == "u" and step is :undo { earlier.pop() } else { none }

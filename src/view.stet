@@ -2,6 +2,7 @@
 import extra/term_ui as ui
 import extra/tui { Style }
 import ./app { App }
+import ./dialogs
 import ./look
 import ./pages
 import ./side_panel
@@ -21,13 +22,15 @@ pub fn show(edit state: App) {
     side_panel.show(state.replay.board)
   })
 
+  correction_keys(edit state)
+  dialogs.show(edit state)
   status_line(edit state)
   replay_keys(edit state)
   if ui.is_pressed(:char('q')) { ui.quit() }
 
   // The timer is named after the position, so that each ball gets its full time on the screen.
   if state.is_playing
-      and not state.has_dialog()
+      and state.dialog is none
       and ui.every("after {state.replay.shown}", state.pace) {
     _ = state.next_ball()
   }
@@ -51,6 +54,13 @@ fn status_line(edit state: App) {
   has_injury = state.notice.lower_ascii().contains("hurt")
   ui.styled_text([look.run(" {state.notice}", look.notable)], wraps: has_injury)
   if ui.after(state.notice, notice_time) { state.notice.clear() }
+}
+
+fn correction_keys(edit state: App) {
+  if ui.is_pressed(:char('e')) { state.begin_correction(:correct) }
+  if ui.is_pressed(:char('i')) { state.begin_correction(:insert) }
+  if ui.is_pressed(:char('x')) { state.begin_correction(:remove) }
+  if ui.is_pressed(:char('u')) { state.undo() }
 }
 
 fn replay_keys(edit state: App) {
