@@ -2,8 +2,8 @@
 import ./board { Row }
 import ./correction { Action, Correction, can_change }
 import ./innings { balls_per_over }
-import ./notes { Line }
-import ./replay { Replay, Undone }
+import ./notice { Notice }
+import ./replay { Replay }
 import ./words
 
 // The time between balls.
@@ -11,8 +11,6 @@ pub type Pace = Duration where it > 0s, "has to be more than 0s"
 
 // The steps that + and - go through.
 const paces: List<Pace> = [100ms, 250ms, 500ms, 1s, 2s, 3s, 5s, 10s, 20s, 40s]
-
-const undone_prefix = "Undone: "
 
 pub table Page | title: Str {
   scorecard    | "Scorecard"
@@ -38,8 +36,10 @@ pub data App {
   dialog: Dialog? = none,
   // Whether the notes are as the file has them. `due` asks main to save them.
   saving: Saving = :saved,
-  notice: Text = "",
+  notice: Notice? = none,
 }
+
+pub fn App.notify(edit self, take text: Text) { @notice = Notice { text } }
 
 // Which innings the pages show. It's none before the first has begun.
 pub fn App.viewed_turn(self) -> Size? {
@@ -62,15 +62,13 @@ pub fn App.slower(edit self) { @pace = paces.first_where(pace => pace > @pace) e
 pub fn App.next_ball(edit self) -> Bool {
   if @replay.forward() { return true }
   @is_playing = false
-  @notice = "That's the end of the notes."
+  @notify("That's the end of the notes.")
   false
 }
 
 pub fn App.previous_ball(edit self) -> Bool {
   @is_playing = false
-
-  // An undo's message may quote the ball that's being taken back.
-  if @notice.starts_with(undone_prefix) { @notice.clear() }
+  if @notice?.is_about_undo == true { @notice = none }
   @replay.back()
 }
 
@@ -154,11 +152,13 @@ pub fn App.finish_correction(edit self) {
   }
 
   uncounted = @replay.board.log.count(row => row.entry is :ball(_) and row.effect is :uncounted)
-  @notice = if uncounted == 0 {
-    "Corrected. Press u to undo."
-  } else {
-    "Corrected. Not counted, as the innings was over: {words.balls(uncounted)}."
-  }
+  @notify(
+    if uncounted == 0 {
+      "Corrected. Press u to undo."
+    } else {
+      "Corrected. Not counted, as the innings was over: {words.balls(uncounted)}."
+    }
+  )
 }
 
 pub fn App.undo(edit self) {
@@ -168,7 +168,7 @@ pub fn App.undo(edit self) {
 
   before = copy @replay
   undone = @replay.undo() else {
-    @notice = "Nothing to undo."
+    @notify("Nothing to undo.")
     return
   }
 
@@ -177,17 +177,5 @@ pub fn App.undo(edit self) {
     @selected_line = selected - 1
   }
 
-  @notice = undone_prefix + describe(undone, before.shown_lines(), @replay.shown_lines())
+  @notice = notice.of_undo(undone, before.shown_lines(), @replay.shown_lines())
 }
-
-// It only has the lines that were shown before the undo and after it, so it gives nothing away.
-fn describe(undone: Undone, before: [Line], after: [Line]) -> Text {
-  corrected = before.get(undone.line) else return "a correction further on in the notes."
-  if undone.was_inserted { return "{quoted(corrected)} is taken out." }
-
-  original = quoted(after[undone.line])
-  if corrected.entry is :remark { return "{original} is back." }
-  "{quoted(corrected)} is {original} again."
-}
-
-fn quoted(line: Line) -> Text { "\"{line.without_comment()}\"" }

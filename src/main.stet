@@ -62,7 +62,7 @@ fn save_if_due(edit state: State) {
     return
   }
 
-  save_notes(edit state) catch e { state.app.notice = "Not saved: {e}" }
+  save_notes(edit state) catch e { state.app.notify("Not saved: {e}") }
 }
 
 // Takes over the terminal, runs the view until it ends, and then puts the terminal back.

@@ -42,6 +42,9 @@ pub fn end_of_step(lines: [Line], from: Size) -> Size {
 // This is all of a line that the screen may show, since a comment can give away a later ball.
 pub fn Line.without_comment(self) -> Str { unicode.trim(@text.cut('#').0) }
 
+// It's true of an injury, and also of a name such as Hurtado.
+pub fn Line.says_hurt(self) -> Bool { @without_comment().lower_ascii().contains("hurt") }
+
 // It has the spaces before the `#`, and any CR after the comment.
 pub fn Line.comment(self) -> Str? {
   mark = try @text.find('#')

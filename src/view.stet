@@ -46,14 +46,11 @@ fn title_bar(state: App) {
 }
 
 fn status_line(edit state: App) {
-  if state.notice.is_empty() {
-    return ui.label(if state.page is :balls { log_help } else { help }, look.muted)
-  }
+  notice = state.notice
+    else return ui.label(if state.page is :balls { log_help } else { help }, look.muted)
 
-  // An undo may quote an injury, which takes another row sooner than be cut to "retired".
-  has_injury = state.notice.lower_ascii().contains("hurt")
-  ui.styled_text([look.run(" {state.notice}", look.notable)], wraps: has_injury)
-  if ui.after(state.notice, notice_time) { state.notice.clear() }
+  ui.styled_text([look.run(" {notice.text}", look.notable)], wraps: notice.wraps)
+  if ui.after(notice.text, notice_time) { state.notice = none }
 }
 
 fn correction_keys(edit state: App) {
