@@ -83,8 +83,11 @@ fn amount(count: Int, unit: Str) -> Text {
   if count == 1 { unit } else { "{count}{unit}" }
 }
 
-// What happened, such as "no-ball, FOUR".
-pub fn description(ball: Delivery) -> Text {
+// What happened, such as "no-ball, FOUR". An injury comes last, and is kept apart from the words
+// before it, as in "dead ball," and "retired hurt".
+pub data Description { start: Text, injury: Text? = none }
+
+pub fn description(ball: Delivery) -> Description {
   var parts = List<Text>()
   match ball.call {
     :fair => {}
@@ -104,16 +107,14 @@ pub fn description(ball: Delivery) -> Text {
   if ball.leg_byes > 0 { parts.push(ball.leg_byes.with_noun("leg bye", "leg byes")) }
   if ball.penalties > 0 { parts.push("penalty of {ball.penalties}") }
   if ball.dismissal is some(out) {
+    if not ball.is_wicket() {
+      injury: Text = if out.is_non_striker { "non-striker hurt" } else { out.way.words }
+      return Description { start: parts.map(part => "{part},").join(" "), injury }
+    }
+
     who = if out.is_non_striker { "non-striker " } else { "" }
-    parts.push(injury(ball) else "{who}OUT, {out.way.words}")
+    parts.push("{who}OUT, {out.way.words}")
   }
 
-  if parts.is_empty() { "no run" } else { parts.join(", ") }
-}
-
-// What the description ends with, if a batter was hurt.
-pub fn injury(ball: Delivery) -> Text? {
-  out = try ball.dismissal
-  if ball.is_wicket() { return none }
-  if out.is_non_striker { "non-striker hurt" } else { out.way.words }
+  Description { start: if parts.is_empty() { "no run" } else { parts.join(", ") } }
 }

@@ -21,16 +21,18 @@ test "dismissals on the scorecard" {
 }
 
 test "a ball as a mark and in words" {
-  (line, mark, said) = each(
-    ("0", "·", "no run"),
-    ("4 nb", "4+nb", "no-ball, FOUR"),
-    ("3wd", "3wd", "3 wides"),
-    ("2lb pen", "2lb+5pen", "2 leg byes, penalty of 5"),
-    ("1 run out non-striker", "1+W", "1 run, non-striker OUT, run out"),
-    ("retired hurt", "dead+hurt", "dead ball, retired hurt"),
-    ("1 retired hurt non-striker", "1+hurt", "1 run, non-striker hurt"),
+  (line, mark, start, injury): (Str, Str, Text, Text?) = each(
+    ("0", "·", "no run", none),
+    ("4 nb", "4+nb", "no-ball, FOUR", none),
+    ("3wd", "3wd", "3 wides", none),
+    ("2lb pen", "2lb+5pen", "2 leg byes, penalty of 5", none),
+    ("1 run out non-striker", "1+W", "1 run, non-striker OUT, run out", none),
+    ("retired hurt", "dead+hurt", "dead ball,", "retired hurt"),
+    ("1 retired hurt non-striker", "1+hurt", "1 run,", "non-striker hurt"),
+    ("0 retired hurt", "hurt", "", "retired hurt"),
   )
-  expect symbol(shorthand.parse(line)) == mark and description(shorthand.parse(line)) == said
+  ball = shorthand.parse(line)
+  expect symbol(ball) == mark and description(ball) == Description { start, injury }
 }
 
 test "a result is put into words" {
